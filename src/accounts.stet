@@ -1,0 +1,73 @@
+// Invitations and signing in. Nobody joins uninvited.
+import json { Json }
+import server/account
+import server/auth
+import server/http { Anyone, NoLimit, Request, Response, SignedIn, Staff }
+import server/members
+import server/password_reset
+import server/saved_state { Draft }
+import server/verbs { Verbs }
+import ./state { database, Role }
+
+pub fn add_routes(edit router: http.Router<Text>) {
+  router.write("POST /invitations", invite)
+  router.write("POST /logout", log_out)
+
+  // These hash a password, so they get a longer time limit. server/members limits their rate.
+  router.with(members.slow, group => {
+    group.write("POST /join", join)
+    group.write("POST /login", log_in)
+  })
+}
+
+type InvitedRole = volunteer | executor
+
+data NewInvitation is Json { name: Text, role: InvitedRole }
+data Person is Json { id: Text, name: Text, role: Text, has_joined: Bool }
+
+fn person(member: members.Member) -> Person {
+  role = Role.all.first_where(role => role.rank == member.role) else panic("an unknown role")
+  Person { id: member.id, name: member.name, role: role.name, has_joined: not member.invited }
+}
+
+fn invite(caller: Staff<Text>, request: Request, new: NewInvitation) -> Response {
+  role = match new.role {
+    :volunteer => Role.volunteer
+    :executor => Role.executor
+  }
+
+  database.write(request, caller, (state, tx) => {
+    (code, permission) = (auth.new_token(), members.as_staff(caller))
+    member = password_reset.invite_by_hand(edit tx, new.name, code, permission, database)
+    members.set_role(edit tx, member.id, role.rank, permission, database)
+    state.inviters.put(member.id, tx.user_id)
+    tx.mark_response_secret()
+    invited = person(members.Member { ..member, role: role.rank })
+    http.json_of(201, invited).with_token("code", code)
+  })
+}
+
+data Acceptance is Json { code: Text, password: account.Password }
+
+fn join(_: Anyone<NoLimit>, request: Request, form: Acceptance) -> Response {
+  password_reset.finish(
+    request,
+    form.code,
+    form.password,
+    database,
+    (Draft { state, .. }, member) => {
+      state.inviters.remove(member.id)
+      http.json_of(200, person(member))
+    },
+  )
+}
+
+fn log_in(_: Anyone<NoLimit>, request: Request) -> Response {
+  members.log_in(request, members.login_in(request, "name"), database, (_, member) => {
+    http.json_of(200, person(member))
+  })
+}
+
+fn log_out(caller: SignedIn<Text>, request: Request) -> Response {
+  members.log_out(request, caller, database)
+}
