@@ -1,4 +1,4 @@
-// Invitations and signing in. Nobody joins uninvited.
+// Invitations, signing in and removing people. Nobody joins uninvited.
 import json { Json }
 import server/account
 import server/auth
@@ -11,6 +11,8 @@ import ./state { database, Role }
 
 pub fn add_routes(edit router: http.Router<Text>) {
   router.write("POST /invitations", invite)
+  router.read("GET /people", list)
+  router.write("DELETE /people/:id", remove)
   router.write("POST /logout", log_out)
 
   // These hash a password, so they get a longer time limit. server/members limits their rate.
@@ -70,4 +72,25 @@ fn log_in(_: Anyone<NoLimit>, request: Request) -> Response {
 
 fn log_out(caller: SignedIn<Text>, request: Request) -> Response {
   members.log_out(request, caller, database)
+}
+
+data People is Json { people: List<Person> }
+
+fn list(_: Staff<Text>) -> People {
+  People { people: database.members().list().items.map(person) }
+}
+
+// The invitations that they sent end too, or a removed executor could use one to get back in.
+fn remove(caller: Staff<Text>, request: Request, id: Str) -> Response {
+  database.write(request, caller, (state, tx) => {
+    members.remove_account(edit tx, id, members.as_staff(caller), database)
+    state.inviters.remove(id)
+    for (invited, inviter) in state.inviters.all().to_list() {
+      if inviter != id { continue }
+      members.remove_account(edit tx, invited, members.as_staff(caller), database)
+      state.inviters.remove(invited)
+    }
+
+    http.empty(204)
+  })
 }

@@ -67,3 +67,45 @@ test "a code ends after a week, or when the person is invited again" with scenar
     expect join(corrected).text_at("role") == "volunteer"
   })
 }
+
+fn remove_person(remover: TestClient, name: Str) -> Int {
+  people = json.parse(log_in("lead").get("/people").body)
+  for person in people.at("people").items() {
+    if person.at("name").text() == name {
+      return remover.delete("/people/{person.at("id").text()}").status()
+    }
+  }
+
+  panic("nobody is called {name}")
+}
+
+test "an executor can remove a volunteer, and only the lead can remove an executor" with scenarios {
+  with_server(() => {
+    lead = log_in("lead")
+    (eve, ed) = (joined(lead, "eve", "executor"), joined(lead, "ed", "executor"))
+    val = joined(lead, "val", "volunteer")
+    expect val.get("/people").status() == 403
+    expect remove_person(val, "eve") == 403
+    expect remove_person(eve, "ed") == 403
+    expect remove_person(lead, "lead") == 403
+    expect lead.delete("/people/nobody").status() == 404
+
+    expect remove_person(eve, "val") == 204
+    expect val.post("/logout", "").status() == 401
+    expect remove_person(lead, "ed") == 204
+    expect ed.get("/people").status() == 401
+  })
+}
+
+test "a removed executor's open invitations end, and those who had joined stay" with scenarios {
+  with_server(() => {
+    lead = log_in("lead")
+    eve = joined(lead, "eve", "executor")
+    _ = joined(eve, "val", "volunteer")
+    (spare, other) = (invite(eve, "spare", "executor"), invite(lead, "vic", "volunteer"))
+    expect remove_person(lead, "eve") == 204
+    expect join(spare).status() == 403
+    expect join(other).status() == 200
+    expect lead.get("/people").int_at("people.size") == 3
+  })
+}
