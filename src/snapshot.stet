@@ -1,0 +1,93 @@
+// One copy of the project: its files' paths and contents, and nothing else. Dates, owners, modes,
+// the folder's own name and the order in which it was packed make no difference.
+import codec
+import sha256
+import ./tar
+
+pub const max_files = 20_000
+pub const max_bytes = 64 << 20
+pub const max_path_bytes = 4_096
+
+// A SHA-256 hash, in hex.
+pub type Digest = Text
+
+pub data File { path: Text, sha256: Digest, contents: List<u8> }
+
+pub type Snapshot { pub readonly files: List<File> }
+
+pub type Refusal = no_files | too_many_files | too_large | bad_path | repeated_path | broken_link
+
+// Returns the archive's files in the order of their paths, which start inside the project's folder.
+pub fn unpack(archive: [u8]) -> Snapshot {
+  var contents_at = Map<Text, [u8]>(), folders = List<Text>()
+  for member in tar.members(archive) {
+    path = clean_path(member.name)
+    contents = match member.kind {
+      :folder => {
+        folders.push(path)
+        continue
+      }
+      :file(bytes) => bytes
+      :hard_link(target) => contents_at.get(clean_path(target)) else fail Refusal.broken_link
+    }
+
+    if path.is_empty() { fail Refusal.bad_path }
+    if contents_at.get(path) is some(earlier) and earlier != contents { fail Refusal.repeated_path }
+    contents_at[path] = contents
+  }
+
+  if contents_at.is_empty() { fail Refusal.no_files }
+  if contents_at.size > max_files { fail Refusal.too_many_files }
+
+  // Hard links can make the files much larger than their archive.
+  if contents_at.values().sum(contents => contents.size) > max_bytes { fail Refusal.too_large }
+
+  top = top_prefix(contents_at.keys(), folders)
+  var files = contents_at.map((path, contents) => {
+    File { path: path[top.size..], sha256: digest(contents), contents }
+  })
+
+  files.sort_by(file => file.path[..])
+  Snapshot { files }
+}
+
+// Identical folders, and only those, have the same fingerprint.
+pub fn Snapshot.fingerprint(self) -> Digest {
+  digest(@files.map(file => version_id(file.path, file.sha256)).join(""))
+}
+
+// Names one version of one file, in whichever uploads have it.
+pub fn version_id(path: Str, contents: Digest) -> Digest { digest("{contents} {path}") }
+
+fn digest(bytes: [u8]) -> Digest { codec.hex(sha256.sha256(bytes)) }
+
+fn clean_path(name: [u8]) -> Text {
+  if name.size > max_path_bytes or name.has(0) { fail Refusal.bad_path }
+  parts = name.split('/').filter(part => not part.is_empty() and part != ".".bytes)
+  if parts.any(part => part == "..".bytes) { fail Refusal.bad_path }
+  parts.map(part => decode(part)).join("/")
+}
+
+// Old machines wrote names and files in Latin-1, which any bytes can be read as.
+pub fn decode(bytes: [u8]) -> Text {
+  if bytes.utf8() is some(text) { return text }
+  var text = ""
+  for byte in bytes { text.push_char(Char(byte)) }
+  text
+}
+
+// Returns what to take off the start of every path. That's the outermost folder that the archive
+// lists around all of its files, or else the one that all of their paths start with, if any.
+fn top_prefix(paths: [Text], folders: [Text]) -> Text {
+  require not paths.is_empty()
+
+  if folders.any(folder => folder.is_empty()) { return "" }
+  var start = paths[0][..]
+  for path in paths {
+    start = start.first_bytes(start.bytes.common_prefix(path.bytes).size)
+  }
+
+  listed = folders.map(folder => "{folder}/").filter(prefix => start.starts_with(prefix))
+  if listed.min_by(prefix => prefix.size) is some(outermost) { return outermost }
+  if start.cut('/') is (name, some(_)) { "{name}/" } else { "" }
+}

@@ -1,0 +1,56 @@
+import ./packing { archive, entry, packed }
+
+fn paths_of(names: [Str]) -> List<Text> {
+  unpack(archive(names.map(name => entry(name, '0')))).files.map(file => file.path)
+}
+
+fn fingerprint_of(files: [(Str, Str)]) -> Digest { unpack(packed(files)).fingerprint() }
+
+test "the folder's own name is left out, however it was packed" {
+  expected: List<Text> = ["README", "src/a.c"]
+  expect paths_of(["./", "./src/", "./src/a.c", "./README"]) == expected
+  expect paths_of(["README", "src/", "src/a.c"]) == expected
+  expect paths_of(["kite-1.0/", "kite-1.0/README", "kite-1.0/src/a.c"]) == expected
+  expect paths_of(["kite-1.0/README", "kite-1.0/src/a.c"]) == expected
+  expect paths_of(["/home/jo/kite/", "/home/jo/kite/README", "/home/jo/kite/src//a.c"]) == expected
+}
+
+test "a folder inside the project is kept" {
+  expect paths_of(["./", "./src/", "./src/a.c"]) == ["src/a.c"]
+  expect paths_of(["kite/", "kite/src/", "kite/src/a.c"]) == ["src/a.c"]
+  expect paths_of(["src/", "src/a.c", "src2/a.c"]) == ["src/a.c", "src2/a.c"]
+  expect paths_of(["é/a", "è/a"]) == ["è/a", "é/a"]
+  expect paths_of(["a.c"]) == ["a.c"]
+}
+
+test "a name that isn't UTF-8 is read as Latin-1" {
+  expect unpack(archive([entry(['c', 'a', 'f', 0xe9], '0')])).files[0].path == "café"
+}
+
+test "a hard link is another copy of its file" {
+  linked = archive([entry("./a", '0', "same"), entry("./b", '1', target: "./a")])
+  expect unpack(linked).fingerprint() == fingerprint_of([("a", "same"), ("b", "same")])
+}
+
+test "a fingerprint ignores the order of files, and nothing about their paths or contents" {
+  original = fingerprint_of([("a", "1"), ("b", "2")])
+  expect fingerprint_of([("b", "2"), ("a", "1")]) == original
+  expect fingerprint_of([("a", "2"), ("b", "1")]) != original
+  expect fingerprint_of([("a", "1"), ("B", "2")]) != original
+  expect fingerprint_of([("a", "1"), ("b", "2\n")]) != original
+  expect fingerprint_of([("a", "1"), ("b", "2"), ("c", "")]) != original
+}
+
+test "an archive that isn't one folder's files is refused" {
+  expect paths_of(["./"]) fails :no_files
+  expect paths_of(["a/../../b"]) fails :bad_path
+  expect paths_of(["."]) fails :bad_path
+  expect unpack(archive([entry("name", 'L', "n".repeat(4_097)), entry("n", '0')])) fails :bad_path
+  expect unpack(packed([("a", "1"), ("./a", "2")])) fails :repeated_path
+  expect unpack(archive([entry("a", '1', target: "b")])) fails :broken_link
+}
+
+test "hard links can't get around the limit on size" {
+  links = List.filled_by(64, i => entry("link{i}", '1', target: "a"))
+  expect unpack(archive([entry("a", '0', "x".repeat(1 << 20))] + links)) fails :too_large
+}
