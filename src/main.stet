@@ -2,6 +2,9 @@
 //
 // What must never happen, and what stops it:
 // - Someone gets in uninvited. There's no sign-up, and `State.rules` lets only executors invite.
+// - A volunteer sees a file's name or content. Those are `Private`, and the claim below lists the
+//   ways to them.
+// - An upload is altered. It's saved in one change, and `State.rules` refuses any edit to it.
 
 import cores
 import settings
@@ -10,12 +13,21 @@ import server/auth
 import server/config
 import server/http
 import server/members
+import server/private_rows
 import server/saved_state
+import server/saved_state_disk
+import ./access
 import ./accounts
+import ./snapshot
 import ./state { database, Role }
+import ./uploads
+
+// Stored names and contents can only be read for an executor.
+claim never uses private_rows.read_as except [access.as_executor]
 
 fn add_routes(edit router: http.Router<Text>) {
   accounts.add_routes(edit router)
+  uploads.add_routes(edit router)
   router.health("/healthz", () => true)
 }
 
@@ -35,7 +47,10 @@ fn main() {
 
   // Check the settings first, since opening the data may upgrade it, and that can't be undone.
   http_config.validate(host)
-  with saved_state.Store = database.open() {
+
+  // An upload is one change, which has its files and what's worked out from them.
+  options = saved_state.Options { max_change_bytes: 4 * snapshot.max_bytes }
+  with saved_state.Store = saved_state_disk.open(database, options) {
     members.add_admin_from_env("LEAD_NAME", "LEAD_PASSWORD", database, role: Role.lead.rank)
     cores.each(config.core_count(port), _ => {
       http.serve(

@@ -1,7 +1,8 @@
 // These tests run the real server on a simulated network, disk and clock.
 import json
 import tasks
-import server/scenarios { Reply, TestClient, anonymous, as_user, day, wait }
+import server/scenarios { Reply, TestClient, anonymous, as_user, day, kill, start, wait }
+import ./packing { archive, entry, packed }
 
 fn with_server(scenario: fn()) {
   scenarios.run(main, settings: ["LEAD_NAME=lead", "LEAD_PASSWORD=lead password"], scenario)
@@ -108,4 +109,84 @@ test "a removed executor's open invitations end, and those who had joined stay" 
     expect join(other).status() == 200
     expect lead.get("/people").int_at("people.size") == 3
   })
+}
+
+fn upload(client: TestClient, kind: Str, name: Str, files: [(Str, Str)]) -> Reply {
+  client.call_with_bytes("POST", "/{kind}s?name={name}", packed(files))
+}
+
+test "an executor gets an upload's files back exactly, even after a crash" with scenarios {
+  with_server(() => {
+    lead = log_in("lead")
+    picture: List<u8> = [0, 255, 13, 10]
+    sent = archive([entry("kite/art/é \"1\".png", '0', picture), entry("kite/empty", '0')])
+    id = lead.call_with_bytes("POST", "/folders?name=attic", sent).text_at("id")
+    kill()
+    start([])
+
+    expect lead.get("/folders").text_at("uploads.0.name") == "attic"
+    path = lead.get("/uploads/{id}/files").text_at("files.0.path")
+    expect path == "art/é \"1\".png"
+    expect lead.get("/uploads/{id}/file?path={path.percent_encode()}").bytes() == picture
+    expect lead.get("/uploads/{id}/file?path=empty").body == ""
+    expect lead.get("/uploads/{id}/file?path=other").status() == 404
+    expect lead.get("/uploads/other/files").status() == 404
+  })
+}
+
+test "a volunteer may upload and list releases, but not see their files or any folder"
+    with scenarios {
+  with_server(() => {
+    lead = log_in("lead")
+    val = joined(lead, "val", "volunteer")
+    folder = upload(lead, "folder", "attic", [("a", "1")]).text_at("id")
+    release = upload(val, "release", "1.0", [("a", "1")]).text_at("id")
+    expect val.get("/releases").int_at("uploads.size") == 1
+    expect val.get("/releases").text_at("uploads.0.uploader") == "val"
+
+    expect upload(val, "folder", "mine", [("a", "1")]).status() == 403
+    expect upload(anonymous(), "release", "2.0", [("a", "1")]).status() == 401
+    expect val.get("/folders").status() == 403
+    for id in [folder, release] {
+      expect val.get("/uploads/{id}/files").status() == 403
+      expect val.get("/uploads/{id}/file?path=a").status() == 403
+    }
+  })
+}
+
+test "a bad upload is refused with its reason, and nothing is saved" with scenarios {
+  with_server(() => {
+    lead = log_in("lead")
+    cut = lead.call_with_bytes("POST", "/folders?name=cut", packed([("a", "1")])[..1536])
+    expect cut.status() == 400 and cut.contains("cut_short")
+    escaping = upload(lead, "folder", "up", [("../a", "1")])
+    expect escaping.status() == 400 and escaping.contains("bad_path")
+    expect upload(lead, "folder", "", [("a", "1")]).status() == 400
+    expect lead.get("/folders").int_at("uploads.size") == 0
+  })
+}
+
+// This runs many times, each with a different crash, power loss, full disk or failed sync.
+test "whatever fails, an accepted upload is whole and a retry doesn't save it twice"
+    with scenarios {
+  with_server(() => {
+    lead = log_in("lead")
+    replies = simulate(() => tasks.map_index(2, i => upload_once(lead, i)))
+    saved = lead.get("/folders")
+    for reply in replies {
+      if reply.end is :status(201) { expect saved.contains(reply.text_at("id")) }
+    }
+
+    for i in 0..2 {
+      id = upload_once(lead, i).text_at("id")
+      expect lead.get("/uploads/{id}/file?path=b").body == "copy {i}"
+    }
+
+    expect lead.get("/folders").int_at("uploads.size") == 2
+  })
+}
+
+fn upload_once(client: TestClient, i: Int) -> Reply {
+  keyed = client.with_header("idempotency-key", "key-{i}")
+  upload(keyed, "folder", "copy{i}", [("a", "same"), ("b", "copy {i}")])
 }

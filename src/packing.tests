@@ -7,7 +7,13 @@ fn padded(bytes: [u8], size: Size) -> List<u8> {
 }
 
 // One member's header and body.
-pub fn entry(name: [u8], flag: u8, body: [u8] = "", target: Str = "", prefix: Str = "") -> List<u8> {
+pub fn entry(
+  name: [u8],
+  flag: u8,
+  body: [u8] = "",
+  target: Str = "",
+  prefix: Str = "",
+) -> List<u8> {
   start = concat([padded(name, 124), padded(body.size.to_radix(8, 11), 24)])
   end = concat([[flag], padded(target, 100), padded("ustar", 88), padded(prefix, 167)])
   checksum = (start + end).sum(byte => Int(byte)) + 8 * Int(' ')

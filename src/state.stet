@@ -1,6 +1,8 @@
 // The stored data, and the rules that every change to it follows.
+import server/private_rows { Private }
 import server/saved_state { Tx }
 import server/store
+import ./snapshot { Digest }
 
 // A higher rank includes the lower ones. The lead is the executor whom the operator names.
 pub table Role | rank: Int {
@@ -9,24 +11,72 @@ pub table Role | rank: Int {
   lead         | 2
 }
 
+// The owner of every `Private` row. access.stet says who may read for them.
+pub const estate = "estate"
+
+pub const max_uploads_of_a_kind = 200
+
+pub type Kind = folder | release
+pub type UploadName = Text where 1 <= it.char_count() <= 200, "must have 1 to 200 characters"
+
+pub data Upload {
+  kind: Kind,
+  name: UploadName,
+  uploader: Text,  // Their name, which outlasts their account.
+  fingerprint: Digest,
+}
+
+pub data Entry { path: Text, size: Size, sha256: Digest }
+
+// An upload's files, in the order of their paths.
+pub data Manifest { entries: List<Entry> }
+
+pub data Contents { bytes: List<u8> }
+
 pub type State {
   // Who sent each invitation that's still open, by the invited member's id.
   pub inviters: store.Table<Text, Text> = store.Table(),
+
+  // These are all by the upload's id. Uploads share no rows, so that nothing about storing a
+  // volunteer's release depends on whether a folder has the same files.
+  pub uploads: store.Table<Text, Upload> = store.Table(),
+  pub manifests: store.Table<Text, Private<Manifest>, store.OnDisk> = store.Table(),
+  pub contents: store.Table<(Text, Digest), Private<Contents>, store.OnDisk> = store.Table(),
 }
 
 pub State is store.Tables
 
 pub const database = saved_state.Database<State>.new()
 
+// Returns the uploads of one kind with their ids, in the order of their names.
+pub fn State.uploads_of(self, kind: Kind) -> List<(Text, Upload)> {
+  @uploads.all()
+    .to_list()
+    .filter(((_, upload)) => upload.kind == kind)
+    .sorted_by(((_, upload)) => upload.name[..])
+}
+
 pub State is saved_state.Stored {
   keeps_members = true
 
   fn rules(before: State, after: State, edit tx: Tx) {
     // A new table won't compile until it's listed here.
-    State { inviters } = after
+    State { inviters, uploads, manifests, contents } = after
     is_executor = tx.role >= Role.executor.rank
 
     executors_invite = inviters.all_new_values(before.inviters, id => id, _ => is_executor)
     tx.guard_rule("only an executor invites people", executors_invite)
+
+    executors_add_folders = uploads.all_new_values(
+      before.uploads,
+      upload => upload.kind,
+      kind => kind is :release or is_executor,
+    )
+    tx.guard_rule("only an executor uploads a folder", executors_add_folders)
+
+    is_kept = uploads.all_old_rows(before.uploads, _ => false)
+      and manifests.all_changes(before.manifests, (id, _, _) => not before.uploads.has(id))
+      and contents.all_changes(before.contents, ((id, _), _, _) => not before.uploads.has(id))
+    tx.guard_rule("an upload never changes", is_kept)
   }
 }

@@ -1,0 +1,165 @@
+// The routes that take in folders and releases, and give executors their files back.
+import codec
+import error
+import json { Json }
+import server/http { Created, Reply, Request, Response, SignedIn, Staff }
+import server/private_rows { Private }
+import server/saved_state { Tx }
+import server/verbs { Verbs }
+import ./access
+import ./snapshot { Digest, Snapshot, max_bytes, max_files, max_path_bytes }
+import ./state {
+  database, estate, max_uploads_of_a_kind, Contents, Entry, Kind, Manifest, State, Upload,
+  UploadName,
+}
+import ./tar
+
+// For the routes that work through whole uploads.
+pub const heavy = http.Options { time_limit: 5m, cpu: 10s, memory: 2 << 30 }
+
+pub fn add_routes(edit router: http.Router<Text>) {
+  router.read("GET /folders", list_folders)
+  router.read("GET /releases", list_releases)
+  router.with(heavy, group => {
+    group.read("GET /uploads/:id/files", list_files)
+    group.read("GET /uploads/:id/file", download)
+    group.with(http.Options { max_body: max_bytes }, large => {
+      large.write("POST /folders", add_folder)
+      large.write("POST /releases", add_release)
+    })
+  })
+}
+
+// Volunteers get this for releases, so it leaves out the fingerprint and all else about the files.
+pub data UploadView is Json { id: Text, kind: Kind, name: Text, uploader: Text }
+
+pub fn view(id: Str, upload: Upload) -> UploadView {
+  UploadView { id, kind: upload.kind, name: upload.name, uploader: upload.uploader }
+}
+
+data Naming is http.Query { name: UploadName }
+
+fn add_folder(caller: Staff<Text>, request: Request, naming: Naming, body: http.Body) -> Response {
+  arrival = examine(request, :folder, naming.name, body.bytes)
+  database.write(request, caller, (state, tx) => save(edit state, tx, arrival))
+}
+
+fn add_release(
+  caller: SignedIn<Text>,
+  request: Request,
+  naming: Naming,
+  body: http.Body,
+) -> Response {
+  arrival = examine(request, :release, naming.name, body.bytes)
+  database.write(request, caller, (state, tx) => save(edit state, tx, arrival))
+}
+
+// An upload that's ready to be saved.
+type Arrival { id: Text, kind: Kind, name: UploadName, snapshot: Snapshot, fingerprint: Digest }
+
+// Does the slow work before the change, which other writers have to wait for.
+fn examine(request: Request, kind: Kind, name: UploadName, archive: [u8]) -> Frozen<Arrival> {
+  // Ids from the store count up, and would tell volunteers how much the executors have done.
+  id = codec.hex(Random.bytes(16))
+  request.compute(() => {
+    unpacked = snapshot.unpack(archive) catch e {
+      fail match e {
+        tar.Unreadable(why) => unreadable_error(why)
+        snapshot.Refusal(why) => refusal_error(why)
+      }
+    }
+
+    Frozen.of(Arrival { id, kind, name, fingerprint: unpacked.fingerprint(), snapshot: unpacked })
+  })
+}
+
+fn unreadable_error(why: tar.Unreadable) -> error.Error {
+  match why {
+    :not_tar => error.bad_request("send a tar archive that isn't compressed", code: "{why}")
+    :damaged => error.bad_request("the archive is damaged", code: "{why}")
+    :cut_short => error.bad_request("the end of the archive is missing", code: "{why}")
+    :unsupported_member =>
+      error.bad_request("the archive has a sparse or unknown kind of file", code: "{why}")
+  }
+}
+
+fn refusal_error(why: snapshot.Refusal) -> error.Error {
+  match why {
+    :no_files => error.bad_request("the archive has no files", code: "{why}")
+    :too_many_files => error.new(413, "the archive has over {max_files} files", code: "{why}")
+    :too_large => error.new(413, "the files have over {max_bytes} bytes", code: "{why}")
+    :bad_path => error.bad_request(
+      "a path is empty, has .. or NUL, or is over {max_path_bytes} bytes",
+      code: "{why}",
+    )
+    :repeated_path => error.bad_request("two different files have the same path", code: "{why}")
+    :broken_link => error.bad_request("a hard link's file isn't in the archive", code: "{why}")
+  }
+}
+
+fn save(edit state: State, tx: Tx, arrival: Arrival) -> Response {
+  Arrival { id, kind, name, fingerprint, .. } = arrival
+  if state.uploads_of(kind).size >= max_uploads_of_a_kind {
+    fail error.conflict(
+      "there are {max_uploads_of_a_kind} {kind}s already",
+      code: "too_many_uploads",
+    )
+  }
+
+  member = tx.members.get(tx.user_id) else panic("a signed-in caller isn't a member")
+  upload = Upload { kind, name, uploader: member.name, fingerprint }
+  state.uploads.insert(id, upload)
+
+  files = arrival.snapshot.files
+  entries =
+    files.map(file => Entry { path: file.path, size: file.contents.size, sha256: file.sha256 })
+  state.manifests.insert(id, Private(estate, Manifest { entries }))
+  for file in files {
+    state.contents.put((id, file.sha256), Private(estate, Contents { bytes: file.contents }))
+  }
+
+  Created(view(id, upload)).respond()
+}
+
+data Uploads is Json { uploads: List<UploadView> }
+
+fn list_folders(_: Staff<Text>, request: Request) -> Uploads { list(request, :folder) }
+
+fn list_releases(_: SignedIn<Text>, request: Request) -> Uploads { list(request, :release) }
+
+fn list(request: Request, kind: Kind) -> Uploads {
+  database.read(request, state => {
+    Uploads { uploads: state.uploads_of(kind).map(((id, upload)) => view(id, upload)) }
+  })
+}
+
+data FileView is Json { path: Text, size: Int, sha256: Text }
+data Files is Json { files: List<FileView> }
+
+fn list_files(caller: Staff<Text>, request: Request, id: Str) -> Files {
+  database.read(request, state => {
+    entries = access.as_executor(caller).entries(state, id)
+    Files {
+      files: entries.map(entry => FileView {
+        path: entry.path,
+        size: entry.size,
+        sha256: entry.sha256,
+      }),
+    }
+  })
+}
+
+data WhichFile is http.Query { path: Text }
+
+fn download(caller: Staff<Text>, request: Request, id: Str, which: WhichFile) -> Response {
+  contents = database.read(request, state => {
+    executor = access.as_executor(caller)
+    executor.contents(state, id, executor.entry(state, id, which.path))
+  })
+
+  as_download(which.path, contents)
+}
+
+pub fn as_download(path: Str, take contents: List<u8>) -> Response {
+  http.user_file_download("application/octet-stream", path.cut_last('/').1 else path, contents)
+}
