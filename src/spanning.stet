@@ -1,4 +1,6 @@
 // Finds the tree with the least total cost that joins a set of nodes, by Prim's algorithm.
+// spanning_proof.stet proves that no tree is cheaper.
+part spanning_proof
 
 // The tree's nodes, starting with its root. For each later position, `parents` has the earlier
 // position that it's linked to.
