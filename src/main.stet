@@ -5,6 +5,8 @@
 // - A volunteer sees a file's name or content. Those are `Private`, and the claim below lists the
 //   ways to them.
 // - An upload is altered. It's saved in one change, and `State.rules` refuses any edit to it.
+// - Identical copies are apart in the tree, or another tree has less change. family.stet and
+//   spanning.stet claim otherwise.
 
 import cores
 import settings
@@ -20,6 +22,7 @@ import ./access
 import ./accounts
 import ./snapshot
 import ./state { database, Role }
+import ./tree
 import ./uploads
 
 // Stored names and contents can only be read for an executor.
@@ -28,6 +31,7 @@ claim never uses private_rows.read_as except [access.as_executor]
 fn add_routes(edit router: http.Router<Text>) {
   accounts.add_routes(edit router)
   uploads.add_routes(edit router)
+  tree.add_routes(edit router)
   router.health("/healthz", () => true)
 }
 

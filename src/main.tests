@@ -190,3 +190,67 @@ fn upload_once(client: TestClient, i: Int) -> Reply {
   keyed = client.with_header("idempotency-key", "key-{i}")
   upload(keyed, "folder", "copy{i}", [("a", "same"), ("b", "copy {i}")])
 }
+
+// Each place as "its uploads < its parent's first upload", sorted.
+fn links(tree: Reply) -> List<Text> {
+  var first_names = Map<Text, Text>(), found = List<Text>()
+  parsed = json.parse(tree.body)
+  for place in parsed.at("places").items() {
+    names = place.at("uploads").items().map(item => item.at("name").text())
+    first_names[place.at("fingerprint").text()] = names[0]
+    parent = place.at("parent").opt_text().map(id => first_names.get(id) else panic("no parent"))
+    found.push("{names.join(" ")} < {parent else "nothing"}")
+  }
+
+  found.sorted()
+}
+
+// The kind, name and one file of each copy of a project.
+const history: [(Str, Str, Str)] = [
+  ("release", "1.0", "a\nb\n"),
+  ("release", "2.0", "a\nb\nc\nd\n"),
+  ("folder", "desk", "a\nb\nc\nd\n"),
+  ("folder", "attic", "a\nb\nc\nd\ne\n"),
+  ("folder", "backup", "a\nb\nc\nd\ne\n"),
+  ("folder", "fork", "a\nb\nx\n"),
+  ("folder", "longest", "a\nb\ny\nx\nc\nd\n"),
+  ("folder", "scrap", "a\n"),
+]
+
+fn upload_history(client: TestClient, at: Int) -> Text {
+  (kind, name, text) = history[at]
+  upload(client, kind, name, [("kite.c", text)]).text_at("id")
+}
+
+fn expect_family_tree(tree: Reply) {
+  expect tree.int_at("total_change") == 12
+  expect links(tree) == [
+    "1.0 < nothing", "2.0 desk < 1.0", "attic backup < 2.0", "fork < 1.0", "longest < 2.0",
+    "scrap < 1.0",
+  ]
+}
+
+test "copies are linked by least change, and identical ones share a place" with scenarios {
+  with_server(() => {
+    lead = log_in("lead")
+    expect lead.get("/tree").int_at("places.size") == 0
+    ids = List.filled_by(history.size, at => upload_history(lead, at))
+    expect_family_tree(lead.get("/tree"))
+    expect joined(lead, "val", "volunteer").get("/tree").status() == 403
+
+    from_attic = lead.get("/tree?root={ids[3]}")
+    expect from_attic.int_at("total_change") == 12
+    expect from_attic.text_at("places.1.uploads.0.name") == "2.0"
+    expect from_attic.json_at("places.1.change")
+      == `{"files_added":0,"files_removed":0,"files_edited":1,"lines_added":0,"lines_removed":1}`
+    expect lead.get("/tree?root=other").status() == 404
+  })
+}
+
+test "the tree is the same if uploads arrive at the same time, in any order" with scenarios {
+  with_server(() => {
+    lead = log_in("lead")
+    _ = simulate(only: [], () => tasks.map_index(history.size, at => upload_history(lead, at)))
+    expect_family_tree(lead.get("/tree"))
+  })
+}

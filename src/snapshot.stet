@@ -2,10 +2,12 @@
 // the folder's own name and the order in which it was packed make no difference.
 import codec
 import sha256
+import ./lines
 import ./tar
 
 pub const max_files = 20_000
 pub const max_bytes = 64 << 20
+pub const max_lines = 4_000_000
 pub const max_path_bytes = 4_096
 
 // A SHA-256 hash, in hex.
@@ -15,7 +17,14 @@ pub data File { path: Text, sha256: Digest, contents: List<u8> }
 
 pub type Snapshot { pub readonly files: List<File> }
 
-pub type Refusal = no_files | too_many_files | too_large | bad_path | repeated_path | broken_link
+pub type Refusal =
+  | no_files
+  | too_many_files
+  | too_large
+  | too_many_lines
+  | bad_path
+  | repeated_path
+  | broken_link
 
 // Returns the archive's files in the order of their paths, which start inside the project's folder.
 pub fn unpack(archive: [u8]) -> Snapshot {
@@ -40,7 +49,9 @@ pub fn unpack(archive: [u8]) -> Snapshot {
   if contents_at.size > max_files { fail Refusal.too_many_files }
 
   // Hard links can make the files much larger than their archive.
-  if contents_at.values().sum(contents => contents.size) > max_bytes { fail Refusal.too_large }
+  all_contents = contents_at.values()
+  if all_contents.sum(contents => contents.size) > max_bytes { fail Refusal.too_large }
+  if all_contents.sum(contents => lines.count(contents)) > max_lines { fail Refusal.too_many_lines }
 
   top = top_prefix(contents_at.keys(), folders)
   var files = contents_at.map((path, contents) => {

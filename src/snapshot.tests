@@ -54,3 +54,7 @@ test "hard links can't get around the limit on size" {
   links = List.filled_by(64, i => entry("link{i}", '1', target: "a"))
   expect unpack(archive([entry("a", '0', "x".repeat(1 << 20))] + links)) fails :too_large
 }
+
+test "a small archive with too many lines is refused" {
+  expect unpack(packed([("a", "\n".repeat(max_lines)), ("b", "x")])) fails :too_many_lines
+}

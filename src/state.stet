@@ -2,6 +2,7 @@
 import server/private_rows { Private }
 import server/saved_state { Tx }
 import server/store
+import ./profile { Change, Profile }
 import ./snapshot { Digest }
 
 // A higher rank includes the lower ones. The lead is the executor whom the operator names.
@@ -24,6 +25,8 @@ pub data Upload {
   name: UploadName,
   uploader: Text,  // Their name, which outlasts their account.
   fingerprint: Digest,
+  file_count: Size,
+  line_count: Size,  // in its text files
 }
 
 pub data Entry { path: Text, size: Size, sha256: Digest }
@@ -42,6 +45,10 @@ pub type State {
   pub uploads: store.Table<Text, Upload> = store.Table(),
   pub manifests: store.Table<Text, Private<Manifest>, store.OnDisk> = store.Table(),
   pub contents: store.Table<(Text, Digest), Private<Contents>, store.OnDisk> = store.Table(),
+  pub profiles: store.Table<Text, Profile, store.OnDisk> = store.Table(),
+
+  // From each upload to those that were already saved when it arrived.
+  pub changes: store.Table<(Text, Text), Change> = store.Table(),
 }
 
 pub State is store.Tables
@@ -56,12 +63,23 @@ pub fn State.uploads_of(self, kind: Kind) -> List<(Text, Upload)> {
     .sorted_by(((_, upload)) => upload.name[..])
 }
 
+pub fn State.profile(self, upload: Str) -> Profile {
+  @profiles.get(upload) else panic("an upload has no profile")
+}
+
+// Two uploads that arrived at the same time didn't see each other, so they're measured here.
+pub fn State.change(self, from: Str, to: Str) -> Change {
+  @changes.get((from, to))
+    else @changes.get((to, from))?.reversed()
+    else profile.change(@profile(from), @profile(to))
+}
+
 pub State is saved_state.Stored {
   keeps_members = true
 
   fn rules(before: State, after: State, edit tx: Tx) {
     // A new table won't compile until it's listed here.
-    State { inviters, uploads, manifests, contents } = after
+    State { inviters, uploads, manifests, contents, profiles, changes: _ } = after
     is_executor = tx.role >= Role.executor.rank
 
     executors_invite = inviters.all_new_values(before.inviters, id => id, _ => is_executor)
@@ -76,6 +94,7 @@ pub State is saved_state.Stored {
 
     is_kept = uploads.all_old_rows(before.uploads, _ => false)
       and manifests.all_changes(before.manifests, (id, _, _) => not before.uploads.has(id))
+      and profiles.all_changes(before.profiles, (id, _, _) => not before.uploads.has(id))
       and contents.all_changes(before.contents, ((id, _), _, _) => not before.uploads.has(id))
     tx.guard_rule("an upload never changes", is_kept)
   }

@@ -7,7 +7,8 @@ import server/private_rows { Private }
 import server/saved_state { Tx }
 import server/verbs { Verbs }
 import ./access
-import ./snapshot { Digest, Snapshot, max_bytes, max_files, max_path_bytes }
+import ./profile { Change, Profile }
+import ./snapshot { Digest, Snapshot, max_bytes, max_files, max_lines, max_path_bytes }
 import ./state {
   database, estate, max_uploads_of_a_kind, Contents, Entry, Kind, Manifest, State, Upload,
   UploadName,
@@ -55,13 +56,21 @@ fn add_release(
 }
 
 // An upload that's ready to be saved.
-type Arrival { id: Text, kind: Kind, name: UploadName, snapshot: Snapshot, fingerprint: Digest }
+type Arrival {
+  id: Text,
+  kind: Kind,
+  name: UploadName,
+  snapshot: Snapshot,
+  fingerprint: Digest,
+  profile: Profile,
+  changes: List<(Text, Change)>,
+}
 
 // Does the slow work before the change, which other writers have to wait for.
 fn examine(request: Request, kind: Kind, name: UploadName, archive: [u8]) -> Frozen<Arrival> {
   // Ids from the store count up, and would tell volunteers how much the executors have done.
   id = codec.hex(Random.bytes(16))
-  request.compute(() => {
+  database.read(request, state => {
     unpacked = snapshot.unpack(archive) catch e {
       fail match e {
         tar.Unreadable(why) => unreadable_error(why)
@@ -69,7 +78,10 @@ fn examine(request: Request, kind: Kind, name: UploadName, archive: [u8]) -> Fro
       }
     }
 
-    Frozen.of(Arrival { id, kind, name, fingerprint: unpacked.fingerprint(), snapshot: unpacked })
+    (fingerprint, own) = (unpacked.fingerprint(), Profile.of(unpacked.files))
+    changes =
+      state.uploads.all().keys().map(other => (other, profile.change(own, state.profile(other))))
+    Frozen.of(Arrival { id, kind, name, snapshot: unpacked, fingerprint, profile: own, changes })
   })
 }
 
@@ -88,6 +100,7 @@ fn refusal_error(why: snapshot.Refusal) -> error.Error {
     :no_files => error.bad_request("the archive has no files", code: "{why}")
     :too_many_files => error.new(413, "the archive has over {max_files} files", code: "{why}")
     :too_large => error.new(413, "the files have over {max_bytes} bytes", code: "{why}")
+    :too_many_lines => error.new(413, "the files have over {max_lines} lines", code: "{why}")
     :bad_path => error.bad_request(
       "a path is empty, has .. or NUL, or is over {max_path_bytes} bytes",
       code: "{why}",
@@ -107,10 +120,13 @@ fn save(edit state: State, tx: Tx, arrival: Arrival) -> Response {
   }
 
   member = tx.members.get(tx.user_id) else panic("a signed-in caller isn't a member")
-  upload = Upload { kind, name, uploader: member.name, fingerprint }
-  state.uploads.insert(id, upload)
-
   files = arrival.snapshot.files
+  (file_count, line_count) = (files.size, arrival.profile.text_lines.size)
+  upload = Upload { kind, name, uploader: member.name, fingerprint, file_count, line_count }
+  state.uploads.insert(id, upload)
+  state.profiles.insert(id, arrival.profile)
+  for (other, change) in arrival.changes { state.changes.put((id, other), change) }
+
   entries =
     files.map(file => Entry { path: file.path, size: file.contents.size, sha256: file.sha256 })
   state.manifests.insert(id, Private(estate, Manifest { entries }))

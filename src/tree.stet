@@ -1,0 +1,63 @@
+// The route that shows executors the family tree.
+import error
+import json { Json }
+import server/http { Request, Staff }
+import server/verbs { Verbs }
+import ./family { Branch }
+import ./profile { Change }
+import ./state { database, State }
+import ./uploads { UploadView }
+
+// Volunteers mustn't see the tree. By uploading a guess as a release, one could tell from the
+// distances whether an uncleared file has that name or line.
+pub fn add_routes(edit router: http.Router<Text>) {
+  router.with(uploads.heavy, group => group.read("GET /tree", show))
+}
+
+// `root` is the id of an upload.
+data Rooting is http.Query { root: Text? }
+
+data PlaceView {
+  fingerprint: Text,
+  uploads: List<UploadView>,
+  files: Int,
+  lines: Int,
+  parent: Text?,
+  change: Change?,
+}
+
+data TreeView { total_change: Int, places: List<PlaceView> }
+TreeView is Json
+PlaceView is Json { writes_null = true }
+
+fn show(_: Staff<Text>, request: Request, rooting: Rooting) -> TreeView {
+  database.read(request, state => {
+    branches = arrange(state, rooting)
+    TreeView {
+      total_change: branches.filter_map(branch => branch.descent?.change.total()).sum(),
+      places: branches.map(branch => view(branch, branches)),
+    }
+  })
+}
+
+fn arrange(state: State, rooting: Rooting) -> List<Branch> {
+  places = family.places(state.uploads_of(:release) + state.uploads_of(:folder))
+  root = match rooting.root {
+    some(id) => error.found(places.find_where(place => place.uploads.any(upload => upload.0 == id)))
+    none => family.likely_root(places) else return []
+  }
+
+  family.arrange(places, root, (from, to) => state.change(from, to))
+}
+
+fn view(branch: Branch, branches: [Branch]) -> PlaceView {
+  place = branch.place
+  PlaceView {
+    fingerprint: place.fingerprint,
+    uploads: place.uploads.map(((id, upload)) => uploads.view(id, upload)),
+    files: place.sample().file_count,
+    lines: place.sample().line_count,
+    parent: branch.descent.map(descent => branches[descent.parent].place.fingerprint),
+    change: branch.descent?.change,
+  }
+}
