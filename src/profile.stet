@@ -3,25 +3,46 @@ import json { Json }
 import xxh
 import server/store
 import ./lines
-import ./snapshot { File }
+import ./snapshot { Digest, File }
 
-// What's needed to compare a snapshot, as sorted hashes.
+// What's needed to compare a snapshot, as sorted hashes with their repeats.
 pub type Profile {
   paths: List<u64>,
-  versions: List<u64>,                        // of each path together with its contents
-  pub readonly text_lines: List<lines.Hash>,  // with repeats
+  versions: List<u64>,  // of each path together with its contents
+  pub readonly contents: List<u64>,
+  pub readonly text_lines: List<lines.Hash>,
+
+  // These aren't measured, but a line is released even if it's inside a release's binary file.
+  pub readonly binary_lines: List<lines.Hash>,
 }
 
 pub Profile is store.Row, Equal
 
+pub spec fn Profile.has_line(self, hash: lines.Hash) -> Bool {
+  @text_lines.has(hash) or @binary_lines.has(hash)
+}
+
 pub fn Profile.of(files: [File]) -> Profile {
-  text_files = files.filter(file => not lines.is_binary(file.contents))
+  claim every hash: lines.Hash {
+    result.has_line(hash) == files.any(file => lines.hashes(file.contents).has(hash))
+  }
+
+  var text_lines = List<lines.Hash>(), binary_lines = List<lines.Hash>()
+  for file in files {
+    edit found = if lines.is_binary(file.contents) { binary_lines } else { text_lines }
+    found.append(lines.hashes(file.contents))
+  }
+
   Profile {
     paths: files.map(file => xxh.xxh64(file.path)).sorted(),
     versions: files.map(file => xxh.xxh64(snapshot.version_id(file.path, file.sha256))).sorted(),
-    text_lines: text_files.flat_map(file => lines.hashes(file.contents)).sorted(),
+    contents: files.map(file => contents_hash(file.sha256)).sorted(),
+    text_lines: text_lines.sorted(),
+    binary_lines: binary_lines.sorted(),
   }
 }
+
+pub fn contents_hash(sha256: Digest) -> u64 { xxh.xxh64(sha256) }
 
 // Lines are counted over the whole snapshot, wherever they are in it. So renaming or splitting a
 // file changes files but no lines.
