@@ -7,6 +7,7 @@
 // - An upload is altered. It's saved in one change, and `State.rules` refuses any edit to it.
 // - Identical copies are apart in the tree, or another tree has less change. family.stet and
 //   spanning.stet claim otherwise.
+// - A released line is called unreleased. released.stet and `State.released` claim otherwise.
 
 import cores
 import settings
@@ -20,6 +21,7 @@ import server/saved_state
 import server/saved_state_disk
 import ./access
 import ./accounts
+import ./findings
 import ./snapshot
 import ./state { database, Role }
 import ./tree
@@ -32,6 +34,7 @@ fn add_routes(edit router: http.Router<Text>) {
   accounts.add_routes(edit router)
   uploads.add_routes(edit router)
   tree.add_routes(edit router)
+  findings.add_routes(edit router)
   router.health("/healthz", () => true)
 }
 

@@ -2,7 +2,9 @@
 import server/private_rows { Private }
 import server/saved_state { Tx }
 import server/store
+import ./lines
 import ./profile { Change, Profile }
+import ./released { Released }
 import ./snapshot { Digest }
 
 // A higher rank includes the lower ones. The lead is the executor whom the operator names.
@@ -72,6 +74,37 @@ pub fn State.change(self, from: Str, to: Str) -> Change {
   @changes.get((from, to))
     else @changes.get((to, from))?.reversed()
     else profile.change(@profile(from), @profile(to))
+}
+
+// Gathers the lines of every release, and of nothing else.
+pub fn State.released(self) -> Released {
+  claim every id: Text, hash: lines.Hash {
+    if @release_has(id, hash) { result.has_line(hash) }
+  }
+
+  claim every hash: lines.Hash {
+    if result.has_line(hash) {
+      any id: Text { @release_has(id, hash) }
+    }
+  }
+
+  ids = @uploads.all().keys()
+  var all = Released()
+  for done, id in ids {
+    invariant every hash: lines.Hash {
+      all.has_line(hash) == any at in 0..done { @release_has(ids[at], hash) }
+    }
+
+    if @uploads.get(id)?.kind is some(:release) { all.add(@profile(id)) }
+  }
+
+  all
+}
+
+spec fn State.release_has(self, id: Text, hash: lines.Hash) -> Bool {
+  @uploads.row(id)?.kind is some(:release)
+    and @profiles.row(id) is some(stored)
+    and stored.has_line(hash)
 }
 
 pub State is saved_state.Stored {

@@ -5,6 +5,7 @@ import server/http { Request, Staff }
 import server/verbs { Verbs }
 import ./family { Branch }
 import ./profile { Change }
+import ./released { Tally }
 import ./state { database, State }
 import ./uploads { UploadView }
 
@@ -22,6 +23,8 @@ data PlaceView {
   uploads: List<UploadView>,
   files: Int,
   lines: Int,
+  unreleased_files: Int,
+  unreleased_lines: Int,
   parent: Text?,
   change: Change?,
 }
@@ -32,10 +35,12 @@ PlaceView is Json { writes_null = true }
 
 fn show(_: Staff<Text>, request: Request, rooting: Rooting) -> TreeView {
   database.read(request, state => {
-    branches = arrange(state, rooting)
+    (branches, released) = (arrange(state, rooting), state.released())
     TreeView {
       total_change: branches.filter_map(branch => branch.descent?.change.total()).sum(),
-      places: branches.map(branch => view(branch, branches)),
+      places: branches.map(branch => {
+        view(branch, branches, released.tally(state.profile(branch.place.sample_id())))
+      }),
     }
   })
 }
@@ -50,13 +55,15 @@ fn arrange(state: State, rooting: Rooting) -> List<Branch> {
   family.arrange(places, root, (from, to) => state.change(from, to))
 }
 
-fn view(branch: Branch, branches: [Branch]) -> PlaceView {
+fn view(branch: Branch, branches: [Branch], unreleased: Tally) -> PlaceView {
   place = branch.place
   PlaceView {
     fingerprint: place.fingerprint,
     uploads: place.uploads.map(((id, upload)) => uploads.view(id, upload)),
     files: place.sample().file_count,
     lines: place.sample().line_count,
+    unreleased_files: unreleased.files,
+    unreleased_lines: unreleased.lines,
     parent: branch.descent.map(descent => branches[descent.parent].place.fingerprint),
     change: branch.descent?.change,
   }

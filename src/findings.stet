@@ -1,0 +1,118 @@
+// The routes that show executors the work that's in no release.
+import codec
+import error
+import json { Json }
+import server/http { Request, Staff }
+import server/verbs { Verbs }
+import ./access { Executor }
+import ./lines
+import ./released { Released }
+import ./snapshot
+import ./state { database, Entry, State }
+import ./uploads
+
+pub fn add_routes(edit router: http.Router<Text>) {
+  router.with(uploads.heavy, group => {
+    group.read("GET /unreleased", list_files)
+    group.read("GET /uploads/:id/unreleased", list_lines)
+  })
+}
+
+type PageSize = Int where 1 <= it <= 10_000
+
+data WhichFiles is http.Query { folder: Text?, from: Text = "", limit: PageSize = 1_000 }
+
+data FileView {
+  id: Text,
+  path: Text,
+  size: Int,
+  is_binary: Bool,
+  unreleased_lines: Int,
+  folders: List<Text>,
+}
+
+data FilesPage { files: List<FileView>, next: Text? }
+FilesPage is Json { writes_null = true }
+
+fn list_files(caller: Staff<Text>, request: Request, which: WhichFiles) -> FilesPage {
+  database.read(request, state => {
+    (executor, released) = (access.as_executor(caller), state.released())
+    found = unreleased_versions(state, executor, released, which)
+    files = found.first_items(which.limit).map(version => {
+      entry = version.entry
+      contents = executor.contents(state, version.folders[0], entry)
+      FileView {
+        id: snapshot.version_id(entry.path, entry.sha256),
+        path: entry.path,
+        size: entry.size,
+        is_binary: lines.is_binary(contents),
+        unreleased_lines: released.missing_from(text_lines(contents)).size,
+        folders: version.folders,
+      }
+    })
+
+    FilesPage { files, next: found.get(which.limit).map(version => cursor(version.entry)) }
+  })
+}
+
+// One version of a file, and the ids of the folders that have it.
+type Version { entry: Entry, folders: List<Text> }
+
+// Returns a page of versions in the order of their paths, and the one after it if there is one.
+fn unreleased_versions(
+  state: State,
+  executor: Executor,
+  released: Released,
+  which: WhichFiles,
+) -> List<Version> {
+  var folders = state.uploads_of(:folder).map(folder => folder.0)
+  if which.folder is some(id) {
+    folders = [error.found(folders.first_where(other => other == id))]
+  }
+
+  var found = Map<Text, Version>()
+  for folder in folders {
+    for entry in executor.entries(state, folder) {
+      key = cursor(entry)
+      if key < which.from or released.has_file(entry.sha256) { continue }
+      found.get_or_insert(key, Version { entry, folders: [] }).folders.push(folder)
+    }
+
+    // Drop what's past the page as we go, so that memory doesn't grow with the number of folders.
+    if found.keys().sorted().get(which.limit) is some(last) {
+      found.retain((key, _) => key <= last)
+    }
+  }
+
+  found.values().sorted_by(version => cursor(version.entry))
+}
+
+// Cursors sort as their paths do, and can go in a URL as they are.
+fn cursor(entry: Entry) -> Text { "{codec.hex(entry.path)}.{entry.sha256}" }
+
+fn text_lines(contents: [u8]) -> List<[u8]> {
+  if lines.is_binary(contents) { [] } else { lines.split(contents) }
+}
+
+data WhichLines is http.Query { path: Text, from: Size = 1, limit: PageSize = 1_000 }
+
+data LineView { number: Int, text: Text }
+data LinesPage { lines: List<LineView>, next: Int? }
+LinesPage is Json { writes_null = true }
+
+fn list_lines(caller: Staff<Text>, request: Request, id: Str, which: WhichLines) -> LinesPage {
+  database.read(request, state => {
+    executor = access.as_executor(caller)
+    contents = executor.contents(state, id, executor.entry(state, id, which.path))
+    file_lines = text_lines(contents)
+    numbers = state.released()
+      .missing_from(file_lines)
+      .map(at => at + 1)
+      .filter(number => number >= which.from)
+    shown = numbers.first_items(which.limit).map(number => {
+      LineView { number, text: snapshot.decode(file_lines[number - 1]) }
+    })
+
+    LinesPage { lines: shown, next: numbers.get(which.limit) }
+  })
+}
