@@ -18,7 +18,7 @@ pub fn add_routes(edit router: http.Router<Text>) {
   })
 }
 
-type PageSize = Int where 1 <= it <= 10_000
+pub type PageSize = Int where 1 <= it <= 10_000
 
 data WhichFiles is http.Query { folder: Text?, from: Text = "", limit: PageSize = 1_000 }
 
@@ -29,6 +29,7 @@ data FileView {
   is_binary: Bool,
   unreleased_lines: Int,
   folders: List<Text>,
+  is_cleared: Bool,
 }
 
 data FilesPage { files: List<FileView>, next: Text? }
@@ -41,13 +42,15 @@ fn list_files(caller: Staff<Text>, request: Request, which: WhichFiles) -> Files
     files = found.first_items(which.limit).map(version => {
       entry = version.entry
       contents = executor.contents(state, version.folders[0], entry)
+      id = snapshot.version_id(entry.path, entry.sha256)
       FileView {
-        id: snapshot.version_id(entry.path, entry.sha256),
+        id,
         path: entry.path,
         size: entry.size,
         is_binary: lines.is_binary(contents),
         unreleased_lines: released.missing_from(text_lines(contents)).size,
         folders: version.folders,
+        is_cleared: state.cleared.has(id),
       }
     })
 

@@ -2,8 +2,9 @@
 //
 // What must never happen, and what stops it:
 // - Someone gets in uninvited. There's no sign-up, and `State.rules` lets only executors invite.
-// - A volunteer sees a file's name or content. Those are `Private`, and the claim below lists the
-//   ways to them.
+// - A volunteer sees an uncleared file's name or content. Those are `Private`, and the claim below
+//   lists the ways to them.
+// - Someone other than an executor clears a file. `State.rules` refuses that.
 // - An upload is altered. It's saved in one change, and `State.rules` refuses any edit to it.
 // - Identical copies are apart in the tree, or another tree has less change. family.stet and
 //   spanning.stet claim otherwise.
@@ -21,20 +22,22 @@ import server/saved_state
 import server/saved_state_disk
 import ./access
 import ./accounts
+import ./clearing
 import ./findings
 import ./snapshot
 import ./state { database, Role }
 import ./tree
 import ./uploads
 
-// Stored names and contents can only be read for an executor.
-claim never uses private_rows.read_as except [access.as_executor]
+// Stored names and contents can only be read for an executor, or once they're cleared.
+claim never uses private_rows.read_as except [access.as_executor, access.cleared_file]
 
 fn add_routes(edit router: http.Router<Text>) {
   accounts.add_routes(edit router)
   uploads.add_routes(edit router)
   tree.add_routes(edit router)
   findings.add_routes(edit router)
+  clearing.add_routes(edit router)
   router.health("/healthz", () => true)
 }
 

@@ -2,6 +2,7 @@
 import json
 import tasks
 import server/scenarios { Reply, TestClient, anonymous, as_user, day, kill, start, wait }
+import server/two_worlds
 import ./packing { archive, entry, packed }
 
 fn with_server(scenario: fn()) {
@@ -307,5 +308,88 @@ test "unreleased lines are shown with their numbers, a page at a time" with scen
     expect lead.get("{route}&limit=1").body == `{"lines":[{"number":1,"text":"new"}],"next":3}`
     expect lead.get("{route}&from=3").body == `{"lines":[{"number":3,"text":"café"}],"next":null}`
     expect joined(lead, "val", "volunteer").get(route).status() == 403
+  })
+}
+
+fn clear(client: TestClient, folder: Str, paths: List<Text>) -> Reply {
+  client.post("/cleared", json.object().put("folder", folder).put("paths", paths).finish())
+}
+
+test "a volunteer can download a file only while it's cleared" with scenarios {
+  with_server(() => {
+    lead = log_in("lead")
+    val = joined(lead, "val", "volunteer")
+    attic = upload(lead, "folder", "attic", [("src/tail.c", "new"), ("will.txt", "private")])
+      .text_at("id")
+    id = lead.get("/unreleased").text_at("files.0.id")
+    expect val.get("/cleared/{id}").status() == 404
+    expect clear(val, attic, ["src/tail.c"]).status() == 403
+
+    expect clear(lead, attic, ["src/tail.c"]).text_at("files.0.id") == id
+    expect lead.get("/unreleased").json_at("files.0.is_cleared") == "true"
+    expect lead.get("/unreleased").json_at("files.1.is_cleared") == "false"
+    expect val.get("/cleared").json_at("files")
+      == "[\{\"id\":\"{id}\",\"path\":\"src/tail.c\",\"size\":3}]"
+    download = val.get("/cleared/{id}")
+    expect download.body == "new" and download.header("cache-control").contains("no-store")
+    expect anonymous().get("/cleared/{id}").status() == 401
+
+    expect val.delete("/cleared/{id}").status() == 403
+    expect lead.delete("/cleared/{id}").status() == 204
+    expect lead.delete("/cleared/{id}").status() == 404
+    expect val.get("/cleared/{id}").status() == 404
+    expect val.get("/cleared").int_at("files.size") == 0
+  })
+}
+
+test "clearing covers neither other contents at that path nor another name for them"
+    with scenarios {
+  with_server(() => {
+    lead = log_in("lead")
+    attic =
+      upload(lead, "folder", "attic", [("notes", "public"), ("other name", "public")]).text_at("id")
+    id = clear(lead, attic, ["notes"]).text_at("files.0.id")
+    _ = upload(lead, "folder", "desk", [("notes", "private")])
+
+    val = joined(lead, "val", "volunteer")
+    expect val.get("/cleared").int_at("files.size") == 1
+    for at in 0..3 {
+      other = lead.get("/unreleased").text_at("files.{at}.id")
+      reply = val.get("/cleared/{other}")
+      if other == id { expect reply.body == "public" } else { expect reply.status() == 404 }
+    }
+  })
+}
+
+test "a choice with a wrong path clears nothing" with scenarios {
+  with_server(() => {
+    lead = log_in("lead")
+    attic = upload(lead, "folder", "attic", [("a", "1")]).text_at("id")
+    release = upload(lead, "release", "1.0", [("a", "1")]).text_at("id")
+    expect clear(lead, attic, ["a", "b"]).status() == 404
+    expect clear(lead, release, ["a"]).status() == 404
+    expect lead.get("/cleared").int_at("files.size") == 0
+  })
+}
+
+// The volunteer uploads a release that's identical to the folder in one of the two worlds, and then
+// tries every route. The test fails if any reply to them differs by a byte.
+test "a volunteer learns nothing about an uncleared file, even from a right guess" with scenarios {
+  set_time_limit(5m)
+  guess = [("tail.c", "new"), ("will.txt", "all to Jo")]
+  two_worlds.run(with_server, worlds => {
+    lead = log_in("lead")
+    val = joined(lead, "val", "volunteer")
+    attic = worlds.secretly_either(
+      owner: lead,
+      outsiders: [val, anonymous()],
+      () => upload(lead, "folder", "attic", guess),
+      () => upload(lead, "folder", "desk", [("diary", "x\ny"), ("more", ""), ("tail.c", "new")]),
+    )
+
+    _ = clear(lead, attic.text_at("id"), ["tail.c"])
+    _ = upload(val, "release", "guess", guess)
+    secret_id = snapshot.version_id("will.txt", snapshot.unpack(packed(guess)).files[1].sha256)
+    worlds.also_get(["/cleared/{secret_id}", "/cleared?limit=1"])
   })
 }

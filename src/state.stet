@@ -38,6 +38,18 @@ pub data Manifest { entries: List<Entry> }
 
 pub data Contents { bytes: List<u8> }
 
+// The executors' permission for volunteers to have one version of one file.
+pub data Clearance { folder: Text, entry: Entry }
+
+pub data ClearanceIndexes { path: store.Index<Text>, folder: store.Index<Text> }
+
+pub ClearanceIndexes is store.Indexes<Text, Clearance> {
+  fn add_keys(edit self, _id: Text, clearance: Clearance) {
+    @path.add(clearance.entry.path)
+    @folder.add(clearance.folder)
+  }
+}
+
 pub type State {
   // Who sent each invitation that's still open, by the invited member's id.
   pub inviters: store.Table<Text, Text> = store.Table(),
@@ -51,6 +63,9 @@ pub type State {
 
   // From each upload to those that were already saved when it arrived.
   pub changes: store.Table<(Text, Text), Change> = store.Table(),
+
+  // By `snapshot.version_id`, so that no other contents under the same path are cleared with it.
+  pub cleared: store.Table<Text, Clearance, store.InMemory, ClearanceIndexes> = store.Table(),
 }
 
 pub State is store.Tables
@@ -112,7 +127,7 @@ pub State is saved_state.Stored {
 
   fn rules(before: State, after: State, edit tx: Tx) {
     // A new table won't compile until it's listed here.
-    State { inviters, uploads, manifests, contents, profiles, changes: _ } = after
+    State { inviters, uploads, manifests, contents, profiles, changes: _, cleared } = after
     is_executor = tx.role >= Role.executor.rank
 
     executors_invite = inviters.all_new_values(before.inviters, id => id, _ => is_executor)
@@ -124,6 +139,9 @@ pub State is saved_state.Stored {
       kind => kind is :release or is_executor,
     )
     tx.guard_rule("only an executor uploads a folder", executors_add_folders)
+
+    executors_clear = cleared.all_changes(before.cleared, (_, _, _) => is_executor)
+    tx.guard_rule("only an executor clears a file or withdraws it", executors_clear)
 
     is_kept = uploads.all_old_rows(before.uploads, _ => false)
       and manifests.all_changes(before.manifests, (id, _, _) => not before.uploads.has(id))
