@@ -393,3 +393,43 @@ test "a volunteer learns nothing about an uncleared file, even from a right gues
     worlds.also_get(["/cleared/{secret_id}", "/cleared?limit=1"])
   })
 }
+
+test "removing a false release brings back the work that it hid" with scenarios {
+  with_server(() => {
+    lead = log_in("lead")
+    val = joined(lead, "val", "volunteer")
+    _ = upload(lead, "folder", "attic", [("tail.c", "new")])
+    release = upload(val, "release", "false", [("tail.c", "new")]).text_at("id")
+    expect unreleased_files(lead).is_empty()
+
+    expect val.delete("/uploads/{release}").status() == 403
+    expect lead.delete("/uploads/{release}").status() == 204
+    expect lead.delete("/uploads/{release}").status() == 404
+    expect unreleased_files(lead) == ["tail.c: 1 in 1"]
+    expect links(lead.get("/tree")) == ["attic < nothing"]
+  })
+}
+
+test "removing a folder withdraws its files, even as they're cleared and downloaded"
+    with scenarios {
+  with_server(() => {
+    lead = log_in("lead")
+    val = joined(lead, "val", "volunteer")
+    attic = upload(lead, "folder", "attic", [("a", "1"), ("b", "2")]).text_at("id")
+    id = clear(lead, attic, ["a"]).text_at("files.0.id")
+    replies = simulate(only: [], () => tasks.map_index(4, turn => match turn {
+      0 => clear(lead, attic, ["b"])
+      1 => val.get("/cleared/{id}")
+      2 => upload(val, "release", "1.0", [("a", "1")])
+      else => lead.delete("/uploads/{attic}")
+    }))
+
+    // The first two come either before the removal or after it.
+    expect replies[0].status() is 200 | 404
+    expect replies[1].body == "1" or replies[1].status() == 404
+    expect replies[2].status() == 201 and replies[3].status() == 204
+    expect val.get("/cleared").int_at("files.size") == 0
+    expect val.get("/cleared/{id}").status() == 404
+    expect links(lead.get("/tree")) == ["1.0 < nothing"]
+  })
+}

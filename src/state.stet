@@ -122,6 +122,28 @@ spec fn State.release_has(self, id: Text, hash: lines.Hash) -> Bool {
     and stored.has_line(hash)
 }
 
+// Removes an upload and all that came from it, including the clearances that were given from it.
+pub fn State.remove_upload(edit self, id: Str) {
+  // A new table won't compile until it's listed here.
+  State {
+    inviters: _,
+    uploads: _,
+    manifests: _,
+    contents: _,
+    profiles: _,
+    changes: _,
+    cleared: _,
+  } = self
+
+  @uploads.remove(id)
+  @manifests.remove(id)
+  _ = @contents.remove_range(:under(id))
+  @profiles.remove(id)
+  _ = @changes.remove_range(:under(id))
+  for other in @uploads.all().keys() { @changes.remove((other, id)) }
+  for file in @cleared.all_with_key(it => it.folder, id).keys() { @cleared.remove(file) }
+}
+
 pub State is saved_state.Stored {
   keeps_members = true
 
@@ -143,10 +165,28 @@ pub State is saved_state.Stored {
     executors_clear = cleared.all_changes(before.cleared, (_, _, _) => is_executor)
     tx.guard_rule("only an executor clears a file or withdraws it", executors_clear)
 
-    is_kept = uploads.all_old_rows(before.uploads, _ => false)
-      and manifests.all_changes(before.manifests, (id, _, _) => not before.uploads.has(id))
-      and profiles.all_changes(before.profiles, (id, _, _) => not before.uploads.has(id))
-      and contents.all_changes(before.contents, ((id, _), _, _) => not before.uploads.has(id))
-    tx.guard_rule("an upload never changes", is_kept)
+    is_from_folder = cleared.all_new_values(
+      before.cleared,
+      clearance => clearance.folder,
+      id => uploads.get(id)?.kind is some(:folder),
+    )
+      and uploads.all_changes(
+        before.uploads,
+        (id, _, _) => uploads.has(id) or cleared.count_by(it => it.folder, id) == 0,
+      )
+    tx.guard_rule("a cleared file is in a stored folder", is_from_folder)
+
+    executors_remove = uploads.all_old_rows(before.uploads, _ => is_executor)
+    tx.guard_rule("only an executor removes an upload", executors_remove)
+
+    is_kept = uploads.all_changes(before.uploads, (id, _, _) => comes_or_goes(before, after, id))
+      and manifests.all_changes(before.manifests, (id, _, _) => comes_or_goes(before, after, id))
+      and profiles.all_changes(before.profiles, (id, _, _) => comes_or_goes(before, after, id))
+      and contents.all_changes(before.contents, ((id, _), _, _) => comes_or_goes(before, after, id))
+    tx.guard_rule("an upload doesn't change while it's stored", is_kept)
   }
+}
+
+fn comes_or_goes(before: State, after: State, upload: Str) -> Bool {
+  before.uploads.has(upload) != after.uploads.has(upload)
 }

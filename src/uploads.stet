@@ -1,4 +1,4 @@
-// The routes that take in folders and releases, and give executors their files back.
+// The routes that take in and remove folders and releases, and give executors their files back.
 import codec
 import error
 import json { Json }
@@ -24,6 +24,7 @@ pub fn add_routes(edit router: http.Router<Text>) {
   router.with(heavy, group => {
     group.read("GET /uploads/:id/files", list_files)
     group.read("GET /uploads/:id/file", download)
+    group.write("DELETE /uploads/:id", remove)
     group.with(http.Options { max_body: max_bytes }, large => {
       large.write("POST /folders", add_folder)
       large.write("POST /releases", add_release)
@@ -125,7 +126,9 @@ fn save(edit state: State, tx: Tx, arrival: Arrival) -> Response {
   upload = Upload { kind, name, uploader: member.name, fingerprint, file_count, line_count }
   state.uploads.insert(id, upload)
   state.profiles.insert(id, arrival.profile)
-  for (other, change) in arrival.changes { state.changes.put((id, other), change) }
+  for (other, change) in arrival.changes {
+    if state.uploads.has(other) { state.changes.put((id, other), change) }
+  }
 
   entries =
     files.map(file => Entry { path: file.path, size: file.contents.size, sha256: file.sha256 })
@@ -135,6 +138,15 @@ fn save(edit state: State, tx: Tx, arrival: Arrival) -> Response {
   }
 
   Created(view(id, upload)).respond()
+}
+
+// This is also how executors undo a false release, which would hide unreleased work.
+fn remove(caller: Staff<Text>, request: Request, id: Str) -> Response {
+  database.write(request, caller, (state, _) => {
+    if not state.uploads.has(id) { fail error.not_found() }
+    state.remove_upload(id)
+    http.empty(204)
+  })
 }
 
 data Uploads is Json { uploads: List<UploadView> }
