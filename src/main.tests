@@ -1,6 +1,8 @@
 // These tests run the real server on a simulated network, disk and clock.
 import json
 import tasks
+import server/access_test { Customer }
+import server/request_search
 import server/scenarios { Reply, TestClient, anonymous, as_user, day, kill, start, wait }
 import server/two_worlds
 import ./packing { archive, entry, packed }
@@ -432,4 +434,33 @@ test "removing a folder withdraws its files, even as they're cleared and downloa
     expect val.get("/cleared/{id}").status() == 404
     expect links(lead.get("/tree")) == ["1.0 < nothing"]
   })
+}
+
+// Everyone works on the same estate, so a "customer" is just an executor and a volunteer.
+fn set_up_team(name: Str) -> Customer {
+  executor = joined(log_in("lead"), "{name}-executor", "executor")
+  volunteer = joined(executor, "{name}-volunteer", "volunteer")
+  _ = upload(volunteer, "release", "{name}-release", [("kite.c", "old {name}")])
+  folder = upload(executor, "folder", "{name}-folder", [("kite.c", "new {name}")]).text_at("id")
+  _ = clear(executor, folder, ["kite.c"])
+  _ = executor.get("/uploads/{folder}/file?path=kite.c")
+  _ = executor.get("/uploads/{folder}/unreleased?path=kite.c")
+  Customer {
+    people: [executor, volunteer],
+    refused: [
+      (volunteer, "/* except /releases /cleared/* /join /login /logout /healthz"),
+      (volunteer, "POST PUT PATCH DELETE /cleared/*"),
+    ],
+  }
+}
+
+// These two find each route by themselves, including any that's added later.
+test "each route refuses strangers, and volunteers unless it's meant for them" with scenarios {
+  set_time_limit(5m)
+  access_test.run(with_server, set_up_team, [:shared("/*")])
+}
+
+test "no sequence of requests breaks a rule" (seed: request_search.Seed) with scenarios {
+  set_time_limit(5m)
+  request_search.run(with_server, seed, set_up_team)
 }

@@ -1,0 +1,81 @@
+// The routes never break `State.rules`, so these tests break each one on purpose.
+
+const entry = Entry { path: "a", size: 1, sha256: "digest" }
+
+fn add_upload(edit state: State, id: Str, kind: Kind) {
+  upload = Upload {
+    kind,
+    name: "copy",
+    uploader: "ann",
+    fingerprint: id,
+    file_count: 1,
+    line_count: 1,
+  }
+
+  state.uploads.put(id, upload)
+  state.manifests.put(id, Private(estate, Manifest { entries: [entry] }))
+  state.contents.put((id, entry.sha256), Private(estate, Contents { bytes: ['1'] }))
+  state.profiles.put(id, Profile.of([]))
+}
+
+// Has the folder "attic", with a cleared file, and the release "1.0".
+fn sample_state() -> State {
+  var state = State {}
+  add_upload(edit state, "attic", :folder)
+  add_upload(edit state, "1.0", :release)
+  state.cleared.put("file", Clearance { folder: "attic", entry })
+  state
+}
+
+fn is_allowed(role: Role, make_edit: fn(edit State)) -> Bool {
+  before = sample_state()
+  var after = copy before, tx = saved_state.fake_tx("ann", Moment.epoch(), role: role.rank)
+  make_edit(edit after)
+  saved_state.run_rules(before, after, edit tx)
+  tx.broken_rule is none
+}
+
+fn is_only_for_executors(make_edit: fn(edit State)) -> Bool {
+  is_allowed(:executor, make_edit) and not is_allowed(:volunteer, make_edit)
+}
+
+test "a volunteer can add a release, and change nothing else" {
+  expect is_allowed(:volunteer, state => add_upload(edit state, "2.0", :release))
+  expect is_only_for_executors(state => add_upload(edit state, "desk", :folder))
+  expect is_only_for_executors(state => state.remove_upload("1.0"))
+  expect is_only_for_executors(state => state.inviters.put("bo", "ann"))
+  expect is_only_for_executors(state => state.cleared.put("other", Clearance {
+    folder: "attic",
+    entry,
+  }))
+
+  expect is_only_for_executors(state => state.cleared.remove("file"))
+}
+
+test "a cleared file is in a stored folder" {
+  expect not is_allowed(:lead, state => state.cleared.put("other", Clearance {
+    folder: "1.0",
+    entry,
+  }))
+
+  expect not is_allowed(:lead, state => state.uploads.remove("attic"))
+}
+
+test "an upload doesn't change while it's stored" {
+  expect not is_allowed(:lead, state => add_upload(edit state, "1.0", :folder))
+  expect not is_allowed(:lead, state => state.manifests.remove("attic"))
+  expect not is_allowed(:lead, state => state.profiles.remove("attic"))
+  expect not is_allowed(:lead, state => state.contents.remove(("attic", entry.sha256)))
+}
+
+test "a removed upload leaves no rows, and takes none of another's" {
+  var state = sample_state()
+  for pair in [("attic", "1.0"), ("1.0", "attic")] {
+    state.changes.put(pair, state.change(pair.0, pair.1))
+  }
+
+  state.remove_upload("attic")
+  expect state.uploads.all().keys() == ["1.0"]
+  expect state.manifests.size() == 1 and state.profiles.size() == 1 and state.contents.size() == 1
+  expect state.changes.size() == 0 and state.cleared.size() == 0
+}
