@@ -391,6 +391,7 @@ test "a volunteer learns nothing about an uncleared file, even from a right gues
 
     _ = clear(lead, attic.text_at("id"), ["tail.c"])
     _ = upload(val, "release", "guess", guess)
+    _ = val.delete("/people/{lead.get("/people").text_at("people.0.id")}")
     secret_id = snapshot.version_id("will.txt", snapshot.unpack(packed(guess)).files[1].sha256)
     worlds.also_get(["/cleared/{secret_id}", "/cleared?limit=1"])
   })
@@ -463,4 +464,30 @@ test "each route refuses strangers, and volunteers unless it's meant for them" w
 test "no sequence of requests breaks a rule" (seed: request_search.Seed) with scenarios {
   set_time_limit(5m)
   request_search.run(with_server, seed, set_up_team)
+}
+
+test "the tree is drawn as text, with unreleased work marked" with scenarios {
+  with_server(() => {
+    lead = log_in("lead")
+    expect lead.get("/tree/drawing").body == "Nothing has been uploaded.\n"
+    for at in 0..history.size { _ = upload_history(lead, at) }
+    expected = """
+      release 1.0
+      ├── release 2.0 = folder desk  (1 file, lines +2 -0)
+      │   ├── folder attic = folder backup  (1 file, lines +1 -0)  * unreleased: 1 file, 1 line
+      │   └── folder longest  (1 file, lines +2 -0)  * unreleased: 1 file, 2 lines
+      ├── folder fork  (1 file, lines +1 -0)  * unreleased: 1 file, 1 line
+      └── folder scrap  (1 file, lines +0 -1)  * unreleased: 1 file, 0 lines
+      """
+
+    expect lead.get("/tree/drawing").body == "{expected}\n"
+  })
+}
+
+test "a release's name can't send commands to a terminal" with scenarios {
+  with_server(() => {
+    lead = log_in("lead")
+    _ = upload(lead, "release", "%1B%5B2J%0A", [("a", "1")])
+    expect lead.get("/tree/drawing").body == `release \u{1b}[2J\u{a}` + "\n"
+  })
 }

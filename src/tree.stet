@@ -1,7 +1,8 @@
-// The route that shows executors the family tree.
+// The routes that show executors the family tree.
 import error
 import json { Json }
-import server/http { Request, Staff }
+import system
+import server/http { Request, Response, Staff }
 import server/verbs { Verbs }
 import ./family { Branch }
 import ./profile { Change }
@@ -12,7 +13,10 @@ import ./uploads { UploadView }
 // Volunteers mustn't see the tree. By uploading a guess as a release, one could tell from the
 // distances whether an uncleared file has that name or line.
 pub fn add_routes(edit router: http.Router<Text>) {
-  router.with(uploads.heavy, group => group.read("GET /tree", show))
+  router.with(uploads.heavy, group => {
+    group.read("GET /tree", show)
+    group.read("GET /tree/drawing", draw)
+  })
 }
 
 // `root` is the id of an upload.
@@ -34,15 +38,17 @@ TreeView is Json
 PlaceView is Json { writes_null = true }
 
 fn show(_: Staff<Text>, request: Request, rooting: Rooting) -> TreeView {
-  database.read(request, state => {
-    (branches, released) = (arrange(state, rooting), state.released())
-    TreeView {
-      total_change: branches.filter_map(branch => branch.descent?.change.total()).sum(),
-      places: branches.map(branch => {
-        view(branch, branches, released.tally(state.profile(branch.place.sample_id())))
-      }),
-    }
-  })
+  database.read(request, state => tree_view(state, rooting))
+}
+
+fn tree_view(state: State, rooting: Rooting) -> TreeView {
+  (branches, released) = (arrange(state, rooting), state.released())
+  TreeView {
+    total_change: branches.filter_map(branch => branch.descent?.change.total()).sum(),
+    places: branches.map(branch => {
+      view(branch, branches, released.tally(state.profile(branch.place.sample_id())))
+    }),
+  }
 }
 
 fn arrange(state: State, rooting: Rooting) -> List<Branch> {
@@ -67,4 +73,48 @@ fn view(branch: Branch, branches: [Branch], unreleased: Tally) -> PlaceView {
     parent: branch.descent.map(descent => branches[descent.parent].place.fingerprint),
     change: branch.descent?.change,
   }
+}
+
+fn draw(_: Staff<Text>, request: Request, rooting: Rooting) -> Response {
+  drawing = database.read(request, state => {
+    places = tree_view(state, rooting).places
+    root = places.first() else return "Nothing has been uploaded.\n"
+    "{caption(root)}\n{draw_descendants(places, root, "")}"
+  })
+
+  http.text(200, drawing)
+}
+
+fn draw_descendants(places: [PlaceView], parent: PlaceView, indent: Str) -> Text {
+  children = places
+    .filter(place => place.parent == parent.fingerprint)
+    .sorted_by(place => place.uploads[0].name[..])
+  var drawing = ""
+  for at, child in children {
+    (fork, trunk) = if at == children.size - 1 { ("└── ", "    ") } else { ("├── ", "│   ") }
+    drawing.add("{indent}{fork}{caption(child)}\n")
+    drawing.add(draw_descendants(places, child, "{indent}{trunk}"))
+  }
+
+  drawing
+}
+
+fn caption(place: PlaceView) -> Text {
+  // Volunteers name releases, and this goes to an executor's terminal.
+  names =
+    place.uploads.map(upload => "{upload.kind} {error.printable(upload.name, system.no_limit)}")
+  var text = names.join(" = ")
+  if place.change is some(change) {
+    files = change.files_added + change.files_removed + change.files_edited
+    text.add(
+      "  ({files.with_noun("file", "files")}, lines +{change.lines_added} -{change.lines_removed})"
+    )
+  }
+
+  if place.unreleased_files > 0 {
+    files = place.unreleased_files.with_noun("file", "files")
+    text.add("  * unreleased: {files}, {place.unreleased_lines.with_noun("line", "lines")}")
+  }
+
+  text
 }
