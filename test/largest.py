@@ -1,5 +1,5 @@
 #!/usr/bin/env python3
-"""Sends the largest uploads that the limits allow through the built server."""
+"""Sends the largest and the most uploads that the limits allow through the built server."""
 import io
 import json
 import os
@@ -11,6 +11,8 @@ import urllib.request
 
 MAX_BYTES = 64 << 20
 MAX_FILES = 20_000
+MAX_LINES = 4_000_000
+MAX_UPLOADS_OF_A_KIND = 200
 PASSWORD = "a long password"
 
 
@@ -32,7 +34,9 @@ def call(method, path, body=None, status=200):
     except urllib.error.HTTPError as refusal:
         reply = refusal
     answer = reply.read()
-    print(f"{time.monotonic() - began:5.2f} s  {method} {path[:80]}")
+    seconds = time.monotonic() - began
+    if seconds > 0.1:
+        print(f"{seconds:5.2f} s  {method} {path}")
     assert reply.status == status, (reply.status, answer[:300])
     return json.loads(answer) if "json" in reply.headers.get("Content-Type", "") else answer
 
@@ -60,9 +64,10 @@ server = start()
 try:
     token = call("POST", "/login", {"name": "lead", "password": PASSWORD})["token"]
     disk_image = bytes(range(256)) * ((MAX_BYTES - 20_480) // 256)
-    upload("release", "kite-1.0", project(1))
+    release = upload("release", "kite-1.0", project(1))["id"]
     many = upload("folder", "many", project(2))["id"]
     large = upload("folder", "large", {"disk.img": disk_image})["id"]
+    long = upload("folder", "long", {"log": b"x\n" * MAX_LINES})["id"]
     too_many = {str(number): b"" for number in range(MAX_FILES + 1)}
     assert "too_many_files" in str(upload("folder", "over", too_many, status=413))
 
@@ -72,6 +77,31 @@ try:
     assert len(call("GET", f"/uploads/{many}/files")["files"]) == MAX_FILES
     assert call("GET", f"/uploads/{many}/file?path=src/19999.c") == source_file(19_999, 2)
     assert call("GET", f"/uploads/{large}/file?path=disk.img") == disk_image
+
+    page = call("GET", f"/unreleased?folder={many}&limit=10000")
+    assert [file["unreleased_lines"] for file in page["files"]] == [1] * 10_000
+    last_lines = call("GET", f"/uploads/{long}/unreleased?path=log&from={MAX_LINES}")["lines"]
+    assert last_lines == [{"number": MAX_LINES, "text": "x"}]
+    paths = [file["path"] for file in page["files"][:4_000]]
+    call("POST", "/cleared", {"folder": many, "paths": paths})
+    assert len(call("GET", "/cleared?limit=10000")["files"]) == 4_000
+    image = call("POST", "/cleared", {"folder": large, "paths": ["disk.img"]})["files"][0]
+    assert call("GET", f"/cleared/{image['id']}") == disk_image
+
+    place = next(place for place in call("GET", "/tree")["places"] if place["uploads"][0]["id"] == many)
+    assert place["change"]["lines_added"] == place["unreleased_lines"] == MAX_FILES
+    for folder in (many, large, long):
+        call("DELETE", f"/uploads/{folder}", status=204)
+    call("DELETE", f"/uploads/{release}", status=204)
+    assert call("GET", "/cleared")["files"] == []
+
+    # As many uploads as are allowed, each with one line more than the last.
+    for size in range(2 * MAX_UPLOADS_OF_A_KIND):
+        text = b"".join(b"%d\n" % line for line in range(size))
+        upload("folder" if size % 2 else "release", f"v{size}", {"kite.c": text})
+    assert "too_many_uploads" in str(upload("release", "over", {"kite.c": b""}, status=409))
+    assert call("GET", "/tree")["total_change"] == 2 * (2 * MAX_UPLOADS_OF_A_KIND - 1)
+    assert call("GET", "/tree/drawing").count(b"\n") == 2 * MAX_UPLOADS_OF_A_KIND
 
     server.terminate()
     assert server.wait(30) == 0, "the server didn't stop cleanly"
