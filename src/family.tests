@@ -12,6 +12,7 @@ fn sketched(id: Int, sketch: Sketch) -> (Text, Upload) {
     fingerprint: "{files}",
     file_count: files.count_ones(),
     line_count: 0,
+    binary_line_count: 0,
   }
 
   ("{files} {id}", upload)

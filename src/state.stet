@@ -19,6 +19,9 @@ pub const estate = "estate"
 
 pub const max_uploads_of_a_kind = 200
 
+// Reports hold the releases' lines in memory, and volunteers mustn't be able to make them fail.
+pub const max_release_lines = 32_000_000
+
 pub type Kind = folder | release
 pub type UploadName = Text where 1 <= it.char_count() <= 200, "must have 1 to 200 characters"
 
@@ -29,6 +32,7 @@ pub data Upload {
   fingerprint: Digest,
   file_count: Size,
   line_count: Size,  // in its text files
+  binary_line_count: Size,
 }
 
 pub data Entry { path: Text, size: Size, sha256: Digest }

@@ -10,6 +10,7 @@ fn add_upload(edit state: State, id: Str, kind: Kind) {
     fingerprint: id,
     file_count: 1,
     line_count: 1,
+    binary_line_count: 0,
   }
 
   state.uploads.put(id, upload)

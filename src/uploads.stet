@@ -10,8 +10,8 @@ import ./access
 import ./profile { Change, Profile }
 import ./snapshot { Digest, Snapshot, max_bytes, max_files, max_lines, max_path_bytes }
 import ./state {
-  database, estate, max_uploads_of_a_kind, Contents, Entry, Kind, Manifest, State, Upload,
-  UploadName,
+  database, estate, max_release_lines, max_uploads_of_a_kind, Contents, Entry, Kind, Manifest,
+  State, Upload, UploadName,
 }
 import ./tar
 
@@ -113,17 +113,19 @@ fn refusal_error(why: snapshot.Refusal) -> error.Error {
 
 fn save(edit state: State, tx: Tx, arrival: Arrival) -> Response {
   Arrival { id, kind, name, fingerprint, .. } = arrival
-  if state.uploads_of(kind).size >= max_uploads_of_a_kind {
-    fail error.conflict(
-      "there are {max_uploads_of_a_kind} {kind}s already",
-      code: "too_many_uploads",
-    )
-  }
-
   member = tx.members.get(tx.user_id) else panic("a signed-in caller isn't a member")
   files = arrival.snapshot.files
-  (file_count, line_count) = (files.size, arrival.profile.text_lines.size)
-  upload = Upload { kind, name, uploader: member.name, fingerprint, file_count, line_count }
+  upload = Upload {
+    kind,
+    name,
+    uploader: member.name,
+    fingerprint,
+    file_count: files.size,
+    line_count: arrival.profile.text_lines.size,
+    binary_line_count: arrival.profile.binary_lines.size,
+  }
+
+  check_quotas(state, upload)
   state.uploads.insert(id, upload)
   state.profiles.insert(id, arrival.profile)
   for (other, change) in arrival.changes {
@@ -138,6 +140,25 @@ fn save(edit state: State, tx: Tx, arrival: Arrival) -> Response {
   }
 
   Created(view(id, upload)).respond()
+}
+
+// Each kind has its own quotas, so that a refusal tells a volunteer nothing about the folders.
+fn check_quotas(state: State, new: Upload) {
+  same_kind = state.uploads_of(new.kind).map(upload => upload.1) + [new]
+  if same_kind.size > max_uploads_of_a_kind {
+    fail error.conflict(
+      "there are {max_uploads_of_a_kind} {new.kind}s already",
+      code: "too_many_uploads",
+    )
+  }
+
+  line_count = same_kind.sum(upload => upload.line_count + upload.binary_line_count)
+  if new.kind is :release and line_count > max_release_lines {
+    fail error.conflict(
+      "the releases would have over {max_release_lines} lines",
+      code: "releases_full",
+    )
+  }
 }
 
 // This is also how executors undo a false release, which would hide unreleased work.

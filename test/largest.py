@@ -12,6 +12,7 @@ import urllib.request
 MAX_BYTES = 64 << 20
 MAX_FILES = 20_000
 MAX_LINES = 4_000_000
+MAX_RELEASE_LINES = 32_000_000
 MAX_UPLOADS_OF_A_KIND = 200
 PASSWORD = "a long password"
 
@@ -94,6 +95,17 @@ try:
         call("DELETE", f"/uploads/{folder}", status=204)
     call("DELETE", f"/uploads/{release}", status=204)
     assert call("GET", "/cleared")["files"] == []
+
+    # As many lines as the releases may have, all different, still leave room for a report.
+    lines = b"".join(b"@%d\n" % line for line in range(MAX_LINES))
+    releases = [
+        upload("release", f"full{number}", {"log": lines.replace(b"@", b"%d " % number)})["id"]
+        for number in range(MAX_RELEASE_LINES // MAX_LINES)
+    ]
+    assert "releases_full" in str(upload("release", "over", {"logo": b"\0"}, status=409))
+    assert len(call("GET", "/tree")["places"]) == len(releases)
+    for release in releases:
+        call("DELETE", f"/uploads/{release}", status=204)
 
     # As many uploads as are allowed, each with one line more than the last.
     for size in range(2 * MAX_UPLOADS_OF_A_KIND):
