@@ -17,3 +17,29 @@
 4. Identical folders occupy one place in the tree, and the upload order makes no difference to it.
 5. The tree links every copy, and no other tree has less total change.
 6. An accepted upload is kept whole and unchanged until an executor removes it.
+
+## Other rules
+- Two uploads are identical if they have the same paths with the same bytes. Dates, modes, empty
+  folders and the name of the project's own folder don't count. A release can share a folder's place.
+- The project's folder is the outermost one that the archive lists around all of its files, or else
+  the one that every path starts with.
+- Every file in an archive counts, including build output and version control's own files. A symbolic
+  link is a file that holds its target. Devices and pipes are left out.
+- An archive is refused whole if it's damaged or cut short, or has no files, a sparse file, two
+  different files at one path, or a path that has `..` or is over 4,096 bytes.
+- A name or a line that isn't UTF-8 is shown as Latin-1. Downloads are the exact bytes.
+- The change between two copies is the number of files added, removed or edited, plus the number of
+  lines added or removed. Lines are counted over the whole copy, so moving one costs nothing.
+- Ties between links are settled by the copies' fingerprints.
+- Lines are the same if their bytes are, apart from their ending (LF, CR LF or CR). So indentation
+  counts. A line is released if any file of any release has it.
+- A file with a NUL byte is binary. It's compared whole, and none of its lines are reported.
+- A file is unreleased if no release has exactly its contents, under any name. It may have no
+  unreleased lines, as when lines were only deleted or their endings changed.
+- Clearing covers one path with one exact contents, and lasts even if a release later has the file.
+  It ends when it's withdrawn, or when the folder that it was last cleared from is removed.
+- A release's files can't be cleared, so volunteers see only its name and who uploaded it.
+- Any executor can act alone. Only the lead can remove an executor, and nobody can remove the lead.
+- An invitation works once, within a week. It ends if the person is invited again or its sender is
+  removed. Someone who forgets their password is removed and invited again.
+- A removed person's uploads and clearances stay.
