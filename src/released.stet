@@ -72,8 +72,4 @@ pub proof fn released_line_is_never_reported(
   claim every at in released.missing_from(file_lines) {
     file_lines[at] != lines.split(release[file].contents)[line]
   }
-
-  prove lines.hashes(release[file].contents)[line]
-    == lines.hash(lines.split(release[file].contents)[line])
-  prove Profile.of(release).has_line(lines.hash(lines.split(release[file].contents)[line]))
 }

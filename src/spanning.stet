@@ -18,7 +18,6 @@ pub fn cheapest_tree(costs: [List<Int>], root: Size) -> Tree {
   for joined in 1..costs.size {
     invariant nodes.size == costs.size and parents.size == joined and nodes[0] == root
     invariant is_permutation(nodes, range_list(0, costs.size))
-    invariant every node in nodes { 0 <= node < costs.size }
     invariant every at in 1..joined { is_cheapest_link(costs, nodes, at, parents[at]) }
 
     (parent, child) = cheapest_link(costs, nodes, joined)

@@ -81,10 +81,8 @@ proof fn range_is_cheapest(costs: [List<Int>], tree: Tree, rival: Rival, from: I
     total_splits(costs, tree.nodes, tree.parents, from + 1, cut + 1, to)
     (left, right) = (shallowest(rival.depths, from, cut), shallowest(rival.depths, cut, to))
     if rival.depths[right] < rival.depths[left] {
-      prove shallowest(rival.depths, from, to) == right
       rival_crosses_fence(costs, tree, rival, from, cut, cut_cost(costs, tree, cut))
     } else {
-      prove shallowest(rival.depths, from, to) == left
       rival_crosses_fence(costs, tree, rival, cut, to, cut_cost(costs, tree, cut))
     }
   }
