@@ -85,6 +85,7 @@ fn draw(_: Staff<Text>, request: Request, rooting: Rooting) -> Response {
   http.text(200, drawing)
 }
 
+// allow(may-not-terminate): each child comes later in `places` than its parent.
 fn draw_descendants(places: [PlaceView], parent: PlaceView, indent: Str) -> Text {
   children = places
     .filter(place => place.parent == parent.fingerprint)
