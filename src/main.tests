@@ -5,6 +5,7 @@ import server/access_test { Customer }
 import server/request_search
 import server/scenarios { Reply, TestClient, anonymous, as_user, day, kill, start, wait }
 import server/two_worlds
+import ./model { Model, ModelClearance, ModelUpload, Project }
 import ./packing { archive, entry, packed }
 
 fn with_server(scenario: fn()) {
@@ -490,4 +491,123 @@ test "a release's name can't send commands to a terminal" with scenarios {
     _ = upload(lead, "release", "%1B%5B2J%0A", [("a", "1")])
     expect lead.get("/tree/drawing").body == `release \u{1b}[2J\u{a}` + "\n"
   })
+}
+
+// A number picks one of the uploads, files or clearances that there are by then.
+type Action =
+  | add_folder(Project)
+  | add_release(Project)
+  | remove(upload: u8)
+  | clear(upload: u8, file: u8)
+  | withdraw(clearance: u8)
+  | crash
+
+type Actions = List<Action> where it.size <= 10
+
+test "the server agrees with a plain model" (first: [Project; 3], actions: Actions) with scenarios {
+  set_time_limit(5m)
+  opening: List<Action> = [:add_folder(first[0]), :add_release(first[1]), :add_folder(first[2])]
+  with_server(() => {
+    lead = log_in("lead")
+    val = joined(lead, "val", "volunteer")
+    var plain = Model {}
+    for action in opening + actions {
+      act(edit plain, action, lead, val)
+      expect_same_tree(plain, lead)
+      expect unreleased_files(lead, "limit=2").sorted() == plain.unreleased_files().sorted()
+      expect_same_cleared(plain, val)
+    }
+
+    for stored in plain.uploads { expect_same_files(plain, stored, lead) }
+  })
+}
+
+fn act(edit plain: Model, action: Action, lead: TestClient, val: TestClient) {
+  match action {
+    :add_folder(project) | :add_release(project) => {
+      is_release = action is :add_release(_)
+      (client, kind) = if is_release { (val, "release") } else { (lead, "folder") }
+      files = project.files()
+      reply = upload(client, kind, "copy", files.map(file => (file.path[..], file.body.text)))
+      plain.uploads.push(ModelUpload { id: reply.text_at("id"), is_release, project })
+    }
+    :remove(at) => if pick(plain.uploads, at) is some(stored) {
+      expect lead.delete("/uploads/{stored.id}").status() == 204
+      plain.remove(stored.id)
+    }
+    :clear(at, file_at) => if pick(plain.uploads, at) is some(stored) {
+      file = pick(stored.project.files(), file_at) else panic("a project has no files")
+      reply = clear(lead, stored.id, [file.path])
+      expect reply.status() == if stored.is_release { 404 } else { 200 }
+      if stored.is_release { return }
+      plain.clear(ModelClearance { id: reply.text_at("files.0.id"), folder: stored.id, file })
+    }
+    :withdraw(at) => if pick(plain.cleared, at) is some(clearance) {
+      expect lead.delete("/cleared/{clearance.id}").status() == 204
+      expect val.get("/cleared/{clearance.id}").status() == 404
+      plain.cleared.retain(other => other != clearance)
+    }
+    :crash => {
+      kill()
+      start([])
+    }
+  }
+}
+
+fn pick<T: Copy + Owned>(items: [T], at: u8) -> T? {
+  if items.is_empty() { none } else { items[at % items.size] }
+}
+
+fn expect_same_tree(plain: Model, lead: TestClient) {
+  tree = json.parse(lead.get("/tree").body)
+  var project_at = Map<Text, Project>(), total = 0
+  for place in tree.at("places").items() {
+    ids = place.at("uploads").items().map(item => item.at("id").text())
+    project = plain.uploads.first_where(stored => stored.id == ids[0])?.project
+      else panic("the tree has an upload that was removed")
+    identical_ones = plain.uploads.filter(stored => stored.project == project)
+    expect ids.sorted() == identical_ones.map(stored => stored.id).sorted()
+
+    files = project.files()
+    expect place.at("files").int() == files.size
+    expect place.at("lines").int() == files.sum(file => file.text_lines().size)
+    expect place.at("unreleased_files").int() == files.count(file => not plain.is_released(file))
+    expect place.at("unreleased_lines").int()
+      == files.sum(file => plain.unreleased_lines(file).size)
+
+    expect (place.at("parent").opt_text() is none) == project_at.is_empty()
+    if place.at("parent").opt_text() is some(parent) {
+      total += model.distance(project_at[parent], project)
+      growth =
+        place.at("change").at("lines_added").int() - place.at("change").at("lines_removed").int()
+      expect growth
+        == place.at("lines").int() - project_at[parent].files().sum(file => file.text_lines().size)
+    }
+
+    project_at[place.at("fingerprint").text()] = project
+  }
+
+  expect project_at.size == plain.projects().size
+  expect total == plain.least_total_change() and tree.at("total_change").int() == total
+}
+
+fn expect_same_cleared(plain: Model, val: TestClient) {
+  page = json.parse(val.get("/cleared").body)
+  listed = page.at("files").items().map(file => (file.at("id").text(), file.at("path").text()))
+  expect listed.sorted() == plain.cleared.map(it => (it.id, it.file.path)).sorted()
+  for clearance in plain.cleared {
+    expect val.get("/cleared/{clearance.id}").body == clearance.file.body.text
+  }
+}
+
+fn expect_same_files(plain: Model, stored: ModelUpload, lead: TestClient) {
+  files = stored.project.files()
+  expect lead.get("/uploads/{stored.id}/files").int_at("files.size") == files.size
+  for file in files {
+    expect lead.get("/uploads/{stored.id}/file?path={file.path}").body == file.body.text
+    page = json.parse(lead.get("/uploads/{stored.id}/unreleased?path={file.path}").body)
+    shown =
+      page.at("lines").items().map(line => "{line.at("number").int()}: {line.at("text").text()}")
+    expect shown == plain.unreleased_lines(file)
+  }
 }

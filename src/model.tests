@@ -1,0 +1,97 @@
+// A slow, plain model of the service, written from SPEC.md and NOTES.md. It shares no code with the
+// server, and uses no hashes. main.tests compares the two.
+
+// With so few contents and paths, copies often share a line, a file or everything.
+pub table Body | text: Str  | is_binary: Bool | lines: List<Text> {
+  empty        | ""         | false           | []
+  short        | "x\n"      | false           | ["x"]
+  windows      | "x\r\ny"   | false           | ["x", "y"]
+  repeating    | "z\ry\nz"  | false           | ["z", "y", "z"]
+  picture      | "\u{0}\nz" | true            | ["\u{0}", "z"]
+}
+
+pub data Project { readme: Body, source: Body? }
+pub data ModelFile { path: Text, body: Body }
+
+pub fn Project.files(self) -> List<ModelFile> {
+  var files: List<ModelFile> = [ModelFile { path: "README", body: @readme }]
+  if @source is some(body) { files.push(ModelFile { path: "src/a.c", body }) }
+  files
+}
+
+pub fn ModelFile.text_lines(self) -> List<Text> {
+  if @body.is_binary { [] } else { @body.lines }
+}
+
+// The files that differ, plus the lines that differ.
+pub fn distance(a: Project, b: Project) -> Int {
+  files = [a.readme != b.readme, a.source != b.source].count(differs => differs)
+  files + ["x", "y", "z"].sum(line => (a.count(line) - b.count(line)).abs())
+}
+
+fn Project.count(self, line: Str) -> Int {
+  @files().flat_map(file => file.text_lines()).count(other => other == line)
+}
+
+pub data ModelUpload { id: Text, is_release: Bool, project: Project }
+pub data ModelClearance { id: Text, folder: Text, file: ModelFile }
+pub data Model { uploads: List<ModelUpload> = [], cleared: List<ModelClearance> = [] }
+
+pub fn Model.remove(edit self, id: Str) {
+  @uploads.retain(upload => upload.id != id)
+  @cleared.retain(clearance => clearance.folder != id)
+}
+
+pub fn Model.clear(edit self, clearance: ModelClearance) {
+  @cleared.retain(other => other.file != clearance.file)
+  @cleared.push(clearance)
+}
+
+fn Model.files(self, is_release: Bool) -> List<ModelFile> {
+  @uploads
+    .filter(upload => upload.is_release == is_release)
+    .flat_map(upload => upload.project.files())
+}
+
+pub fn Model.is_released(self, file: ModelFile) -> Bool {
+  @files(is_release: true).any(other => other.body == file.body)
+}
+
+// Each is "number: text".
+pub fn Model.unreleased_lines(self, file: ModelFile) -> List<Text> {
+  released = @files(is_release: true).flat_map(other => other.body.lines)
+  var found = List<Text>()
+  for at, line in file.text_lines() {
+    if not released.has(line) { found.push("{at + 1}: {line}") }
+  }
+
+  found
+}
+
+// Each is "path: unreleased lines in so many folders".
+pub fn Model.unreleased_files(self) -> List<Text> {
+  all = @files(is_release: false)
+  Set.of(all).keys().filter(file => not @is_released(file)).map(file => {
+    "{file.path}: {@unreleased_lines(file).size} in {all.count(other => other == file)}"
+  })
+}
+
+pub fn Model.projects(self) -> List<Project> {
+  Set.of(@uploads.map(upload => upload.project)).keys()
+}
+
+// Joins the nearest two groups until there's only one.
+pub fn Model.least_total_change(self) -> Int {
+  var groups = Map.of(@projects(), project => (project, project)), total = 0
+  pairs = @projects().flat_map(a => @projects().map(b => (a, b)))
+  for (a, b) in pairs.sorted_by(((a, b)) => distance(a, b)) {
+    (kept, merged) = (copy groups[a], copy groups[b])
+    if kept == merged { continue }
+    total += distance(a, b)
+    for project in @projects() {
+      if groups[project] == merged { groups[project] = kept }
+    }
+  }
+
+  total
+}
