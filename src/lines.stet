@@ -5,10 +5,43 @@ import xxh
 // released, but a released line is never taken for unreleased.
 pub type Hash = u64
 
-// A line ends with LF, with CR LF as on Windows, or with CR as on old Macs.
+// A line ends with LF, with CR LF as on Windows, or with CR as on old Macs. The last needs no
+// ending.
+spec fn lines_from(contents: [u8], start: Int) -> List<[u8]> {
+  decreases contents.size - start
+
+  if not (0 <= start < contents.size) { return [] }
+  end = line_end(contents, start)
+  ending_size = if appears_at(contents, "\r\n", end) { 2 } else { 1 }
+  [contents[start..end]] + lines_from(contents, end + ending_size)
+}
+
+spec fn line_end(contents: [u8], at: Int) -> Int {
+  require 0 <= at <= contents.size
+  decreases contents.size - at
+  claim at <= result <= contents.size
+
+  if contents.get(at) is none | some('\n' | '\r') { at } else { line_end(contents, at + 1) }
+}
+
 pub fn split(contents: [u8]) -> List<[u8]> {
+  claim result == lines_from(contents, 0)
+
+  // No text is passed over, and no ending is taken for text.
+  claim result.flat_map(line => line) == contents.filter(byte => byte is not '\n' | '\r')
+
   var found = List<[u8]>(), start = 0
   for at, byte in contents {
+    invariant 0 <= start <= at and line_end(contents, start) == line_end(contents, at)
+
+    spec is_inside_ending = at > 0 and appears_at(contents, "\r\n", at - 1)
+
+    invariant if is_inside_ending { start == at }
+    invariant found + lines_from(contents, if is_inside_ending { at + 1 } else { start })
+      == lines_from(contents, 0)
+    invariant found.flat_map(line => line) + contents[start..at]
+      == contents[..at].filter(byte => byte is not '\n' | '\r')
+
     if byte is not '\n' | '\r' { continue }
     if not ends_crlf(contents, at) { found.push(contents[start..at]) }
     start = at + 1
