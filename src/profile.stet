@@ -23,12 +23,18 @@ pub spec fn Profile.has_line(self, hash: lines.Hash) -> Bool {
 }
 
 pub fn Profile.of(files: [File]) -> Profile {
+  claim result.is_well_formed()
   claim every hash: lines.Hash {
     result.has_line(hash) == files.any(file => lines.hashes(file.contents).has(hash))
   }
 
   var text_lines = List<lines.Hash>(), binary_lines = List<lines.Hash>()
-  for file in files {
+  for done, file in files {
+    invariant every hash: lines.Hash {
+      (text_lines.has(hash) or binary_lines.has(hash))
+        == any at in 0..done { lines.hashes(files[at].contents).has(hash) }
+    }
+
     edit found = if lines.is_binary(file.contents) { binary_lines } else { text_lines }
     found.append(lines.hashes(file.contents))
   }
@@ -54,7 +60,42 @@ pub data Change is Json {
   lines_removed: Size,
 }
 
+pub spec fn Profile.is_well_formed(self) -> Bool {
+  @versions.size == @paths.size
+    and is_ascending(@paths)
+    and is_ascending(@versions)
+    and is_ascending(@text_lines)
+}
+
+spec fn is_ascending(hashes: [u64]) -> Bool {
+  every i in 0..hashes.size, j in i..hashes.size { hashes[i] <= hashes[j] }
+}
+
+// How many items of `a` are left once each item of `b` has taken an equal one away.
+spec fn surplus(a: [u64], b: [u64]) -> Int {
+  decreases a.size
+  claim 0 <= result <= a.size
+  claim if b.size == 0 { result == a.size }
+
+  first = a.first() else return 0
+  if b.find(first) is some(at) { surplus(a[1..], b.without(at)) } else { 1 + surplus(a[1..], b) }
+}
+
+// Whether this counts just the paths and the lines that one side has and the other lacks. A file is
+// edited if its version is gone and its path isn't.
+pub spec fn Change.leads(self, before: Profile, after: Profile) -> Bool {
+  @files_added == surplus(after.paths, before.paths)
+    and @files_removed == surplus(before.paths, after.paths)
+    and @files_edited == surplus(before.versions, after.versions) - @files_removed
+    and @lines_added == surplus(after.text_lines, before.text_lines)
+    and @lines_removed == surplus(before.text_lines, after.text_lines)
+}
+
 pub fn change(before: Profile, after: Profile) -> Change {
+  claim if before.is_well_formed() and after.is_well_formed() {
+    result.leads(before, after) and result.reversed().leads(after, before)
+  }
+
   same_paths = shared_count(before.paths, after.paths)
   same_lines = shared_count(before.text_lines, after.text_lines)
   Change {
@@ -85,8 +126,19 @@ pub fn Change.reversed(self) -> Change {
 
 // How many items of one sorted list can be paired with an equal item of the other.
 fn shared_count(a: [u64], b: [u64]) -> Size {
+  claim if is_ascending(a) and is_ascending(b) {
+    result == a.size - surplus(a, b) and result == b.size - surplus(b, a)
+  }
+
   var i = 0, j = 0, shared = 0
   while i < a.size and j < b.size {
+    invariant if is_ascending(a) and is_ascending(b) {
+      surplus(a, b) == i - shared + surplus(a[i..], b[j..])
+        and surplus(b, a) == j - shared + surplus(b[j..], a[i..])
+    }
+
+    proof lesser_is_surplus(a[i..], b[j..])
+    proof lesser_is_surplus(b[j..], a[i..])
     (left, right) = (a[i], b[j])
     if left <= right { i += 1 }
     if right <= left { j += 1 }
@@ -94,4 +146,31 @@ fn shared_count(a: [u64], b: [u64]) -> Size {
   }
 
   shared
+}
+
+proof fn lesser_is_surplus(a: [u64], b: [u64]) {
+  require a.size > 0 and b.size > 0
+  claim if is_ascending(b) and a[0] < b[0] {
+    surplus(a, b) == 1 + surplus(a[1..], b) and surplus(b, a) == surplus(b, a[1..])
+  }
+
+  claim if a[0] == b[0] { surplus(a, b) == surplus(a[1..], b[1..]) }
+
+  if not b.has(a[0]) { unwanted_is_ignored(b, a[0], a[1..]) }
+}
+
+proof fn unwanted_is_ignored(a: [u64], unwanted: u64, b: [u64]) {
+  require not a.has(unwanted)
+  decreases a.size
+  claim surplus(a, [unwanted] + b) == surplus(a, b)
+
+  if a.first() is some(first) {
+    if b.find(first) is some(at) {
+      prove ([unwanted] + b).find(first) == at + 1
+      prove ([unwanted] + b).without(at + 1) == [unwanted] + b.without(at)
+      unwanted_is_ignored(a[1..], unwanted, b.without(at))
+    } else {
+      unwanted_is_ignored(a[1..], unwanted, b)
+    }
+  }
 }
