@@ -16,6 +16,10 @@ pub type Digest = Text
 pub data File { path: Text, sha256: Digest, contents: List<u8> }
 
 pub type Snapshot { pub readonly files: List<File> }
+  claim every file in @files { file.sha256 == digest(file.contents) }
+
+  // No path has two files, and the order in which they were packed is gone.
+  claim every i in 0..@files.size, j in i + 1..@files.size { @files[i].path < @files[j].path }
 
 pub type Refusal =
   | no_files
@@ -53,11 +57,27 @@ pub fn unpack(archive: [u8]) -> Snapshot {
   if all_contents.sum(contents => contents.size) > max_bytes { fail Refusal.too_large }
   if all_contents.sum(contents => lines.count(contents)) > max_lines { fail Refusal.too_many_lines }
 
-  top = top_prefix(contents_at.keys(), folders)
-  var files = contents_at.map((path, contents) => {
+  snapshot_of(contents_at, folders)
+}
+
+fn snapshot_of(contents_at: Map<Text, [u8]>, folders: [Text]) -> Snapshot {
+  require not contents_at.is_empty()
+
+  // No file is left out, and each has the bytes that it came with.
+  claim result.files.size == contents_at.size
+  claim every path, contents in contents_at {
+    any file in result.files { path.ends_with(file.path) and file.contents == contents }
+  }
+
+  paths = contents_at.keys()
+  top = top_prefix(paths, folders)
+  var files = paths.map(path => {
+    contents = contents_at[path]
     File { path: path[top.size..], sha256: digest(contents), contents }
   })
 
+  prove every i in 0..files.size { paths[i].bytes == top.bytes + files[i].path.bytes }
+  prove every i in 0..files.size, j in i + 1..files.size { files[i].path != files[j].path }
   files.sort_by(file => file.path[..])
   Snapshot { files }
 }
@@ -70,7 +90,7 @@ pub fn Snapshot.fingerprint(self) -> Digest {
 // Names one version of one file, in whichever uploads have it.
 pub fn version_id(path: Str, contents: Digest) -> Digest { digest("{contents} {path}") }
 
-fn digest(bytes: [u8]) -> Digest { codec.hex(sha256.sha256(bytes)) }
+pub fn digest(bytes: [u8]) -> Digest { codec.hex(sha256.sha256(bytes)) }
 
 fn clean_path(name: [u8]) -> Text {
   if name.size > max_path_bytes or name.has(0) { fail Refusal.bad_path }
@@ -91,10 +111,13 @@ pub fn decode(bytes: [u8]) -> Text {
 // lists around all of its files, or else the one that all of their paths start with, if any.
 fn top_prefix(paths: [Text], folders: [Text]) -> Text {
   require not paths.is_empty()
+  claim every path in paths { path.starts_with(result) }
 
   if folders.any(folder => folder.is_empty()) { return "" }
   var start = paths[0][..]
-  for path in paths {
+  for done, path in paths {
+    invariant every at in 0..done { paths[at].starts_with(start) }
+
     start = start.first_bytes(start.bytes.common_prefix(path.bytes).size)
   }
 
