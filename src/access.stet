@@ -1,8 +1,6 @@
-// The only ways to the names and contents of stored files. main.stet's claim keeps it so.
-import error
-import server/http
-import server/private_rows { Reader }
-import ./state { estate, Clearance, Entry, Role, State }
+// The only ways to read what's stored about uploads. All but the last two need an Executor, since
+// even a fingerprint, a count or a distance could confirm a guess at an uncleared file.
+part of state
 
 // The right to see every file.
 pub check Executor { reader: Reader }
@@ -12,6 +10,45 @@ pub fn as_executor(caller: http.Staff<Text>) -> Executor {
 
   if caller.role < Role.executor.rank { fail error.forbidden() }
   Executor { reader: private_rows.read_as(estate) }
+}
+
+pub fn Executor.uploads_of(self, state: State, kind: Kind) -> List<(Text, Upload)> {
+  state.uploads_of(kind)
+}
+
+pub fn Executor.profile(self, state: State, upload: Str) -> Profile { state.profile(upload) }
+
+pub fn Executor.change(self, state: State, from: Str, to: Str) -> Change { state.change(from, to) }
+
+// Gathers the lines of every release, and of nothing else.
+pub fn Executor.released(self, state: State) -> Released {
+  claim every id: Text, hash: lines.Hash {
+    if state.release_has(id, hash) { result.has_line(hash) }
+  }
+
+  claim every hash: lines.Hash {
+    if result.has_line(hash) {
+      any id: Text { state.release_has(id, hash) }
+    }
+  }
+
+  ids = state.uploads.all().keys()
+  var all = Released()
+  for done, id in ids {
+    invariant every hash: lines.Hash {
+      all.has_line(hash) == any at in 0..done { state.release_has(ids[at], hash) }
+    }
+
+    if state.uploads.get(id)?.kind is some(:release) { all.add(state.profile(id)) }
+  }
+
+  all
+}
+
+spec fn State.release_has(self, id: Text, hash: lines.Hash) -> Bool {
+  @uploads.row(id)?.kind is some(:release)
+    and @profiles.row(id) is some(stored)
+    and stored.has_line(hash)
 }
 
 // Returns an upload's files in the order of their paths, or fails with 404.
@@ -27,6 +64,11 @@ pub fn Executor.entry(self, state: State, upload: Str, path: Str) -> Entry {
 
 pub fn Executor.contents(self, state: State, upload: Str, entry: Entry) -> List<u8> {
   read_contents(state, @reader, upload, entry)
+}
+
+// Lists the releases, for anyone.
+pub fn State.releases(self) -> List<UploadView> {
+  @uploads_of(:release).map(((id, upload)) => upload.view(id))
 }
 
 pub data Download { path: Text, contents: List<u8> }

@@ -3,10 +3,8 @@ import error
 import json { Json }
 import server/http { Request, Response, SignedIn, Staff }
 import server/verbs { Verbs }
-import ./access
 import ./findings { PageSize }
-import ./snapshot
-import ./state { database, Clearance, Entry }
+import ./state { as_executor, cleared_file, database, Entry }
 import ./uploads
 
 pub fn add_routes(edit router: http.Router<Text>) {
@@ -27,28 +25,17 @@ fn view(id: Str, entry: Entry) -> FileView { FileView { id, path: entry.path, si
 
 data Choice is Json { folder: Text, paths: List<Text> }
 
-// Clears all of the paths, or none of them if any isn't in the folder.
 fn clear(caller: Staff<Text>, request: Request, choice: Choice) -> Response {
   database.write(request, caller, (state, _) => {
-    if state.uploads.get(choice.folder)?.kind is not some(:folder) { fail error.not_found() }
-    entries = access.as_executor(caller).entries(state, choice.folder)
-    entry_at = Map.of(entries, entry => (entry.path, entry))
-    var files = List<FileView>()
-    for at, path in choice.paths {
-      entry = entry_at.get(path) else fail error.not_found("paths[{at}] isn't in the folder")
-      id = snapshot.version_id(entry.path, entry.sha256)
-      state.cleared.put(id, Clearance { folder: choice.folder, entry })
-      files.push(view(id, entry))
-    }
-
+    chosen = as_executor(caller).clear(edit state, choice.folder, choice.paths)
+    files = chosen.map(entry => view(entry.id(), entry))
     http.json_of(200, Files { files, next: none })
   })
 }
 
 fn withdraw(caller: Staff<Text>, request: Request, id: Str) -> Response {
   database.write(request, caller, (state, _) => {
-    if not state.cleared.has(id) { fail error.not_found() }
-    state.cleared.remove(id)
+    as_executor(caller).withdraw(edit state, id)
     http.empty(204)
   })
 }
@@ -64,6 +51,6 @@ fn list(_: SignedIn<Text>, request: Request, which: WhichPage) -> Files {
 }
 
 fn download(_: SignedIn<Text>, request: Request, id: Str) -> Response {
-  file = database.read(request, state => error.found(access.cleared_file(state, id)))
+  file = database.read(request, state => error.found(cleared_file(state, id)))
   uploads.as_download(file.path, file.contents)
 }

@@ -4,11 +4,10 @@ import error
 import json { Json }
 import server/http { Request, Staff }
 import server/verbs { Verbs }
-import ./access { Executor }
 import ./lines
 import ./released { Released }
 import ./snapshot
-import ./state { database, Entry, State }
+import ./state { as_executor, database, Entry, Executor, State }
 import ./uploads
 
 pub fn add_routes(edit router: http.Router<Text>) {
@@ -37,12 +36,13 @@ FilesPage is Json { writes_null = true }
 
 fn list_files(caller: Staff<Text>, request: Request, which: WhichFiles) -> FilesPage {
   database.read(request, state => {
-    (executor, released) = (access.as_executor(caller), state.released())
+    executor = as_executor(caller)
+    released = executor.released(state)
     found = unreleased_versions(state, executor, released, which)
     files = found.first_items(which.limit).map(version => {
       entry = version.entry
       contents = executor.contents(state, version.folders[0], entry)
-      id = snapshot.version_id(entry.path, entry.sha256)
+      id = entry.id()
       FileView {
         id,
         path: entry.path,
@@ -68,7 +68,7 @@ fn unreleased_versions(
   released: Released,
   which: WhichFiles,
 ) -> List<Version> {
-  var folders = state.uploads_of(:folder).map(folder => folder.0)
+  var folders = executor.uploads_of(state, :folder).map(folder => folder.0)
   if which.folder is some(id) {
     folders = [error.found(folders.first_where(other => other == id))]
   }
@@ -105,10 +105,10 @@ LinesPage is Json { writes_null = true }
 
 fn list_lines(caller: Staff<Text>, request: Request, id: Str, which: WhichLines) -> LinesPage {
   database.read(request, state => {
-    executor = access.as_executor(caller)
+    executor = as_executor(caller)
     contents = executor.contents(state, id, executor.entry(state, id, which.path))
     file_lines = text_lines(contents)
-    numbers = state.released()
+    numbers = executor.released(state)
       .missing_from(file_lines)
       .map(at => at + 1)
       .filter(number => number >= which.from)

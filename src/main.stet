@@ -3,12 +3,12 @@
 // What must never happen, and what stops it:
 // - Someone gets in uninvited. There's no sign-up, and `State.rules` lets only executors invite.
 // - A volunteer sees an uncleared file's name or content. Those are `Private`, and the claim below
-//   lists the ways to them.
+//   lists the ways to them. What's worked out from them can only be read through access.stet.
 // - Someone other than an executor clears a file. `State.rules` refuses that.
 // - An upload is altered. It's saved in one change, and `State.rules` refuses any edit to it.
 // - Identical copies are apart in the tree, or another tree has less change. family.stet and
 //   spanning.stet claim otherwise.
-// - A released line is called unreleased. released.stet and `State.released` claim otherwise.
+// - A released line is called unreleased. released.stet and `Executor.released` claim otherwise.
 
 import cores
 import settings
@@ -20,7 +20,6 @@ import server/members
 import server/private_rows
 import server/saved_state
 import server/saved_state_disk
-import ./access
 import ./accounts
 import ./clearing
 import ./findings
@@ -30,7 +29,7 @@ import ./tree
 import ./uploads
 
 // Stored names and contents can only be read for an executor, or once they're cleared.
-claim never uses private_rows.read_as except [access.as_executor, access.cleared_file]
+claim never uses private_rows.read_as except [state.as_executor, state.cleared_file]
 
 fn add_routes(edit router: http.Router<Text>) {
   accounts.add_routes(edit router)

@@ -1,11 +1,17 @@
-// The stored data, and the rules that every change to it follows.
-import server/private_rows { Private }
+// The stored data, and the rules that every change to it follows. Only this module can reach the
+// uploads' tables. access.stet has the ways to read them, and saving.stet the ways to change them.
+part access, saving
+
+import error
+import json { Json }
+import server/http
+import server/private_rows { Private, Reader }
 import server/saved_state { Tx }
 import server/store
 import ./lines
 import ./profile { Change, Profile }
 import ./released { Released }
-import ./snapshot { Digest }
+import ./snapshot { Digest, File, Snapshot }
 
 // A higher rank includes the lower ones. The lead is the executor whom the operator names.
 pub table Role | rank: Int {
@@ -35,7 +41,16 @@ pub data Upload {
   binary_line_count: Size,
 }
 
+// Volunteers get this for releases, so it leaves out the fingerprint and all else about the files.
+pub data UploadView is Json { id: Text, kind: Kind, name: Text, uploader: Text }
+
+pub fn Upload.view(self, id: Str) -> UploadView {
+  UploadView { id, kind: @kind, name: @name, uploader: @uploader }
+}
+
 pub data Entry { path: Text, size: Size, sha256: Digest }
+
+pub fn Entry.id(self) -> Digest { snapshot.version_id(@path, @sha256) }
 
 // An upload's files, in the order of their paths.
 pub data Manifest { entries: List<Entry> }
@@ -60,16 +75,17 @@ pub type State {
 
   // These are all by the upload's id. Uploads share no rows, so that nothing about storing a
   // volunteer's release depends on whether a folder has the same files.
-  pub uploads: store.Table<Text, Upload> = store.Table(),
-  pub manifests: store.Table<Text, Private<Manifest>, store.OnDisk> = store.Table(),
-  pub contents: store.Table<(Text, Digest), Private<Contents>, store.OnDisk> = store.Table(),
-  pub profiles: store.Table<Text, Profile, store.OnDisk> = store.Table(),
+  uploads: store.Table<Text, Upload> = store.Table(),
+  manifests: store.Table<Text, Private<Manifest>, store.OnDisk> = store.Table(),
+  contents: store.Table<(Text, Digest), Private<Contents>, store.OnDisk> = store.Table(),
+  profiles: store.Table<Text, Profile, store.OnDisk> = store.Table(),
 
   // From each upload to those that were already saved when it arrived.
-  pub changes: store.Table<(Text, Text), Change> = store.Table(),
+  changes: store.Table<(Text, Text), Change> = store.Table(),
 
-  // By `snapshot.version_id`, so that no other contents under the same path are cleared with it.
-  pub cleared: store.Table<Text, Clearance, store.InMemory, ClearanceIndexes> = store.Table(),
+  // By `Entry.id`, so that no other contents under the same path are cleared with it.
+  pub readonly cleared: store.Table<Text, Clearance, store.InMemory, ClearanceIndexes> =
+    store.Table(),
 }
 
 pub State is store.Tables
@@ -77,75 +93,22 @@ pub State is store.Tables
 pub const database = saved_state.Database<State>.new()
 
 // Returns the uploads of one kind with their ids, in the order of their names.
-pub fn State.uploads_of(self, kind: Kind) -> List<(Text, Upload)> {
+fn State.uploads_of(self, kind: Kind) -> List<(Text, Upload)> {
   @uploads.all()
     .to_list()
     .filter(((_, upload)) => upload.kind == kind)
     .sorted_by(((_, upload)) => upload.name[..])
 }
 
-pub fn State.profile(self, upload: Str) -> Profile {
+fn State.profile(self, upload: Str) -> Profile {
   @profiles.get(upload) else panic("an upload has no profile")
 }
 
 // Two uploads that arrived at the same time didn't see each other, so they're measured here.
-pub fn State.change(self, from: Str, to: Str) -> Change {
+fn State.change(self, from: Str, to: Str) -> Change {
   @changes.get((from, to))
     else @changes.get((to, from))?.reversed()
     else profile.change(@profile(from), @profile(to))
-}
-
-// Gathers the lines of every release, and of nothing else.
-pub fn State.released(self) -> Released {
-  claim every id: Text, hash: lines.Hash {
-    if @release_has(id, hash) { result.has_line(hash) }
-  }
-
-  claim every hash: lines.Hash {
-    if result.has_line(hash) {
-      any id: Text { @release_has(id, hash) }
-    }
-  }
-
-  ids = @uploads.all().keys()
-  var all = Released()
-  for done, id in ids {
-    invariant every hash: lines.Hash {
-      all.has_line(hash) == any at in 0..done { @release_has(ids[at], hash) }
-    }
-
-    if @uploads.get(id)?.kind is some(:release) { all.add(@profile(id)) }
-  }
-
-  all
-}
-
-spec fn State.release_has(self, id: Text, hash: lines.Hash) -> Bool {
-  @uploads.row(id)?.kind is some(:release)
-    and @profiles.row(id) is some(stored)
-    and stored.has_line(hash)
-}
-
-// Removes an upload and all that came from it, including the clearances that were given from it.
-pub fn State.remove_upload(edit self, id: Str) {
-  // A new table won't compile until it's listed here.
-  State {
-    inviters: _,
-    uploads: _,
-    manifests: _,
-    contents: _,
-    profiles: _,
-    changes: _,
-    cleared: _,
-  } = self
-
-  @uploads.remove(id)
-  @manifests.remove(id)
-  _ = @contents.remove_range(:under(id))
-  @profiles.remove(id)
-  _ = @changes.remove_range(:under(id))
-  for other in @uploads.all().keys() { @changes.remove((other, id)) }
-  for file in @cleared.all_with_key(it => it.folder, id).keys() { @cleared.remove(file) }
 }
 
 pub State is saved_state.Stored {

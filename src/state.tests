@@ -2,6 +2,8 @@
 
 const entry = Entry { path: "a", size: 1, sha256: "digest" }
 
+fn executor() -> Executor { Executor { reader: private_rows.read_as(estate) } }
+
 fn add_upload(edit state: State, id: Str, kind: Kind) {
   upload = Upload {
     kind,
@@ -43,7 +45,7 @@ fn is_only_for_executors(make_edit: fn(edit State)) -> Bool {
 test "a volunteer can add a release, and change nothing else" {
   expect is_allowed(:volunteer, state => add_upload(edit state, "2.0", :release))
   expect is_only_for_executors(state => add_upload(edit state, "desk", :folder))
-  expect is_only_for_executors(state => state.remove_upload("1.0"))
+  expect is_only_for_executors(state => executor().remove_upload(edit state, "1.0"))
   expect is_only_for_executors(state => state.inviters.put("bo", "ann"))
   expect is_only_for_executors(state => state.cleared.put("other", Clearance {
     folder: "attic",
@@ -75,7 +77,7 @@ test "a removed upload leaves no rows, and takes none of another's" {
     state.changes.put(pair, state.change(pair.0, pair.1))
   }
 
-  state.remove_upload("attic")
+  executor().remove_upload(edit state, "attic")
   expect state.uploads.all().keys() == ["1.0"]
   expect state.manifests.size() == 1 and state.profiles.size() == 1 and state.contents.size() == 1
   expect state.changes.size() == 0 and state.cleared.size() == 0

@@ -7,8 +7,8 @@ import server/verbs { Verbs }
 import ./family { Branch }
 import ./profile { Change }
 import ./released { Tally }
-import ./state { database, State }
-import ./uploads { UploadView }
+import ./state { as_executor, database, Executor, State, UploadView }
+import ./uploads
 
 // Volunteers mustn't see the tree. By uploading a guess as a release, one could tell from the
 // distances whether an uncleared file has that name or line.
@@ -37,35 +37,35 @@ data TreeView { total_change: Int, places: List<PlaceView> }
 TreeView is Json
 PlaceView is Json { writes_null = true }
 
-fn show(_: Staff<Text>, request: Request, rooting: Rooting) -> TreeView {
-  database.read(request, state => tree_view(state, rooting))
+fn show(caller: Staff<Text>, request: Request, rooting: Rooting) -> TreeView {
+  database.read(request, state => tree_view(state, as_executor(caller), rooting))
 }
 
-fn tree_view(state: State, rooting: Rooting) -> TreeView {
-  (branches, released) = (arrange(state, rooting), state.released())
+fn tree_view(state: State, executor: Executor, rooting: Rooting) -> TreeView {
+  (branches, released) = (arrange(state, executor, rooting), executor.released(state))
   TreeView {
     total_change: branches.filter_map(branch => branch.descent?.change.total()).sum(),
     places: branches.map(branch => {
-      view(branch, branches, released.tally(state.profile(branch.place.sample_id())))
+      view(branch, branches, released.tally(executor.profile(state, branch.place.sample_id())))
     }),
   }
 }
 
-fn arrange(state: State, rooting: Rooting) -> List<Branch> {
-  places = family.places(state.uploads_of(:release) + state.uploads_of(:folder))
+fn arrange(state: State, executor: Executor, rooting: Rooting) -> List<Branch> {
+  places = family.places(executor.uploads_of(state, :release) + executor.uploads_of(state, :folder))
   root = match rooting.root {
     some(id) => error.found(places.find_where(place => place.uploads.any(upload => upload.0 == id)))
     none => family.likely_root(places) else return []
   }
 
-  family.arrange(places, root, (from, to) => state.change(from, to))
+  family.arrange(places, root, (from, to) => executor.change(state, from, to))
 }
 
 fn view(branch: Branch, branches: [Branch], unreleased: Tally) -> PlaceView {
   place = branch.place
   PlaceView {
     fingerprint: place.fingerprint,
-    uploads: place.uploads.map(((id, upload)) => uploads.view(id, upload)),
+    uploads: place.uploads.map(((id, upload)) => upload.view(id)),
     files: place.sample().file_count,
     lines: place.sample().line_count,
     unreleased_files: unreleased.files,
@@ -75,9 +75,9 @@ fn view(branch: Branch, branches: [Branch], unreleased: Tally) -> PlaceView {
   }
 }
 
-fn draw(_: Staff<Text>, request: Request, rooting: Rooting) -> Response {
+fn draw(caller: Staff<Text>, request: Request, rooting: Rooting) -> Response {
   drawing = database.read(request, state => {
-    places = tree_view(state, rooting).places
+    places = tree_view(state, as_executor(caller), rooting).places
     root = places.first() else return "Nothing has been uploaded.\n"
     "{caption(root)}\n{draw_descendants(places, root, "")}"
   })

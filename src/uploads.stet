@@ -3,16 +3,10 @@ import codec
 import error
 import json { Json }
 import server/http { Created, Reply, Request, Response, SignedIn, Staff }
-import server/private_rows { Private }
 import server/saved_state { Tx }
 import server/verbs { Verbs }
-import ./access
-import ./profile { Change, Profile }
-import ./snapshot { Digest, Snapshot, max_bytes, max_files, max_lines, max_path_bytes }
-import ./state {
-  database, estate, max_release_lines, max_uploads_of_a_kind, Contents, Entry, Kind, Manifest,
-  State, Upload, UploadName,
-}
+import ./snapshot { max_bytes, max_files, max_lines, max_path_bytes }
+import ./state { as_executor, database, Arrival, Kind, State, UploadName, UploadView }
 import ./tar
 
 // For the routes that work through whole uploads.
@@ -32,13 +26,6 @@ pub fn add_routes(edit router: http.Router<Text>) {
   })
 }
 
-// Volunteers get this for releases, so it leaves out the fingerprint and all else about the files.
-pub data UploadView is Json { id: Text, kind: Kind, name: Text, uploader: Text }
-
-pub fn view(id: Str, upload: Upload) -> UploadView {
-  UploadView { id, kind: upload.kind, name: upload.name, uploader: upload.uploader }
-}
-
 data Naming is http.Query { name: UploadName }
 
 fn add_folder(caller: Staff<Text>, request: Request, naming: Naming, body: http.Body) -> Response {
@@ -56,18 +43,6 @@ fn add_release(
   database.write(request, caller, (state, tx) => save(edit state, tx, arrival))
 }
 
-// An upload that's ready to be saved.
-type Arrival {
-  id: Text,
-  kind: Kind,
-  name: UploadName,
-  snapshot: Snapshot,
-  fingerprint: Digest,
-  profile: Profile,
-  changes: List<(Text, Change)>,
-}
-
-// Does the slow work before the change, which other writers have to wait for.
 fn examine(request: Request, kind: Kind, name: UploadName, archive: [u8]) -> Frozen<Arrival> {
   // Ids from the store count up, and would tell volunteers how much the executors have done.
   id = codec.hex(Random.bytes(16))
@@ -79,10 +54,7 @@ fn examine(request: Request, kind: Kind, name: UploadName, archive: [u8]) -> Fro
       }
     }
 
-    (fingerprint, own) = (unpacked.fingerprint(), Profile.of(unpacked.files))
-    changes =
-      state.uploads.all().keys().map(other => (other, profile.change(own, state.profile(other))))
-    Frozen.of(Arrival { id, kind, name, snapshot: unpacked, fingerprint, profile: own, changes })
+    Frozen.of(state.examine(id, kind, name, unpacked))
   })
 }
 
@@ -112,74 +84,29 @@ fn refusal_error(why: snapshot.Refusal) -> error.Error {
 }
 
 fn save(edit state: State, tx: Tx, arrival: Arrival) -> Response {
-  Arrival { id, kind, name, fingerprint, .. } = arrival
   member = tx.members.get(tx.user_id) else panic("a signed-in caller isn't a member")
-  files = arrival.snapshot.files
-  upload = Upload {
-    kind,
-    name,
-    uploader: member.name,
-    fingerprint,
-    file_count: files.size,
-    line_count: arrival.profile.text_lines.size,
-    binary_line_count: arrival.profile.binary_lines.size,
-  }
-
-  check_quotas(state, upload)
-  state.uploads.insert(id, upload)
-  state.profiles.insert(id, arrival.profile)
-  for (other, change) in arrival.changes {
-    if state.uploads.has(other) { state.changes.put((id, other), change) }
-  }
-
-  entries =
-    files.map(file => Entry { path: file.path, size: file.contents.size, sha256: file.sha256 })
-  state.manifests.insert(id, Private(estate, Manifest { entries }))
-  for file in files {
-    state.contents.put((id, file.sha256), Private(estate, Contents { bytes: file.contents }))
-  }
-
-  Created(view(id, upload)).respond()
-}
-
-// Each kind has its own quotas, so that a refusal tells a volunteer nothing about the folders.
-fn check_quotas(state: State, new: Upload) {
-  same_kind = state.uploads_of(new.kind).map(upload => upload.1) + [new]
-  if same_kind.size > max_uploads_of_a_kind {
-    fail error.conflict(
-      "there are {max_uploads_of_a_kind} {new.kind}s already",
-      code: "too_many_uploads",
-    )
-  }
-
-  line_count = same_kind.sum(upload => upload.line_count + upload.binary_line_count)
-  if new.kind is :release and line_count > max_release_lines {
-    fail error.conflict(
-      "the releases would have over {max_release_lines} lines",
-      code: "releases_full",
-    )
-  }
+  Created(state.add_upload(arrival, member.name)).respond()
 }
 
 // This is also how executors undo a false release, which would hide unreleased work.
 fn remove(caller: Staff<Text>, request: Request, id: Str) -> Response {
   database.write(request, caller, (state, _) => {
-    if not state.uploads.has(id) { fail error.not_found() }
-    state.remove_upload(id)
+    as_executor(caller).remove_upload(edit state, id)
     http.empty(204)
   })
 }
 
 data Uploads is Json { uploads: List<UploadView> }
 
-fn list_folders(_: Staff<Text>, request: Request) -> Uploads { list(request, :folder) }
-
-fn list_releases(_: SignedIn<Text>, request: Request) -> Uploads { list(request, :release) }
-
-fn list(request: Request, kind: Kind) -> Uploads {
+fn list_folders(caller: Staff<Text>, request: Request) -> Uploads {
   database.read(request, state => {
-    Uploads { uploads: state.uploads_of(kind).map(((id, upload)) => view(id, upload)) }
+    folders = as_executor(caller).uploads_of(state, :folder)
+    Uploads { uploads: folders.map(((id, upload)) => upload.view(id)) }
   })
+}
+
+fn list_releases(_: SignedIn<Text>, request: Request) -> Uploads {
+  database.read(request, state => Uploads { uploads: state.releases() })
 }
 
 data FileView is Json { path: Text, size: Int, sha256: Text }
@@ -187,7 +114,7 @@ data Files is Json { files: List<FileView> }
 
 fn list_files(caller: Staff<Text>, request: Request, id: Str) -> Files {
   database.read(request, state => {
-    entries = access.as_executor(caller).entries(state, id)
+    entries = as_executor(caller).entries(state, id)
     Files {
       files: entries.map(entry => FileView {
         path: entry.path,
@@ -202,7 +129,7 @@ data WhichFile is http.Query { path: Text }
 
 fn download(caller: Staff<Text>, request: Request, id: Str, which: WhichFile) -> Response {
   contents = database.read(request, state => {
-    executor = access.as_executor(caller)
+    executor = as_executor(caller)
     executor.contents(state, id, executor.entry(state, id, which.path))
   })
 
