@@ -1,15 +1,52 @@
 // The only ways to change what's stored about uploads.
 part of state
 
+// A snapshot, with what's worked out from it.
+type Specimen { unpacked: Snapshot, fingerprint: Digest, profile: Profile, manifest: Manifest }
+  claim if @unpacked.fingerprint() returns fingerprint { @fingerprint == fingerprint }
+  claim if Profile.of(@unpacked.files) returns own { @profile == own }
+  claim @profile.is_well_formed()
+  claim every file in @unpacked.files { has_lines_of(@profile, file.contents) }
+  claim @manifest.entries.size == @unpacked.files.size
+  claim every at, file in @unpacked.files {
+    @manifest.entries[at]
+      == Entry { path: file.path, size: file.contents.size, sha256: file.sha256 }
+  }
+
+fn Specimen.of(take unpacked: Snapshot) -> Specimen {
+  entries = unpacked.files.map(file => Entry {
+    path: file.path,
+    size: file.contents.size,
+    sha256: file.sha256,
+  })
+
+  Specimen {
+    fingerprint: unpacked.fingerprint(),
+    profile: Profile.of(unpacked.files),
+    manifest: Manifest { entries },
+    unpacked,
+  }
+}
+
+fn Specimen.contents_at(self, at: Size) -> Private<Contents> {
+  require at < @unpacked.files.size
+  claim is_file_of(result, @unpacked.files[at].sha256, @profile)
+
+  file = @unpacked.files[at]
+  contents = Private(estate, Contents { bytes: file.contents })
+  prove contents.read(private_rows.read_as(estate))?.bytes == file.contents
+  prove snapshot.digest(file.contents) == file.sha256
+  prove has_lines_of(@profile, file.contents)
+  contents
+}
+
 // An upload that's ready to be saved. Its changes are worked out from uncleared files, so only this
 // module can look inside it.
 pub type Arrival {
   id: Text,
   kind: Kind,
   name: UploadName,
-  unpacked: Snapshot,
-  fingerprint: Digest,
-  profile: Profile,
+  specimen: Specimen,
   changes: List<(Text, Change)>,
 }
 
@@ -21,41 +58,65 @@ pub fn State.examine(
   name: UploadName,
   take unpacked: Snapshot,
 ) -> Arrival {
-  (fingerprint, own) = (unpacked.fingerprint(), Profile.of(unpacked.files))
-  changes = @uploads.all().keys().map(other => (other, profile.change(own, @profile(other))))
-  Arrival { id, kind, name, unpacked, fingerprint, profile: own, changes }
+  claim result.id == id and result.kind == kind and result.specimen.unpacked.files == unpacked.files
+
+  specimen = Specimen.of(unpacked)
+  changes =
+    @uploads.all().keys().map(other => (other, profile.change(specimen.profile, @profile(other))))
+  Arrival { id, kind, name, specimen, changes }
 }
 
 pub fn State.add_upload(edit self, arrival: Arrival, uploader: Str) -> UploadView {
-  Arrival { id, kind, name, fingerprint, .. } = arrival
-  files = arrival.unpacked.files
+  claim if succeeds and (old self).is_valid() { @is_valid() }
+
+  // The copy that's stored is the one that arrived.
+  claim if succeeds {
+    @uploads.row(arrival.id) is some(upload)
+      and upload.kind == arrival.kind
+      and @manifests.row(arrival.id) is some(manifest)
+      and @profiles.row(arrival.id) is some(stored)
+      and describe(upload, manifest, stored, arrival.specimen)
+  }
+
+  Arrival { id, kind, name, specimen, .. } = arrival
+  files = specimen.unpacked.files
   upload = Upload {
     kind,
     name,
     uploader,
-    fingerprint,
+    fingerprint: specimen.fingerprint,
     file_count: files.size,
-    line_count: arrival.profile.text_lines.size,
-    binary_line_count: arrival.profile.binary_lines.size,
+    line_count: specimen.profile.text_lines.size,
+    binary_line_count: specimen.profile.binary_lines.size,
   }
 
   check_quotas(@uploads_of(kind), upload)
   @uploads.insert(id, upload)
-  @profiles.insert(id, arrival.profile)
+  @profiles.insert(id, specimen.profile)
   for (other, change) in arrival.changes {
     if @uploads.has(other) { @changes.put((id, other), change) }
   }
 
-  @manifests.insert(id, Private(estate, Manifest { entries: files.map(entry_of) }))
-  for file in files {
-    @contents.put((id, file.sha256), Private(estate, Contents { bytes: file.contents }))
+  @manifests.insert(id, Private(estate, specimen.manifest))
+  spec before = @contents
+  for done, file in files {
+    invariant every at in 0..done { @contents.row((id, files[at].sha256)) is not none }
+    invariant every key: (Text, Digest) {
+      identical(@contents.row(key), before.row(key))
+        or (key.0 == id
+          and @contents.row(key) is some(contents)
+          and is_file_of(contents, key.1, specimen.profile))
+    }
+
+    @contents.put((id, file.sha256), specimen.contents_at(done))
   }
 
+  prove describe(upload, Private(estate, specimen.manifest), specimen.profile, specimen)
+  prove are_of_one_copy(upload, Private(estate, specimen.manifest), specimen.profile)
+  prove if (old self).is_valid() { @has_whole_uploads() }
+  prove if (old self).is_valid() { @has_listed_contents() }
+  prove if (old self).is_valid() { @has_true_contents() }
   upload.view(id)
-}
-
-fn entry_of(file: File) -> Entry {
-  Entry { path: file.path, size: file.contents.size, sha256: file.sha256 }
 }
 
 // Each kind has its own quotas, so that a refusal tells a volunteer nothing about the folders.
@@ -79,6 +140,12 @@ fn check_quotas(of_its_kind: [(Text, Upload)], new: Upload) {
 
 // Removes an upload and all that came from it, including the clearances that were given from it.
 pub fn Executor.remove_upload(self, edit state: State, id: Str) {
+  claim if (old state).is_valid() { state.is_valid() }
+  claim succeeds == ((old state).uploads.row(id) is not none)
+  claim every other: Text {
+    state.uploads.row(other) == if other == id { none } else { (old state).uploads.row(other) }
+  }
+
   // A new table won't compile until it's listed here.
   State {
     inviters: _,

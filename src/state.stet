@@ -1,6 +1,6 @@
 // The stored data, and the rules that every change to it follows. Only this module can reach the
 // uploads' tables. access.stet has the ways to read them, and saving.stet the ways to change them.
-part access, saving
+part access, saving, validity
 
 import error
 import json { Json }
@@ -151,6 +151,10 @@ pub State is saved_state.Stored {
       and profiles.all_changes(before.profiles, (id, _, _) => comes_or_goes(before, after, id))
       and contents.all_changes(before.contents, ((id, _), _, _) => comes_or_goes(before, after, id))
     tx.guard_rule("an upload doesn't change while it's stored", is_kept)
+
+    if not tx.skips_proof {
+      proved require if before.is_valid() { after.is_valid() }
+    }
   }
 }
 

@@ -1,0 +1,74 @@
+// What's true of the stored data after every change. `State.rules` has that proved for every route.
+part of state
+
+pub spec fn State.is_valid(self) -> Bool {
+  @has_whole_uploads() and @has_listed_contents() and @has_true_contents()
+}
+
+pub proof fn new_state_is_valid() { claim State {}.is_valid() }
+
+// Each upload has a manifest and a profile, and all three are those of one copy.
+spec fn State.has_whole_uploads(self) -> Bool {
+  every id: Text {
+    if @uploads.row(id) is some(upload) {
+      @manifests.row(id) is some(manifest)
+        and @profiles.row(id) is some(stored)
+        and are_of_one_copy(upload, manifest, stored)
+    }
+  }
+}
+
+spec fn State.has_listed_contents(self) -> Bool {
+  every id: Text, entry: Entry {
+    if @manifests.row(id) is some(manifest) and lists(manifest, entry) {
+      @contents.row((id, entry.sha256)) is not none
+    }
+  }
+}
+
+spec fn State.has_true_contents(self) -> Bool {
+  every id: Text, sha256: Digest {
+    if @contents.row((id, sha256)) is some(contents) {
+      @profiles.row(id) is some(stored) and is_file_of(contents, sha256, stored)
+    }
+  }
+}
+
+spec fn lists(manifest: Private<Manifest>, entry: Entry) -> Bool {
+  opaque
+  manifest.read(private_rows.read_as(estate)) is some(known) and known.entries.has(entry)
+}
+
+spec fn are_of_one_copy(upload: Upload, manifest: Private<Manifest>, stored: Profile) -> Bool {
+  opaque
+  any specimen: Specimen { describe(upload, manifest, stored, specimen) }
+}
+
+spec fn describe(
+  upload: Upload,
+  manifest: Private<Manifest>,
+  stored: Profile,
+  specimen: Specimen,
+) -> Bool {
+  upload.fingerprint == specimen.fingerprint
+    and upload.file_count == specimen.unpacked.files.size
+    and upload.line_count == stored.text_lines.size
+    and upload.binary_line_count == stored.binary_lines.size
+    and stored == specimen.profile
+    and manifest.read(private_rows.read_as(estate)) == specimen.manifest
+}
+
+// The stored bytes have the digest that they're listed under, and the profile has all of their
+// lines.
+spec fn is_file_of(contents: Private<Contents>, sha256: Digest, stored: Profile) -> Bool {
+  opaque
+  contents.read(private_rows.read_as(estate)) is some(file)
+    and snapshot.digest(file.bytes) == sha256
+    and has_lines_of(stored, file.bytes)
+}
+
+spec fn has_lines_of(stored: Profile, contents: [u8]) -> Bool {
+  if lines.hashes(contents) returns hashes {
+    every hash in hashes { stored.has_line(hash) }
+  }
+}
