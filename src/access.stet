@@ -3,7 +3,7 @@
 part of state
 
 // The right to see every file.
-pub check Executor { reader: Reader }
+pub check Executor { reader: Reader } where reader.owner == estate
 
 pub fn as_executor(caller: http.Staff<Text>) -> Executor {
   claim succeeds == (caller.role >= Role.executor.rank)
@@ -53,6 +53,10 @@ spec fn State.release_has(self, id: Text, hash: lines.Hash) -> Bool {
 
 // Returns an upload's files in the order of their paths, or fails with 404.
 pub fn Executor.entries(self, state: State, upload: Str) -> List<Entry> {
+  claim if succeeds {
+    state.manifests.row(upload)?.read(private_rows.read_as(estate))?.entries == result
+  }
+
   stored = error.found(state.manifests.get(upload))
   manifest = stored.read(@reader) else panic("a manifest isn't the estate's")
   manifest.entries

@@ -169,18 +169,50 @@ pub fn Executor.remove_upload(self, edit state: State, id: Str) {
 
 // Clears all of the paths, or none of them if any isn't in the folder. Returns their entries.
 pub fn Executor.clear(self, edit state: State, folder: Str, paths: [Text]) -> List<Entry> {
+  claim if (old state).is_valid() { state.is_valid() }
+
+  // Each chosen file is cleared, and no other is.
+  claim if succeeds {
+    result.map(entry => entry.path) == paths
+      and every entry in result { state.cleared.row(entry.id()) is not none }
+  }
+
+  claim every id: Text {
+    state.cleared.row(id) == (old state).cleared.row(id)
+      or (state.cleared.row(id) is some(new) and new.folder == folder and paths.has(new.entry.path))
+  }
+
   if state.uploads.get(folder)?.kind is not some(:folder) { fail error.not_found() }
   entry_at = Map.of(@entries(state, folder), entry => (entry.path, entry))
   var chosen = List<Entry>()
   for at, path in paths {
+    invariant chosen.map(entry => entry.path) == paths[..at]
+    invariant every entry in chosen {
+      state.manifests.row(folder) is some(manifest) and lists(manifest, entry)
+    }
+
     chosen.push(entry_at.get(path) else fail error.not_found("paths[{at}] isn't in the folder"))
   }
 
-  for entry in chosen { state.cleared.put(entry.id(), Clearance { folder, entry }) }
+  for done, entry in chosen {
+    invariant every at in 0..done { state.cleared.row(chosen[at].id()) is not none }
+    invariant every id: Text {
+      identical(state.cleared.row(id), (old state).cleared.row(id))
+        or (state.cleared.row(id) is some(new)
+          and new.folder == folder
+          and chosen.has(new.entry)
+          and is_id_of(id, new.entry))
+    }
+
+    state.cleared.put(entry.id(), Clearance { folder, entry })
+  }
+
   chosen
 }
 
 pub fn Executor.withdraw(self, edit state: State, id: Str) {
+  claim state.cleared.row(id) is none and state.cleared.differs_only_at((old state).cleared, id)
+
   if not state.cleared.has(id) { fail error.not_found() }
   state.cleared.remove(id)
 }

@@ -2,7 +2,10 @@
 part of state
 
 pub spec fn State.is_valid(self) -> Bool {
-  @has_whole_uploads() and @has_listed_contents() and @has_true_contents()
+  @has_whole_uploads()
+    and @has_listed_contents()
+    and @has_true_contents()
+    and @has_true_clearances()
 }
 
 pub proof fn new_state_is_valid() { claim State {}.is_valid() }
@@ -32,6 +35,22 @@ spec fn State.has_true_contents(self) -> Bool {
       @profiles.row(id) is some(stored) and is_file_of(contents, sha256, stored)
     }
   }
+}
+
+// Each clearance is of a file in a stored folder's manifest, and is under that file's id.
+spec fn State.has_true_clearances(self) -> Bool {
+  every id: Text {
+    if @cleared.row(id) is some(clearance) {
+      is_id_of(id, clearance.entry)
+        and @uploads.row(clearance.folder)?.kind is some(:folder)
+        and @manifests.row(clearance.folder) is some(manifest)
+        and lists(manifest, clearance.entry)
+    }
+  }
+}
+
+spec fn is_id_of(id: Text, entry: Entry) -> Bool {
+  if entry.id() returns own { id == own }
 }
 
 spec fn lists(manifest: Private<Manifest>, entry: Entry) -> Bool {
