@@ -42,43 +42,37 @@ fn Specimen.contents_at(self, at: Size) -> Private<Contents> {
 
 // An upload that's ready to be saved. Its changes are worked out from uncleared files, so only this
 // module can look inside it.
-pub type Arrival {
-  id: Text,
-  kind: Kind,
-  name: UploadName,
-  specimen: Specimen,
-  changes: List<(Text, Change)>,
-}
+pub type Arrival { id: Text, specimen: Specimen, changes: List<(Text, Change)> }
 
 // Does the slow work before the change, which other writers have to wait for.
-pub fn State.examine(
-  self,
-  id: Str,
-  kind: Kind,
-  name: UploadName,
-  take unpacked: Snapshot,
-) -> Arrival {
-  claim result.id == id and result.kind == kind and result.specimen.unpacked.files == unpacked.files
+pub fn State.examine(self, id: Str, take unpacked: Snapshot) -> Arrival {
+  claim result.id == id and result.specimen.unpacked.files == unpacked.files
 
   specimen = Specimen.of(unpacked)
   changes =
     @uploads.all().keys().map(other => (other, profile.change(specimen.profile, @profile(other))))
-  Arrival { id, kind, name, specimen, changes }
+  Arrival { id, specimen, changes }
 }
 
-pub fn State.add_upload(edit self, arrival: Arrival, uploader: Str) -> UploadView {
+pub fn State.add_upload(
+  edit self,
+  arrival: Arrival,
+  kind: Kind,
+  name: UploadName,
+  uploader: Str,
+) -> UploadView {
   claim if succeeds and (old self).is_valid() { @is_valid() }
 
   // The copy that's stored is the one that arrived.
   claim if succeeds {
     @uploads.row(arrival.id) is some(upload)
-      and upload.kind == arrival.kind
+      and upload.kind == kind
       and @manifests.row(arrival.id) is some(manifest)
       and @profiles.row(arrival.id) is some(stored)
       and describe(upload, manifest, stored, arrival.specimen)
   }
 
-  Arrival { id, kind, name, specimen, .. } = arrival
+  Arrival { id, specimen, .. } = arrival
   files = specimen.unpacked.files
   upload = Upload {
     kind,
@@ -141,6 +135,7 @@ fn check_quotas(of_its_kind: [(Text, Upload)], new: Upload) {
 // Removes an upload and all that came from it, including the clearances that were given from it.
 pub fn Executor.remove_upload(self, edit state: State, id: Str) {
   claim if (old state).is_valid() { state.is_valid() }
+  claim if succeeds { state.cleared.count_by(it => it.folder, id) == 0 }
   claim succeeds == ((old state).uploads.row(id) is not none)
   claim every other: Text {
     state.uploads.row(other) == if other == id { none } else { (old state).uploads.row(other) }
@@ -165,6 +160,8 @@ pub fn Executor.remove_upload(self, edit state: State, id: Str) {
   _ = state.changes.remove_range(:under(id))
   for other in state.uploads.all().keys() { state.changes.remove((other, id)) }
   for file in state.cleared.all_with_key(it => it.folder, id).keys() { state.cleared.remove(file) }
+  prove every file: Text { state.cleared.row(file)?.folder != id }
+  prove state.cleared.rows_with(it => it.folder, id).size() == 0
 }
 
 // Clears all of the paths, or none of them if any isn't in the folder. Returns their entries.

@@ -120,17 +120,22 @@ pub State is saved_state.Stored {
     is_executor = tx.role >= Role.executor.rank
 
     executors_invite = inviters.all_new_values(before.inviters, id => id, _ => is_executor)
-    tx.guard_rule("only an executor invites people", executors_invite)
+    kept_executors_invite = tx.keeps_rule("only an executor invites people", executors_invite)
+    proved require kept_executors_invite
 
     executors_add_folders = uploads.all_new_values(
       before.uploads,
       upload => upload.kind,
       kind => kind is :release or is_executor,
     )
-    tx.guard_rule("only an executor uploads a folder", executors_add_folders)
+    kept_executors_add_folders =
+      tx.keeps_rule("only an executor uploads a folder", executors_add_folders)
+    proved require kept_executors_add_folders
 
     executors_clear = cleared.all_changes(before.cleared, (_, _, _) => is_executor)
-    tx.guard_rule("only an executor clears a file or withdraws it", executors_clear)
+    kept_executors_clear =
+      tx.keeps_rule("only an executor clears a file or withdraws it", executors_clear)
+    proved require kept_executors_clear
 
     is_from_folder = cleared.all_new_values(
       before.cleared,
@@ -141,16 +146,19 @@ pub State is saved_state.Stored {
         before.uploads,
         (id, _, _) => uploads.has(id) or cleared.count_by(it => it.folder, id) == 0,
       )
-    tx.guard_rule("a cleared file is in a stored folder", is_from_folder)
+    kept_is_from_folder = tx.keeps_rule("a cleared file is in a stored folder", is_from_folder)
+    proved require kept_is_from_folder
 
     executors_remove = uploads.all_old_rows(before.uploads, _ => is_executor)
-    tx.guard_rule("only an executor removes an upload", executors_remove)
+    kept_executors_remove = tx.keeps_rule("only an executor removes an upload", executors_remove)
+    proved require kept_executors_remove
 
     is_kept = uploads.all_changes(before.uploads, (id, _, _) => comes_or_goes(before, after, id))
       and manifests.all_changes(before.manifests, (id, _, _) => comes_or_goes(before, after, id))
       and profiles.all_changes(before.profiles, (id, _, _) => comes_or_goes(before, after, id))
       and contents.all_changes(before.contents, ((id, _), _, _) => comes_or_goes(before, after, id))
-    tx.guard_rule("an upload doesn't change while it's stored", is_kept)
+    kept_is_kept = tx.keeps_rule("an upload doesn't change while it's stored", is_kept)
+    proved require kept_is_kept
 
     if not tx.skips_proof {
       proved require if before.is_valid() { after.is_valid() }

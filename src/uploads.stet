@@ -29,8 +29,12 @@ pub fn add_routes(edit router: http.Router<Text>) {
 data Naming is http.Query { name: UploadName }
 
 fn add_folder(caller: Staff<Text>, request: Request, naming: Naming, body: http.Body) -> Response {
-  arrival = examine(request, :folder, naming.name, body.bytes)
-  database.write(request, caller, (state, tx) => save(edit state, tx, arrival))
+  arrival = examine(request, body.bytes)
+  database.write(
+    request,
+    caller,
+    (state, tx) => save(edit state, tx, arrival, :folder, naming.name),
+  )
 }
 
 fn add_release(
@@ -39,11 +43,15 @@ fn add_release(
   naming: Naming,
   body: http.Body,
 ) -> Response {
-  arrival = examine(request, :release, naming.name, body.bytes)
-  database.write(request, caller, (state, tx) => save(edit state, tx, arrival))
+  arrival = examine(request, body.bytes)
+  database.write(
+    request,
+    caller,
+    (state, tx) => save(edit state, tx, arrival, :release, naming.name),
+  )
 }
 
-fn examine(request: Request, kind: Kind, name: UploadName, archive: [u8]) -> Frozen<Arrival> {
+fn examine(request: Request, archive: [u8]) -> Frozen<Arrival> {
   // Ids from the store count up, and would tell volunteers how much the executors have done.
   id = codec.hex(Random.bytes(16))
   database.read(request, state => {
@@ -54,7 +62,7 @@ fn examine(request: Request, kind: Kind, name: UploadName, archive: [u8]) -> Fro
       }
     }
 
-    Frozen.of(state.examine(id, kind, name, unpacked))
+    Frozen.of(state.examine(id, unpacked))
   })
 }
 
@@ -83,9 +91,9 @@ fn refusal_error(why: snapshot.Refusal) -> error.Error {
   }
 }
 
-fn save(edit state: State, tx: Tx, arrival: Arrival) -> Response {
+fn save(edit state: State, tx: Tx, arrival: Arrival, kind: Kind, name: UploadName) -> Response {
   member = tx.members.get(tx.user_id) else panic("a signed-in caller isn't a member")
-  Created(state.add_upload(arrival, member.name)).respond()
+  Created(state.add_upload(arrival, kind, name, member.name)).respond()
 }
 
 // This is also how executors undo a false release, which would hide unreleased work.
