@@ -87,14 +87,13 @@ pub spec fn Change.leads(self, before: Profile, after: Profile) -> Bool {
   @files_added == surplus(after.paths, before.paths)
     and @files_removed == surplus(before.paths, after.paths)
     and @files_edited == surplus(before.versions, after.versions) - @files_removed
+    and @files_edited == surplus(after.versions, before.versions) - @files_added
     and @lines_added == surplus(after.text_lines, before.text_lines)
     and @lines_removed == surplus(before.text_lines, after.text_lines)
 }
 
 pub fn change(before: Profile, after: Profile) -> Change {
-  claim if before.is_well_formed() and after.is_well_formed() {
-    result.leads(before, after) and result.reversed().leads(after, before)
-  }
+  claim if before.is_well_formed() and after.is_well_formed() { result.leads(before, after) }
 
   same_paths = shared_count(before.paths, after.paths)
   same_lines = shared_count(before.text_lines, after.text_lines)
@@ -114,6 +113,9 @@ pub fn Change.total(self) -> Int {
 
 pub fn Change.reversed(self) -> Change {
   claim result.total() == @total()
+  claim every before: Profile, after: Profile {
+    result.leads(after, before) == @leads(before, after)
+  }
 
   Change {
     files_added: @files_removed,

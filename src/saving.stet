@@ -44,9 +44,20 @@ fn Specimen.contents_at(self, at: Size) -> Private<Contents> {
 // module can look inside it.
 pub type Arrival { id: Text, specimen: Specimen, changes: List<(Text, Change)> }
 
+// Whether its changes are right for the uploads that are stored. That lasts from `examine` to
+// `add_upload`, since an upload doesn't change while it's stored, and its id isn't used again.
+spec fn Arrival.is_current(self, state: State) -> Bool {
+  every (other, change) in @changes {
+    if state.uploads.row(other) is not none {
+      state.profiles.row(other) is some(stored) and change.leads(@specimen.profile, stored)
+    }
+  }
+}
+
 // Does the slow work before the change, which other writers have to wait for.
 pub fn State.examine(self, id: Str, take unpacked: Snapshot) -> Arrival {
   claim result.id == id and result.specimen.unpacked.files == unpacked.files
+  claim if @is_valid() { result.is_current(self) }
 
   specimen = Specimen.of(unpacked)
   changes =
@@ -62,6 +73,9 @@ pub fn State.add_upload(
   uploader: Str,
 ) -> UploadView {
   claim if succeeds and (old self).is_valid() { @is_valid() }
+  claim if succeeds and (old self).has_true_changes() and arrival.is_current(old self) {
+    @has_true_changes()
+  }
 
   // The copy that's stored is the one that arrived.
   claim if succeeds {
@@ -85,12 +99,20 @@ pub fn State.add_upload(
   }
 
   check_quotas(@uploads_of(kind), upload)
-  @uploads.insert(id, upload)
-  @profiles.insert(id, specimen.profile)
   for (other, change) in arrival.changes {
+    invariant every from: Text, to: Text {
+      identical(@changes.row((from, to)), (old self).changes.row((from, to)))
+        or (from == id
+          and @uploads.row(to) is not none
+          and @changes.row((from, to)) is some(saved)
+          and arrival.changes.has((to, saved)))
+    }
+
     if @uploads.has(other) { @changes.put((id, other), change) }
   }
 
+  @uploads.insert(id, upload)
+  @profiles.insert(id, specimen.profile)
   @manifests.insert(id, Private(estate, specimen.manifest))
   spec before = @contents
   for done, file in files {
@@ -135,6 +157,7 @@ fn check_quotas(of_its_kind: [(Text, Upload)], new: Upload) {
 // Removes an upload and all that came from it, including the clearances that were given from it.
 pub fn Executor.remove_upload(self, edit state: State, id: Str) {
   claim if (old state).is_valid() { state.is_valid() }
+  claim if (old state).has_true_changes() { state.has_true_changes() }
   claim if succeeds { state.cleared.count_by(it => it.folder, id) == 0 }
   claim succeeds == ((old state).uploads.row(id) is not none)
   claim every other: Text {

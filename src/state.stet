@@ -101,11 +101,21 @@ fn State.uploads_of(self, kind: Kind) -> List<(Text, Upload)> {
 }
 
 fn State.profile(self, upload: Str) -> Profile {
+  claim @profiles.row(upload) == result
+
   @profiles.get(upload) else panic("an upload has no profile")
 }
 
 // Two uploads that arrived at the same time didn't see each other, so they're measured here.
 fn State.change(self, from: Str, to: Str) -> Change {
+  // The answer is the same whether it was saved or not.
+  claim if @is_valid()
+      and @has_true_changes()
+      and @uploads.row(from) is not none
+      and @uploads.row(to) is not none {
+    @is_change(result, from, to)
+  }
+
   @changes.get((from, to))
     else @changes.get((to, from))?.reversed()
     else profile.change(@profile(from), @profile(to))
@@ -162,6 +172,11 @@ pub State is saved_state.Stored {
 
     if not tx.skips_proof {
       proved require if before.is_valid() { after.is_valid() }
+
+      // `State.add_upload` has this claim for a change that adds one.
+      proved require if before.has_true_changes() and after.has_no_new_upload(before) {
+        after.has_true_changes()
+      }
     }
   }
 }

@@ -1,4 +1,6 @@
 // The routes never break `State.rules`, so these tests break each one on purpose.
+import ./model { Project }
+import ./packing { packed }
 
 const entry = Entry { path: "a", size: 1, sha256: "digest" }
 
@@ -81,4 +83,30 @@ test "a removed upload leaves no rows, and takes none of another's" {
   expect state.uploads.all().keys() == ["1.0"]
   expect state.manifests.size() == 1 and state.profiles.size() == 1 and state.contents.size() == 1
   expect state.changes.size() == 0 and state.cleared.size() == 0
+}
+
+fn examined(state: State, id: Str, project: Project) -> Arrival {
+  files = project.files()
+  state.examine(id, snapshot.unpack(packed(files.map(file => (file.path[..], file.body.text)))))
+}
+
+test "a change is the same whether it was saved or not" (projects: [Project; 4]) {
+  var state = State {}
+  for at in 0..2 {
+    _ = state.add_upload(examined(state, "{at}", projects[at]), :folder, "copy", "ann")
+  }
+
+  // The last two don't see each other, and the first is removed after they've seen it.
+  arrivals = [2, 3].map(at => examined(state, "{at}", projects[at]))
+  executor().remove_upload(edit state, "0")
+  for arrival in arrivals { _ = state.add_upload(arrival, :folder, "copy", "ann") }
+  expect state.changes.all().keys() == [("2", "1"), ("3", "1")]
+
+  for from in 1..4 {
+    for to in 1..4 {
+      change = state.change("{from}", "{to}")
+      expect change == profile.change(state.profile("{from}"), state.profile("{to}"))
+      expect change.total() == model.distance(projects[from], projects[to])
+    }
+  }
 }

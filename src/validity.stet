@@ -49,6 +49,29 @@ spec fn State.has_true_clearances(self) -> Bool {
   }
 }
 
+// Each saved change is the one between its two uploads' profiles. This isn't part of `is_valid`,
+// since a change is measured before the write that saves it, and a proof can't know that no random
+// id was removed and drawn again in between. See `Arrival.is_current`.
+pub spec fn State.has_true_changes(self) -> Bool {
+  every from: Text, to: Text {
+    if @changes.row((from, to)) is some(change) { @is_change(change, from, to) }
+  }
+}
+
+pub spec fn State.is_change(self, change: Change, from: Text, to: Text) -> Bool {
+  @uploads.row(from) is not none
+    and @uploads.row(to) is not none
+    and @profiles.row(from) is some(before)
+    and @profiles.row(to) is some(after)
+    and change.leads(before, after)
+}
+
+spec fn State.has_no_new_upload(self, before: State) -> Bool {
+  every id: Text {
+    @uploads.row(id) is none or before.uploads.row(id) is not none
+  }
+}
+
 spec fn is_id_of(id: Text, entry: Entry) -> Bool {
   if entry.id() returns own { id == own }
 }
@@ -60,6 +83,9 @@ spec fn lists(manifest: Private<Manifest>, entry: Entry) -> Bool {
 
 spec fn are_of_one_copy(upload: Upload, manifest: Private<Manifest>, stored: Profile) -> Bool {
   opaque
+
+  claim if result { stored.is_well_formed() }
+
   any specimen: Specimen { describe(upload, manifest, stored, specimen) }
 }
 
