@@ -1,8 +1,11 @@
 // Arranges uploads into a family tree. Nothing here depends on when they arrived.
+part family_proof
+
+import error
 import ./profile { Change }
 import ./snapshot { Digest }
-import ./spanning
-import ./state { Upload }
+import ./spanning { Rival, Tree }
+import ./state { Executor, State, Upload }
 
 // All the uploads, with their ids, that have the same files.
 pub data Place { fingerprint: Digest, uploads: List<(Text, Upload)> }
@@ -14,7 +17,9 @@ pub fn places(uploads: [(Text, Upload)]) -> List<Place> {
   }
 
   claim every upload in uploads {
-    any place in result { place.fingerprint == upload.1.fingerprint }
+    any place in result {
+      place.fingerprint == upload.1.fingerprint and place.uploads.has(upload)
+    }
   }
 
   claim every place in result {
@@ -46,25 +51,130 @@ pub fn likely_root(all: [Place]) -> Size? {
 pub data Descent { parent: Size, change: Change }
 pub data Branch { place: Place, descent: Descent? }
 
-// Links the places with the least total change. The root comes first, and every other branch comes
-// after its parent. `measure` is given the ids of two uploads.
-pub fn arrange(all: [Place], root: Size, measure: fn(Str, Str) -> Change) -> List<Branch> {
-  require root < all.size
+// Returns the tree of all the stored uploads. `root` is the id of one, and it fails with 404 if
+// there's no such upload.
+pub fn of(state: State, executor: Executor, root: Text?) -> List<Branch> {
+  claim succeeds == (root is not some(id) or state.upload(id) is not none)
+  claim if succeeds { places_every_upload(result, state) }
+  claim if succeeds and state.is_valid() and state.has_true_changes() {
+    has_true_descents(result, state) and is_cheapest(result, state)
+  }
 
-  var costs = List.filled(all.size, List.filled(all.size, 0))
-  for a in 0..all.size {
-    for b in 0..a {
-      cost = measure(all[a].sample_id(), all[b].sample_id()).total()
-      costs[a][b] = cost
-      costs[b][a] = cost
+  all = places(executor.uploads_of(state, :release) + executor.uploads_of(state, :folder))
+  prove every id: Text {
+    if state.upload(id) is some(upload) {
+      any place in all { place.uploads.has((id, upload)) }
     }
   }
 
-  tree = spanning.cheapest_tree(costs, root)
-  List.filled_by(all.size, at => {
-    (place, parent) = (all[tree.nodes[at]], tree.parents[at])
-    if at == 0 { return Branch { place, descent: none } }
-    change = measure(all[tree.nodes[parent]].sample_id(), place.sample_id())
-    Branch { place, descent: Descent { parent, change } }
-  })
+  root_at = match root {
+    some(id) => error.found(all.find_where(place => place.uploads.any(upload => upload.0 == id)))
+    none => likely_root(all) else return []
+  }
+
+  changes = executor.changes_among(state, all.map(place => place.sample_id()))
+  prove every place in all { is_stored(place, state) }
+  prove if state.is_valid() and state.has_true_changes() { are_true(changes, all, state) }
+  arrange(all, root_at, changes)
 }
+
+// Links the places with the least total change. The root comes first, and every other branch comes
+// after its parent. `changes[a][b]` leads from `all[a]` to `all[b]`.
+fn arrange(all: [Place], root: Size, changes: [List<Change>]) -> List<Branch> {
+  require root < all.size, changes.size == all.size, changes.all(row => row.size == all.size)
+
+  claim has_each_once(result, all)
+  claim every state: State {
+    if are_true(changes, all, state) {
+      has_true_descents(result, state) and is_cheapest(result, state)
+    }
+  }
+
+  costs = changes.map(row => row.map(change => change.total()))
+  tree = spanning.cheapest_tree(costs, root)
+  branches = List.filled_by(all.size, at => {
+    (node, parent) = (tree.nodes[at], tree.parents[at])
+    if at == 0 { return Branch { place: all[node], descent: none } }
+    Branch {
+      place: all[node],
+      descent: Descent { parent, change: changes[tree.nodes[parent]][node] },
+    }
+  })
+
+  proof nodes_come_once(tree.nodes, all.size)
+  prove are_costs_of(costs, changes)
+  prove is_laid_out(branches, all, changes, tree)
+  prove every state: State {
+    if are_true(changes, all, state) {
+      has_true_descents(branches, state) and is_cheapest(branches, state)
+    }
+  } by {
+    prove every rival: Rival {
+      if spanning.is_tree(rival, costs.size) { spanning.costs_no_more(costs, tree, rival) }
+    } by {
+      spanning.no_tree_is_cheaper(costs, root, rival)
+    }
+
+    tree_is_true(branches, all, changes, costs, root, tree, state)
+  }
+
+  branches
+}
+
+// Each stored upload is at the one branch that has its fingerprint, and nothing else is in the
+// tree.
+pub spec fn places_every_upload(branches: [Branch], state: State) -> Bool {
+  (every id: Text {
+    if state.upload(id) is some(upload) {
+      any branch in branches { branch.place.uploads.has((id, upload)) }
+    }
+  })
+    and (every branch in branches { is_stored(branch.place, state) })
+    and every i in 0..branches.size, j in i + 1..branches.size {
+      branches[i].place.fingerprint != branches[j].place.fingerprint
+    }
+}
+
+spec fn is_stored(place: Place, state: State) -> Bool {
+  place.uploads.size > 0 and every (id, upload) in place.uploads {
+    state.upload(id) == upload and upload.fingerprint == place.fingerprint
+  }
+}
+
+// Each branch but the first has an earlier parent, and shows the change from it.
+pub spec fn has_true_descents(branches: [Branch], state: State) -> Bool {
+  every at, branch in branches {
+    match branch.descent {
+      none => at == 0
+      some(descent) => descent.parent < at
+        and state.is_change(descent.change, id_at(branches, descent.parent), id_at(branches, at))
+    }
+  }
+}
+
+// No other way to link the same places has less total change.
+pub spec fn is_cheapest(branches: [Branch], state: State) -> Bool {
+  every rival: Rival {
+    if spanning.is_tree(rival, branches.size) {
+      total_change(branches) <= rival_change(branches, state, rival, branches.size)
+    }
+  }
+}
+
+pub spec fn total_change(branches: [Branch]) -> Int {
+  branches.sum(branch => branch.descent?.change.total() else 0)
+}
+
+// The total change of a rival's links to the positions before `to`.
+spec fn rival_change(branches: [Branch], state: State, rival: Rival, to: Int) -> Int {
+  if to <= 1 { return 0 }
+  parent = rival.parents.get(to - 1) else 0
+  rival_change(branches, state, rival, to - 1)
+    + state.distance(id_at(branches, parent), id_at(branches, to - 1))
+}
+
+spec fn id_at(branches: [Branch], at: Int) -> Text {
+  if branches.get(at) is some(branch) { first_id(branch.place) } else { "" }
+}
+
+spec fn first_id(place: Place) -> Text { place.uploads.first()?.0 else "" }

@@ -32,7 +32,8 @@ fn measure_sketches(from: Str, to: Str) -> Change {
 fn shape(uploads: [(Text, Upload)]) -> List<(List<Text>, Descent?)> {
   all = places(uploads)
   root = likely_root(all) else return []
-  arrange(all, root, measure_sketches).map(branch => {
+  changes = all.map(from => all.map(to => measure_sketches(from.sample_id(), to.sample_id())))
+  arrange(all, root, changes).map(branch => {
     (branch.place.uploads.map(upload => upload.0).sorted(), branch.descent)
   })
 }

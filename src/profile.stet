@@ -60,6 +60,14 @@ pub data Change is Json {
   lines_removed: Size,
 }
 
+pub const no_change = Change {
+  files_added: 0,
+  files_removed: 0,
+  files_edited: 0,
+  lines_added: 0,
+  lines_removed: 0,
+}
+
 pub spec fn Profile.is_well_formed(self) -> Bool {
   @versions.size == @paths.size
     and is_ascending(@paths)
@@ -104,6 +112,18 @@ pub fn change(before: Profile, after: Profile) -> Change {
     lines_added: after.text_lines.size - same_lines,
     lines_removed: before.text_lines.size - same_lines,
   }
+}
+
+// The files and the lines that differ.
+pub spec fn distance(a: Profile, b: Profile) -> Int {
+  claim every change: Change {
+    if change.leads(a, b) { change.total() == result }
+  }
+
+  surplus(b.paths, a.paths)
+    + surplus(a.versions, b.versions)
+    + surplus(a.text_lines, b.text_lines)
+    + surplus(b.text_lines, a.text_lines)
 }
 
 // What the family tree keeps as small as it can.

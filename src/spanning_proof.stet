@@ -21,20 +21,26 @@ pub proof fn no_tree_is_cheaper(costs: [List<Int>], root: Size, rival: Rival) {
 // position 0.
 pub data Rival { parents: List<Int>, depths: List<Int> }
 
-spec fn is_tree(rival: Rival, size: Int) -> Bool {
+pub spec fn is_tree(rival: Rival, size: Int) -> Bool {
   Rival { parents, depths } = rival
   parents.size == size and depths.size == size and every at in 1..size {
     0 <= parents[at] < size and depths[0] <= depths[parents[at]] < depths[at]
   }
 }
 
-spec fn costs_no_more(costs: [List<Int>], tree: Tree, rival: Rival) -> Bool {
+pub spec fn is_unbeaten(costs: [List<Int>], tree: Tree) -> Bool {
+  every rival: Rival {
+    if is_tree(rival, costs.size) { costs_no_more(costs, tree, rival) }
+  }
+}
+
+pub spec fn costs_no_more(costs: [List<Int>], tree: Tree, rival: Rival) -> Bool {
   total(costs, tree.nodes, tree.parents, 1, costs.size)
     <= total(costs, tree.nodes, rival.parents, 1, costs.size)
 }
 
 // The total cost of the links that lead to the positions `from..to`.
-spec fn total(costs: [List<Int>], nodes: [Int], parents: [Int], from: Int, to: Int) -> Int {
+pub spec fn total(costs: [List<Int>], nodes: [Int], parents: [Int], from: Int, to: Int) -> Int {
   decreases to - from
 
   if to <= from { return 0 }

@@ -94,6 +94,11 @@ pub const database = saved_state.Database<State>.new()
 
 // Returns the uploads of one kind with their ids, in the order of their names.
 fn State.uploads_of(self, kind: Kind) -> List<(Text, Upload)> {
+  claim every (id, upload) in result { @upload(id) == upload and upload.kind == kind }
+  claim every id: Text {
+    if @upload(id) is some(upload) and upload.kind == kind { result.has((id, upload)) }
+  }
+
   @uploads.all()
     .to_list()
     .filter(((_, upload)) => upload.kind == kind)

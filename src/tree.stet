@@ -42,23 +42,13 @@ fn show(caller: Staff<Text>, request: Request, rooting: Rooting) -> TreeView {
 }
 
 fn tree_view(state: State, executor: Executor, rooting: Rooting) -> TreeView {
-  (branches, released) = (arrange(state, executor, rooting), executor.released(state))
+  (branches, released) = (family.of(state, executor, rooting.root), executor.released(state))
   TreeView {
     total_change: branches.filter_map(branch => branch.descent?.change.total()).sum(),
     places: branches.map(branch => {
       view(branch, branches, released.tally(executor.profile(state, branch.place.sample_id())))
     }),
   }
-}
-
-fn arrange(state: State, executor: Executor, rooting: Rooting) -> List<Branch> {
-  places = family.places(executor.uploads_of(state, :release) + executor.uploads_of(state, :folder))
-  root = match rooting.root {
-    some(id) => error.found(places.find_where(place => place.uploads.any(upload => upload.0 == id)))
-    none => family.likely_root(places) else return []
-  }
-
-  family.arrange(places, root, (from, to) => executor.change(state, from, to))
 }
 
 fn view(branch: Branch, branches: [Branch], unreleased: Tally) -> PlaceView {

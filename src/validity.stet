@@ -66,6 +66,14 @@ pub spec fn State.is_change(self, change: Change, from: Text, to: Text) -> Bool 
     and change.leads(before, after)
 }
 
+pub spec fn State.distance(self, from: Text, to: Text) -> Int {
+  before = @profiles.row(from) else return 0
+  after = @profiles.row(to) else return 0
+  profile.distance(before, after)
+}
+
+pub spec fn State.upload(self, id: Text) -> Upload? { @uploads.row(id) }
+
 spec fn State.has_no_new_upload(self, before: State) -> Bool {
   every id: Text {
     @uploads.row(id) is none or before.uploads.row(id) is not none
