@@ -611,3 +611,20 @@ fn expect_same_files(plain: Model, stored: ModelUpload, lead: TestClient) {
     expect shown == plain.unreleased_lines(file)
   }
 }
+
+// Empty files with these two names have the same 64-bit hash in a profile. They took minutes to
+// find.
+const colliding_names = ["c6c2640c77d26397", "b479a00359088d17"]
+
+test "releases whose hashes collide can't stop the tree from being shown" with scenarios {
+  with_server(() => {
+    lead = log_in("lead")
+    val = joined(lead, "val", "volunteer")
+    statuses = simulate(only: [], () => tasks.map_index(2, at => {
+      upload(val, "release", "{at}", [(colliding_names[at], "")]).status()
+    }))
+
+    expect statuses == [201, 201]
+    expect lead.get("/tree").int_at("total_change") == 2
+  })
+}

@@ -94,21 +94,26 @@ spec fn surplus(a: [u64], b: [u64]) -> Int {
 pub spec fn Change.leads(self, before: Profile, after: Profile) -> Bool {
   @files_added == surplus(after.paths, before.paths)
     and @files_removed == surplus(before.paths, after.paths)
-    and @files_edited == surplus(before.versions, after.versions) - @files_removed
-    and @files_edited == surplus(after.versions, before.versions) - @files_added
+    and @files_edited == max(surplus(before.versions, after.versions) - @files_removed, 0)
+    and @files_edited == max(surplus(after.versions, before.versions) - @files_added, 0)
     and @lines_added == surplus(after.text_lines, before.text_lines)
     and @lines_removed == surplus(before.text_lines, after.text_lines)
 }
 
 pub fn change(before: Profile, after: Profile) -> Change {
+  // A volunteer's upload is measured against the folders, so a panic could tell them something.
+  claim never panics
   claim if before.is_well_formed() and after.is_well_formed() { result.leads(before, after) }
 
   same_paths = shared_count(before.paths, after.paths)
+
+  // Versions whose hashes collide can seem shared when their paths aren't.
+  same_versions = min(shared_count(before.versions, after.versions), same_paths)
   same_lines = shared_count(before.text_lines, after.text_lines)
   Change {
     files_added: after.paths.size - same_paths,
     files_removed: before.paths.size - same_paths,
-    files_edited: same_paths - shared_count(before.versions, after.versions),
+    files_edited: same_paths - same_versions,
     lines_added: after.text_lines.size - same_lines,
     lines_removed: before.text_lines.size - same_lines,
   }
@@ -121,7 +126,7 @@ pub spec fn distance(a: Profile, b: Profile) -> Int {
   }
 
   surplus(b.paths, a.paths)
-    + surplus(a.versions, b.versions)
+    + max(surplus(a.versions, b.versions), surplus(a.paths, b.paths))
     + surplus(a.text_lines, b.text_lines)
     + surplus(b.text_lines, a.text_lines)
 }
