@@ -91,8 +91,12 @@ pub fn Executor.entries(self, state: State, upload: Str) -> List<Entry> {
   manifest.entries
 }
 
-pub fn Executor.entry(self, state: State, upload: Str, path: Str) -> Entry {
-  error.found(@entries(state, upload).first_where(entry => entry.path == path))
+// Returns the contents of the file at a path, or fails with 404.
+pub fn Executor.file(self, state: State, upload: Str, path: Str) -> List<u8> {
+  claim if succeeds { state.has_file(upload, path, result) }
+
+  entry = error.found(@entries(state, upload).first_where(entry => entry.path == path))
+  @contents(state, upload, entry)
 }
 
 pub fn Executor.contents(self, state: State, upload: Str, entry: Entry) -> List<u8> {

@@ -7,7 +7,7 @@ import server/verbs { Verbs }
 import ./lines
 import ./released { Released }
 import ./snapshot
-import ./state { as_executor, database, Entry, Executor, State }
+import ./state { as_executor, database, Entry, Executor, State, released_line_seems_so }
 import ./uploads
 
 pub fn add_routes(edit router: http.Router<Text>) {
@@ -104,18 +104,89 @@ data LinesPage { lines: List<LineView>, next: Int? }
 LinesPage is Json { writes_null = true }
 
 fn list_lines(caller: Staff<Text>, request: Request, id: Str, which: WhichLines) -> LinesPage {
-  database.read(request, state => {
-    executor = as_executor(caller)
-    contents = executor.contents(state, id, executor.entry(state, id, which.path))
-    file_lines = text_lines(contents)
-    numbers = executor.released(state)
-      .missing_from(file_lines)
-      .map(at => at + 1)
-      .filter(number => number >= which.from)
-    shown = numbers.first_items(which.limit).map(number => {
-      LineView { number, text: snapshot.decode(file_lines[number - 1]) }
-    })
+  database.read(request, state => unreleased_lines(state, as_executor(caller), id, which))
+}
 
-    LinesPage { lines: shown, next: numbers.get(which.limit) }
+fn unreleased_lines(state: State, executor: Executor, id: Str, which: WhichLines) -> LinesPage {
+  claim if succeeds and state.is_valid() {
+    any contents: List<u8> {
+      state.has_file(id, which.path, contents) and is_right_page(result, contents, state, which)
+    }
+  }
+
+  contents = executor.file(state, id, which.path)
+  file_lines = text_lines(contents)
+  released = executor.released(state)
+  prove every line in file_lines {
+    released.has_line(lines.hash(line)) == state.seems_released(line)
+  }
+
+  prove if state.is_valid() {
+    every line in file_lines {
+      if state.is_in_a_release(line) { state.seems_released(line) }
+    }
+  } by {
+    prove every line in file_lines {
+      if state.is_in_a_release(line) { state.seems_released(line) }
+    } by {
+      released_line_seems_so(state, line)
+    }
+  }
+
+  page = page_of(file_lines, released, which)
+  prove if state.is_valid() { is_right_page(page, contents, state, which) }
+  page
+}
+
+// No line that it shows is in a release. Of a text file's lines from `which.from` up to the next
+// page, it shows each one whose hash isn't in a release's profile.
+spec fn is_right_page(page: LinesPage, contents: [u8], state: State, which: WhichLines) -> Bool {
+  all = lines.of(contents)
+  (every shown in page.lines {
+    all.get(shown.number - 1) is some(line)
+      and shows(shown, line)
+      and not state.is_in_a_release(line)
   })
+    and (page.next is not some(next) or next > which.from)
+    and every at, line in all {
+      if not contents.has(0) and is_on(page, which, at + 1) and not state.seems_released(line) {
+        any shown in page.lines { shown.number == at + 1 }
+      }
+    }
+}
+
+spec fn is_on(page: LinesPage, which: WhichLines, number: Int) -> Bool {
+  which.from <= number and (page.next is not some(next) or number < next)
+}
+
+spec fn shows(shown: LineView, line: [u8]) -> Bool {
+  if snapshot.decode(line) returns text { shown.text == text }
+}
+
+fn page_of(file_lines: [[u8]], released: Released, which: WhichLines) -> LinesPage {
+  claim every shown in result.lines {
+    file_lines.get(shown.number - 1) is some(line)
+      and shows(shown, line)
+      and not released.has_line(lines.hash(line))
+  }
+
+  claim result.next is not some(next) or next > which.from
+  claim every at, line in file_lines {
+    if is_on(result, which, at + 1) and not released.has_line(lines.hash(line)) {
+      any shown in result.lines { shown.number == at + 1 }
+    }
+  }
+
+  numbers =
+    released.missing_from(file_lines).map(at => at + 1).filter(number => number >= which.from)
+  prove every i in 0..numbers.size, j in i + 1..numbers.size { numbers[i] < numbers[j] }
+  prove every at, line in file_lines {
+    numbers.has(at + 1) == (at + 1 >= which.from and not released.has_line(lines.hash(line)))
+  }
+
+  shown = numbers.first_items(which.limit).map(number => {
+    LineView { number, text: snapshot.decode(file_lines[number - 1]) }
+  })
+
+  LinesPage { lines: shown, next: numbers.get(which.limit) }
 }

@@ -5,10 +5,18 @@ import xxh
 // released, but a released line is never taken for unreleased.
 pub type Hash = u64
 
+pub spec fn of(contents: [u8]) -> List<[u8]> {
+  claim result.size <= contents.size and every line in result { line.size <= contents.size }
+
+  lines_from(contents, 0)
+}
+
 // A line ends with LF, with CR LF as on Windows, or with CR as on old Macs. The last needs no
 // ending.
 spec fn lines_from(contents: [u8], start: Int) -> List<[u8]> {
   decreases contents.size - start
+  claim result.size <= max(contents.size - start, 0)
+    and every line in result { line.size <= contents.size }
 
   if not (0 <= start < contents.size) { return [] }
   end = line_end(contents, start)
@@ -25,7 +33,7 @@ spec fn line_end(contents: [u8], at: Int) -> Int {
 }
 
 pub fn split(contents: [u8]) -> List<[u8]> {
-  claim result == lines_from(contents, 0)
+  claim result == of(contents)
 
   // No text is passed over, and no ending is taken for text.
   claim result.flat_map(line => line) == contents.filter(byte => byte is not '\n' | '\r')
@@ -67,6 +75,10 @@ fn ends_crlf(contents: [u8], at: Size) -> Bool {
 
 pub fn hash(line: [u8]) -> Hash { xxh.xxh64(line) }
 
-pub fn hashes(contents: [u8]) -> List<Hash> { split(contents).map(line => hash(line)) }
+pub fn hashes(contents: [u8]) -> List<Hash> {
+  claim result == of(contents).map(line => hash(line))
+
+  split(contents).map(line => hash(line))
+}
 
 pub fn is_binary(contents: [u8]) -> Bool { contents.has(0) }

@@ -22,7 +22,12 @@ pub spec fn Profile.has_line(self, hash: lines.Hash) -> Bool {
   @text_lines.has(hash) or @binary_lines.has(hash)
 }
 
+pub spec fn Profile.has_lines_of(self, contents: [u8]) -> Bool {
+  every line in lines.of(contents) { @has_line(lines.hash(line)) }
+}
+
 pub fn Profile.of(files: [File]) -> Profile {
+  claim every file in files { result.has_lines_of(file.contents) }
   claim result.is_well_formed()
   claim every hash: lines.Hash {
     result.has_line(hash) == files.any(file => lines.hashes(file.contents).has(hash))
@@ -33,6 +38,12 @@ pub fn Profile.of(files: [File]) -> Profile {
     invariant every hash: lines.Hash {
       (text_lines.has(hash) or binary_lines.has(hash))
         == any at in 0..done { lines.hashes(files[at].contents).has(hash) }
+    }
+
+    invariant every at in 0..done {
+      every line in lines.of(files[at].contents) {
+        text_lines.has(lines.hash(line)) or binary_lines.has(lines.hash(line))
+      }
     }
 
     edit found = if lines.is_binary(file.contents) { binary_lines } else { text_lines }

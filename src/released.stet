@@ -38,6 +38,7 @@ pub fn Released.has_file(self, sha256: Digest) -> Bool {
 // Returns the positions of the unreleased lines among a file's lines, in order.
 pub fn Released.missing_from(self, file_lines: [[u8]]) -> List<Size> {
   claim every at in result { at < file_lines.size }
+  claim every i in 0..result.size, j in i + 1..result.size { result[i] < result[j] }
   claim every at, line in file_lines { result.has(at) == not @has_line(lines.hash(line)) }
 
   var missing = List<Size>()

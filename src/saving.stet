@@ -6,7 +6,7 @@ type Specimen { unpacked: Snapshot, fingerprint: Digest, profile: Profile, manif
   claim if @unpacked.fingerprint() returns fingerprint { @fingerprint == fingerprint }
   claim if Profile.of(@unpacked.files) returns own { @profile == own }
   claim @profile.is_well_formed()
-  claim every file in @unpacked.files { has_lines_of(@profile, file.contents) }
+  claim every file in @unpacked.files { @profile.has_lines_of(file.contents) }
   claim @manifest.entries.size == @unpacked.files.size
   claim every at, file in @unpacked.files {
     @manifest.entries[at]
@@ -36,7 +36,7 @@ fn Specimen.contents_at(self, at: Size) -> Private<Contents> {
   contents = Private(estate, Contents { bytes: file.contents })
   prove contents.read(private_rows.read_as(estate))?.bytes == file.contents
   prove snapshot.digest(file.contents) == file.sha256
-  prove has_lines_of(@profile, file.contents)
+  prove @profile.has_lines_of(file.contents)
   contents
 }
 

@@ -136,11 +136,7 @@ fn list_files(caller: Staff<Text>, request: Request, id: Str) -> Files {
 data WhichFile is http.Query { path: Text }
 
 fn download(caller: Staff<Text>, request: Request, id: Str, which: WhichFile) -> Response {
-  contents = database.read(request, state => {
-    executor = as_executor(caller)
-    executor.contents(state, id, executor.entry(state, id, which.path))
-  })
-
+  contents = database.read(request, state => as_executor(caller).file(state, id, which.path))
   as_download(which.path, contents)
 }
 

@@ -74,6 +74,36 @@ pub spec fn State.distance(self, from: Text, to: Text) -> Int {
 
 pub spec fn State.upload(self, id: Text) -> Upload? { @uploads.row(id) }
 
+spec fn State.bytes(self, id: Text, sha256: Digest) -> List<u8>? {
+  @contents.row((id, sha256))?.read(private_rows.read_as(estate))?.bytes
+}
+
+// Whether these are the bytes that are stored for that path of that upload.
+pub spec fn State.has_file(self, id: Text, path: Text, contents: List<u8>) -> Bool {
+  @manifests.row(id) is some(manifest) and any entry: Entry {
+    lists(manifest, entry) and entry.path == path and @bytes(id, entry.sha256) == contents
+  }
+}
+
+// Whether any stored file of any release has this line. No index or hash comes into it.
+pub spec fn State.is_in_a_release(self, line: [u8]) -> Bool {
+  any id: Text, sha256: Digest {
+    @uploads.row(id)?.kind is some(:release)
+      and @bytes(id, sha256) is some(contents)
+      and lines.of(contents).has(line)
+  }
+}
+
+// Whether any release's profile has this line's hash.
+pub spec fn State.seems_released(self, line: [u8]) -> Bool {
+  any id: Text { @release_has(id, lines.hash(line)) }
+}
+
+pub proof fn released_line_seems_so(state: State, line: [u8]) {
+  require state.is_valid()
+  claim if state.is_in_a_release(line) { state.seems_released(line) }
+}
+
 spec fn State.has_no_new_upload(self, before: State) -> Bool {
   every id: Text {
     @uploads.row(id) is none or before.uploads.row(id) is not none
@@ -117,11 +147,5 @@ spec fn is_file_of(contents: Private<Contents>, sha256: Digest, stored: Profile)
   opaque
   contents.read(private_rows.read_as(estate)) is some(file)
     and snapshot.digest(file.bytes) == sha256
-    and has_lines_of(stored, file.bytes)
-}
-
-spec fn has_lines_of(stored: Profile, contents: [u8]) -> Bool {
-  if lines.hashes(contents) returns hashes {
-    every hash in hashes { stored.has_line(hash) }
-  }
+    and stored.has_lines_of(file.bytes)
 }
