@@ -103,9 +103,54 @@ pub fn Executor.contents(self, state: State, upload: Str, entry: Entry) -> List<
   read_contents(state, @reader, upload, entry)
 }
 
-// Lists the releases, for anyone.
+// Lists the releases in the order of their names, for anyone.
 pub fn State.releases(self) -> List<UploadView> {
-  @uploads_of(:release).map(((id, upload)) => upload.view(id))
+  @summaries(:release).map(summary => summary.view).sorted_by(view => view.name[..])
+}
+
+// All that lists and quotas know of an upload.
+data Summary { view: UploadView, line_count: Int }
+
+fn Upload.summary(self, id: Str) -> Summary {
+  Summary { view: @view(id), line_count: @line_count + @binary_line_count }
+}
+
+fn State.summaries(self, kind: Kind) -> List<Summary> {
+  claim every i in 0..result.size, j in i + 1..result.size { result[i].view.id < result[j].view.id }
+  claim every summary in result { @summary(summary.view.id, kind) == summary }
+  claim every id: Text {
+    if @summary(id, kind) is some(summary) { result.has(summary) }
+  }
+
+  @uploads.all()
+    .to_list()
+    .filter(((_, upload)) => upload.kind == kind)
+    .map(((id, upload)) => upload.summary(id))
+}
+
+spec fn State.summary(self, id: Text, kind: Kind) -> Summary? {
+  upload = try @uploads.row(id)
+  if upload.kind == kind { upload.summary(id) } else { none }
+}
+
+// Whether the two agree on all that a volunteer may know: each release's name, uploader and number
+// of lines, and the cleared files. Their folders, and all their other files, may differ in any way.
+pub spec fn State.looks_like(self, other: State) -> Bool {
+  (every id: Text { @summary(id, :release) == other.summary(id, :release) })
+    and identical(@cleared, other.cleared)
+    and every id: Text {
+      if @cleared.row(id) is some(clearance) {
+        @bytes(clearance.folder, clearance.entry.sha256)
+          == other.bytes(clearance.folder, clearance.entry.sha256)
+      }
+    }
+}
+
+pub proof fn releases_agree(a: State, b: State) {
+  require a.looks_like(b)
+  claim a.summaries(:release) == b.summaries(:release)
+
+  same_members_sorted(a.summaries(:release), b.summaries(:release), (x, y) => x.view.id < y.view.id)
 }
 
 pub data Download { path: Text, contents: List<u8> }

@@ -4,7 +4,7 @@ import json { Json }
 import server/http { Request, Response, SignedIn, Staff }
 import server/verbs { Verbs }
 import ./findings { PageSize }
-import ./state { as_executor, cleared_file, database, Entry }
+import ./state { as_executor, cleared_file, database, Download, Entry, State }
 import ./uploads
 
 pub fn add_routes(edit router: http.Router<Text>) {
@@ -17,8 +17,8 @@ pub fn add_routes(edit router: http.Router<Text>) {
 }
 
 // This leaves out the folder that the file came from, which isn't cleared with it.
-data FileView { id: Text, path: Text, size: Int }
-data Files { files: List<FileView>, next: Text? }
+pub data FileView { id: Text, path: Text, size: Int }
+pub data Files { files: List<FileView>, next: Text? }
 Files is Json { writes_null = true }
 
 fn view(id: Str, entry: Entry) -> FileView { FileView { id, path: entry.path, size: entry.size } }
@@ -40,17 +40,21 @@ fn withdraw(caller: Staff<Text>, request: Request, id: Str) -> Response {
   })
 }
 
-data WhichPage is http.Query { from: Text = "", limit: PageSize = 1_000 }
+pub data WhichPage is http.Query { from: Text = "", limit: PageSize = 1_000 }
 
 fn list(_: SignedIn<Text>, request: Request, which: WhichPage) -> Files {
-  database.read(request, state => {
-    by_path = state.cleared.all_by(it => it.path)
-    page = by_path.page(which.from, which.limit, (id, clearance) => view(id, clearance.entry))
-    Files { files: page.items, next: page.next }
-  })
+  database.read(request, state => cleared_list(state, which))
+}
+
+pub fn cleared_list(state: State, which: WhichPage) -> Files {
+  by_path = state.cleared.all_by(it => it.path)
+  page = by_path.page(which.from, which.limit, (id, clearance) => view(id, clearance.entry))
+  Files { files: page.items, next: page.next }
 }
 
 fn download(_: SignedIn<Text>, request: Request, id: Str) -> Response {
-  file = database.read(request, state => error.found(cleared_file(state, id)))
+  file = database.read(request, state => cleared_download(state, id))
   uploads.as_download(file.path, file.contents)
 }
+
+pub fn cleared_download(state: State, id: Str) -> Download { error.found(cleared_file(state, id)) }

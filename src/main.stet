@@ -23,6 +23,7 @@ import server/saved_state_disk
 import ./accounts
 import ./clearing
 import ./findings
+import ./privacy
 import ./snapshot
 import ./state { database, Role }
 import ./tree

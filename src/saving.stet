@@ -44,6 +44,10 @@ fn Specimen.contents_at(self, at: Size) -> Private<Contents> {
 // module can look inside it.
 pub type Arrival { id: Text, specimen: Specimen, changes: List<(Text, Change)> }
 
+fn Arrival.line_count(self) -> Int {
+  @specimen.profile.text_lines.size + @specimen.profile.binary_lines.size
+}
+
 // Whether its changes are right for the uploads that are stored. That lasts from `examine` to
 // `add_upload`, since an upload doesn't change while it's stored, and its id isn't used again.
 spec fn Arrival.is_current(self, state: State) -> Bool {
@@ -57,6 +61,7 @@ spec fn Arrival.is_current(self, state: State) -> Bool {
 // Does the slow work before the change, which other writers have to wait for.
 pub fn State.examine(self, id: Str, take unpacked: Snapshot) -> Arrival {
   claim result.id == id and result.specimen.unpacked.files == unpacked.files
+  claim result.specimen.profile == Profile.of(unpacked.files)
   claim if @is_valid() { result.is_current(self) }
 
   specimen = Specimen.of(unpacked)
@@ -75,6 +80,25 @@ pub fn State.add_upload(
   claim if succeeds and (old self).is_valid() { @is_valid() }
   claim if succeeds and (old self).has_true_changes() and arrival.is_current(old self) {
     @has_true_changes()
+  }
+
+  // Only the quotas of its own kind can refuse it, and the reply has only what the caller sent.
+  spec verdict = check_quotas((old self).summaries(kind), kind, arrival.line_count())
+  claim if verdict fails refusal { fails refusal }
+  claim if verdict succeeds {
+    succeeds and result == UploadView { id: arrival.id, kind, name, uploader }
+  }
+
+  // Nothing else that a volunteer can see changes.
+  claim identical(@cleared, (old self).cleared)
+  claim if succeeds {
+    (old self).uploads.row(arrival.id) is none
+      and @summary(arrival.id, kind) == Summary { view: result, line_count: arrival.line_count() }
+      and every other: Text, sha256: Digest {
+        other == arrival.id
+          or (@uploads.row(other) == (old self).uploads.row(other)
+            and @bytes(other, sha256) == (old self).bytes(other, sha256))
+      }
   }
 
   // The copy that's stored is the one that arrived.
@@ -98,7 +122,7 @@ pub fn State.add_upload(
     binary_line_count: specimen.profile.binary_lines.size,
   }
 
-  check_quotas(@uploads_of(kind), upload)
+  check_quotas(@summaries(kind), kind, arrival.line_count())
   for (other, change) in arrival.changes {
     invariant every from: Text, to: Text {
       identical(@changes.row((from, to)), (old self).changes.row((from, to)))
@@ -136,17 +160,16 @@ pub fn State.add_upload(
 }
 
 // Each kind has its own quotas, so that a refusal tells a volunteer nothing about the folders.
-fn check_quotas(of_its_kind: [(Text, Upload)], new: Upload) {
-  same_kind = of_its_kind.map(upload => upload.1) + [new]
-  if same_kind.size > max_uploads_of_a_kind {
+fn check_quotas(same_kind: [Summary], kind: Kind, new_lines: Int) {
+  if same_kind.size >= max_uploads_of_a_kind {
     fail error.conflict(
-      "there are {max_uploads_of_a_kind} {new.kind}s already",
+      "there are {max_uploads_of_a_kind} {kind}s already",
       code: "too_many_uploads",
     )
   }
 
-  line_count = same_kind.sum(upload => upload.line_count + upload.binary_line_count)
-  if new.kind is :release and line_count > max_release_lines {
+  line_count = same_kind.sum(summary => summary.line_count) + new_lines
+  if kind is :release and line_count > max_release_lines {
     fail error.conflict(
       "the releases would have over {max_release_lines} lines",
       code: "releases_full",

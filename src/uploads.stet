@@ -91,7 +91,7 @@ fn refusal_error(why: snapshot.Refusal) -> error.Error {
   }
 }
 
-fn save(edit state: State, tx: Tx, arrival: Arrival, kind: Kind, name: UploadName) -> Response {
+pub fn save(edit state: State, tx: Tx, arrival: Arrival, kind: Kind, name: UploadName) -> Response {
   member = tx.members.get(tx.user_id) else panic("a signed-in caller isn't a member")
   Created(state.add_upload(arrival, kind, name, member.name)).respond()
 }
@@ -104,7 +104,7 @@ fn remove(caller: Staff<Text>, request: Request, id: Str) -> Response {
   })
 }
 
-data Uploads is Json { uploads: List<UploadView> }
+pub data Uploads is Json { uploads: List<UploadView> }
 
 fn list_folders(caller: Staff<Text>, request: Request) -> Uploads {
   database.read(request, state => {
@@ -114,8 +114,10 @@ fn list_folders(caller: Staff<Text>, request: Request) -> Uploads {
 }
 
 fn list_releases(_: SignedIn<Text>, request: Request) -> Uploads {
-  database.read(request, state => Uploads { uploads: state.releases() })
+  database.read(request, release_list)
 }
+
+pub fn release_list(state: State) -> Uploads { Uploads { uploads: state.releases() } }
 
 data FileView is Json { path: Text, size: Int, sha256: Text }
 data Files is Json { files: List<FileView> }

@@ -1,0 +1,83 @@
+// Proves that no reply to a volunteer depends on an uncleared file. Each function here makes one
+// route's reply in two states that `looks_like` can't tell apart, and claims that the two are the
+// same, whether they're answers or refusals. Nothing calls this code.
+import error
+import server/saved_state { Tx }
+import ./clearing { WhichPage }
+import ./snapshot { Snapshot }
+import ./state { Arrival, State, UploadName, releases_agree }
+import ./uploads
+
+type Outcome<T> = replied(T) | refused(error.Error)
+
+fn outcome<T>(reply: fn() -> T fails error.Error) -> Outcome<T> {
+  :replied(reply() catch refusal { return :refused(refusal) })
+}
+
+// GET /releases
+pub fn release_list_hides(a: State, b: State) -> ProofOnly<Bool> fails nothing {
+  proved require a.looks_like(b)
+  claim result
+
+  proof releases_agree(a, b)
+  (first, second) = (outcome(() => uploads.release_list(a)), outcome(() => uploads.release_list(b)))
+  proof_only(identical(first, second))
+}
+
+// GET /cleared
+pub fn cleared_list_hides(a: State, b: State, which: WhichPage) -> ProofOnly<Bool> fails nothing {
+  proved require a.looks_like(b)
+  claim result
+
+  first = outcome(() => clearing.cleared_list(a, which))
+  second = outcome(() => clearing.cleared_list(b, which))
+  proof_only(identical(first, second))
+}
+
+// GET /cleared/:id
+pub fn download_hides(a: State, b: State, id: Str) -> ProofOnly<Bool> fails nothing {
+  proved require a.looks_like(b)
+  claim result
+
+  first = outcome(() => clearing.cleared_download(a, id))
+  second = outcome(() => clearing.cleared_download(b, id))
+  proof_only(identical(first, second))
+}
+
+// POST /releases, even of a right guess at a folder. The archive may have been examined before some
+// other writes, in any state at all. The two states go on looking alike, so later replies hide as
+// much.
+pub fn upload_hides(
+  edit a: State,
+  edit b: State,
+  earlier: (State, State),
+  tx: Tx,
+  id: Str,
+  name: UploadName,
+  unpacked: Snapshot,
+) -> ProofOnly<Bool> fails nothing {
+  proved require a.is_valid() and b.is_valid() and a.looks_like(b)
+  claim result
+
+  proof releases_agree(a, b)
+  (arrival_a, arrival_b) = (earlier.0.examine(id, unpacked), earlier.1.examine(id, unpacked))
+  first = outcome(() => uploads.save(edit a, tx, arrival_a, :release, name))
+  second = outcome(() => uploads.save(edit b, tx, arrival_b, :release, name))
+  prove identical(first, second)
+  prove first is :refused(_) or a.looks_like(b)
+  proof_only(identical(first, second) and (first is :refused(_) or a.looks_like(b)))
+}
+
+// A volunteer can't tell that a folder has been added.
+pub fn new_folder_is_hidden(
+  edit state: State,
+  tx: Tx,
+  arrival: Arrival,
+  name: UploadName,
+) -> ProofOnly<Bool> fails nothing {
+  proved require state.is_valid()
+  claim result
+
+  saved = outcome(() => uploads.save(edit state, tx, arrival, :folder, name))
+  proof_only(saved is :refused(_) or state.looks_like(old state))
+}
