@@ -32,7 +32,18 @@ import ./uploads
 // Stored names and contents can only be read for an executor, or once they're cleared.
 claim never uses private_rows.read_as except [state.as_executor, state.cleared_file]
 
+// The routes that aren't just for executors. privacy.stet has a proof for each of the first four,
+// and the rest don't read the uploads. Give a new one a proof too.
+const open_routes: [Str] = [
+  "GET /releases", "POST /releases", "GET /cleared", "GET /cleared/:id", "POST /join",
+  "POST /login", "POST /logout", "GET /healthz",
+]
+
 fn add_routes(edit router: http.Router<Text>) {
+  claim before http.Router.adds(_, route, _) {
+    route.entry is :staff or open_routes.has(route.text)
+  }
+
   accounts.add_routes(edit router)
   uploads.add_routes(edit router)
   tree.add_routes(edit router)

@@ -380,6 +380,18 @@ test "a choice with a wrong path clears nothing" with scenarios {
 test "a volunteer learns nothing about an uncleared file, even from a right guess" with scenarios {
   set_time_limit(5m)
   guess = [("tail.c", "new"), ("will.txt", "all to Jo")]
+
+  // The other folder has other files, or differs only in a line, a name or a binary file, or has
+  // nothing but the cleared file.
+  others: List<List<(Str, Str)>> = [
+    [("diary", "x\ny"), ("more", ""), ("tail.c", "new")],
+    [("tail.c", "new"), ("will.txt", "all to Al")],
+    [("a will.txt", "all to Jo"), ("tail.c", "new")],
+    [("tail.c", "new"), ("will.txt", "all to Jo"), ("z.png", "\u{0}")],
+    [("tail.c", "new")],
+  ]
+
+  other = others[each(0..others.size)]
   two_worlds.run(with_server, worlds => {
     lead = log_in("lead")
     val = joined(lead, "val", "volunteer")
@@ -387,7 +399,7 @@ test "a volunteer learns nothing about an uncleared file, even from a right gues
       owner: lead,
       outsiders: [val, anonymous()],
       () => upload(lead, "folder", "attic", guess),
-      () => upload(lead, "folder", "desk", [("diary", "x\ny"), ("more", ""), ("tail.c", "new")]),
+      () => upload(lead, "folder", "desk", other),
     )
 
     _ = clear(lead, attic.text_at("id"), ["tail.c"])
@@ -395,6 +407,27 @@ test "a volunteer learns nothing about an uncleared file, even from a right gues
     _ = val.delete("/people/{lead.get("/people").text_at("people.0.id")}")
     secret_id = snapshot.version_id("will.txt", snapshot.unpack(packed(guess)).files[1].sha256)
     worlds.also_get(["/cleared/{secret_id}", "/cleared?limit=1"])
+  })
+}
+
+test "a volunteer can't tell that there's a folder, or that a file was once cleared"
+    with scenarios {
+  set_time_limit(5m)
+  files = [("will.txt", "all to Jo")]
+  id = snapshot.version_id("will.txt", snapshot.unpack(packed(files)).files[0].sha256)
+  two_worlds.run(with_server, worlds => {
+    lead = log_in("lead")
+    val = joined(lead, "val", "volunteer")
+    _ = worlds.secretly(owner: lead, outsiders: [val, anonymous()], () => {
+      attic = upload(lead, "folder", "attic", files)
+      expect clear(lead, attic.text_at("id"), ["will.txt"]).text_at("files.0.id") == id
+      expect lead.delete("/cleared/{id}").status() == 204
+      attic
+    })
+
+    _ = upload(val, "release", "guess", files)
+    _ = val.delete("/people/{lead.get("/people").text_at("people.0.id")}")
+    worlds.also_get(["/cleared/{id}"])
   })
 }
 
