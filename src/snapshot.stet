@@ -30,50 +30,57 @@ pub type Refusal =
   | repeated_path
   | broken_link
 
+// A file's bytes are hashed once, however many hard links name them.
+type Body { bytes: [u8], sha256: Digest }
+  claim @sha256 == digest(@bytes)
+
 // Returns the archive's files in the order of their paths, which start inside the project's folder.
 pub fn unpack(archive: [u8]) -> Snapshot {
-  var contents_at = Map<Text, [u8]>(), folders = List<Text>()
+  var contents_at = Map<Text, Body>(), folders = List<Text>()
   for member in tar.members(archive) {
     path = clean_path(member.name)
-    contents = match member.kind {
+    body = match member.kind {
       :folder => {
         folders.push(path)
         continue
       }
-      :file(bytes) => bytes
+      :file(bytes) => Body { bytes, sha256: digest(bytes) }
       :hard_link(target) => contents_at.get(clean_path(target)) else fail Refusal.broken_link
     }
 
     if path.is_empty() { fail Refusal.bad_path }
-    if contents_at.get(path) is some(earlier) and earlier != contents { fail Refusal.repeated_path }
-    contents_at[path] = contents
+    if contents_at.get(path) is some(earlier) and earlier.sha256 != body.sha256 {
+      fail Refusal.repeated_path
+    }
+
+    contents_at[path] = body
   }
 
   if contents_at.is_empty() { fail Refusal.no_files }
   if contents_at.size > max_files { fail Refusal.too_many_files }
 
   // Hard links can make the files much larger than their archive.
-  all_contents = contents_at.values()
-  if all_contents.sum(contents => contents.size) > max_bytes { fail Refusal.too_large }
-  if all_contents.sum(contents => lines.count(contents)) > max_lines { fail Refusal.too_many_lines }
+  bodies = contents_at.values()
+  if bodies.sum(body => body.bytes.size) > max_bytes { fail Refusal.too_large }
+  if bodies.sum(body => lines.count(body.bytes)) > max_lines { fail Refusal.too_many_lines }
 
   snapshot_of(contents_at, folders)
 }
 
-fn snapshot_of(contents_at: Map<Text, [u8]>, folders: [Text]) -> Snapshot {
+fn snapshot_of(contents_at: Map<Text, Body>, folders: [Text]) -> Snapshot {
   require not contents_at.is_empty()
 
   // No file is left out, and each has the bytes that it came with.
   claim result.files.size == contents_at.size
-  claim every path, contents in contents_at {
-    any file in result.files { path.ends_with(file.path) and file.contents == contents }
+  claim every path, body in contents_at {
+    any file in result.files { path.ends_with(file.path) and file.contents == body.bytes }
   }
 
   paths = contents_at.keys()
   top = top_prefix(paths, folders)
   var files = paths.map(path => {
-    contents = contents_at[path]
-    File { path: path[top.size..], sha256: digest(contents), contents }
+    body = contents_at[path]
+    File { path: path[top.size..], sha256: body.sha256, contents: body.bytes }
   })
 
   prove every i in 0..files.size { paths[i].bytes == top.bytes + files[i].path.bytes }

@@ -60,6 +60,19 @@ def project(version):
     return {f"src/{number:05}.c": source_file(number, version) for number in range(MAX_FILES)}
 
 
+def repeated_links(count):
+    """Two equal files, and one path that's linked to each in turn."""
+    def member(name, contents=b"", target=""):
+        header = tarfile.TarInfo(name)
+        header.size, header.linkname = len(contents), target
+        header.type = tarfile.LNKTYPE if target else tarfile.REGTYPE
+        return header.tobuf() + contents
+
+    contents = b"x" * (16 << 20)
+    links = member("c", target="a") + member("c", target="b")
+    return member("a", contents) + member("b", contents) + links * (count // 2) + bytes(1024)
+
+
 token = None
 server = start()
 try:
@@ -95,6 +108,12 @@ try:
         call("DELETE", f"/uploads/{folder}", status=204)
     call("DELETE", f"/uploads/{release}", status=204)
     assert call("GET", "/cleared")["files"] == []
+
+    # Comparing the files again for each link would take minutes, where this takes a second.
+    began = time.monotonic()
+    linked = call("POST", "/releases?name=linked", repeated_links(65_000), status=201)["id"]
+    assert time.monotonic() - began < 30
+    call("DELETE", f"/uploads/{linked}", status=204)
 
     # As many lines as the releases may have, all different, still leave room for a report.
     lines = b"".join(b"@%d\n" % line for line in range(MAX_LINES))
