@@ -3,12 +3,15 @@
 // What must never happen, and what stops it:
 // - Someone gets in uninvited. There's no sign-up, and `State.rules` lets only executors invite.
 // - A volunteer sees an uncleared file's name or content. Those are `Private`, and the claim below
-//   lists the ways to them. What's worked out from them can only be read through access.stet.
+//   lists the ways to them. What's worked out from them can only be read through access.stet, and
+//   privacy.stet claims that no reply to a volunteer depends on any of it.
 // - Someone other than an executor clears a file. `State.rules` refuses that.
+// - A file is cleared that wasn't chosen. `Executor.clear` and validity.stet claim otherwise.
 // - An upload is altered. It's saved in one change, and `State.rules` refuses any edit to it.
-// - Identical copies are apart in the tree, or another tree has less change. family.stet and
-//   spanning.stet claim otherwise.
-// - A released line is called unreleased. released.stet and `Executor.released` claim otherwise.
+// - Part of an upload is missing, or describes other files. validity.stet claims otherwise.
+// - Identical copies are apart in the tree, or another tree has less change. `family.of` claims
+//   otherwise.
+// - A released line is called unreleased. `findings.unreleased_lines` claims otherwise.
 
 import cores
 import settings

@@ -8,7 +8,7 @@ pub spec fn State.is_valid(self) -> Bool {
     and @has_true_clearances()
 }
 
-pub proof fn new_state_is_valid() { claim State {}.is_valid() }
+pub proof fn new_state_is_valid() { claim State {}.is_valid() and State {}.has_true_changes() }
 
 // Each upload has a manifest and a profile, and all three are those of one copy.
 spec fn State.has_whole_uploads(self) -> Bool {
