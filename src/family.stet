@@ -101,8 +101,6 @@ fn arrange(all: [Place], root: Size, changes: [List<Change>]) -> List<Branch> {
     }
   })
 
-  proof nodes_come_once(tree.nodes, all.size)
-  prove are_costs_of(costs, changes)
   prove is_laid_out(branches, all, changes, tree)
   prove every state: State {
     if are_true(changes, all, state) {

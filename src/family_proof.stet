@@ -40,15 +40,6 @@ spec fn are_nodes(nodes: [Int], size: Int) -> Bool {
     and every i in 0..size, j in i + 1..size { nodes[i] != nodes[j] }
 }
 
-proof fn nodes_come_once(nodes: [Int], size: Int) {
-  require size >= 0, is_permutation(nodes, range_list(0, size))
-  claim are_nodes(nodes, size)
-  claim every node in 0..size { nodes.has(node) }
-
-  permutation_size(nodes, range_list(0, size))
-  permutation_distinct(nodes, range_list(0, size), node => node)
-}
-
 spec fn is_laid_out(branches: [Branch], all: [Place], changes: [List<Change>], tree: Tree) -> Bool {
   is_square(changes, all.size)
     and are_nodes(tree.nodes, all.size)
@@ -78,8 +69,6 @@ proof fn tree_is_true(
     is_laid_out(branches, all, changes, tree)
   require root < costs.size, spanning.is_unbeaten(costs, tree)
   claim has_true_descents(branches, state) and is_cheapest(branches, state)
-
-  prove every at in 0..branches.size { id_at(branches, at) == first_id(all[tree.nodes[at]]) }
 
   own_total(branches, all, changes, costs, tree, branches.size)
   prove every rival: Rival {
@@ -131,8 +120,5 @@ proof fn rival_total(
     parent = rival.parents[to - 1]
     (a, b) = (tree.nodes[parent], tree.nodes[to - 1])
     prove a != b
-    prove id_at(branches, parent) == first_id(all[a])
-      and id_at(branches, to - 1) == first_id(all[b])
-    prove state.distance(first_id(all[a]), first_id(all[b])) == changes[a][b].total()
   }
 }

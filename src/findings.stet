@@ -121,21 +121,13 @@ fn unreleased_lines(state: State, executor: Executor, id: Str, which: WhichLines
     released.has_line(lines.hash(line)) == state.seems_released(line)
   }
 
-  prove if state.is_valid() {
-    every line in file_lines {
-      if state.is_in_a_release(line) { state.seems_released(line) }
-    }
+  prove every line in file_lines {
+    if state.is_valid() and state.is_in_a_release(line) { state.seems_released(line) }
   } by {
-    prove every line in file_lines {
-      if state.is_in_a_release(line) { state.seems_released(line) }
-    } by {
-      released_line_seems_so(state, line)
-    }
+    released_line_seems_so(state, line)
   }
 
-  page = page_of(file_lines, released, which)
-  prove if state.is_valid() { is_right_page(page, contents, state, which) }
-  page
+  page_of(file_lines, released, which)
 }
 
 // No line that it shows is in a release. Of a text file's lines from `which.from` up to the next

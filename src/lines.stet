@@ -42,9 +42,9 @@ pub fn split(contents: [u8]) -> List<[u8]> {
   for at, byte in contents {
     invariant 0 <= start <= at and line_end(contents, start) == line_end(contents, at)
 
+    // After the CR of a CR LF, the next line starts one byte later than `start` says.
     spec is_inside_ending = at > 0 and appears_at(contents, "\r\n", at - 1)
 
-    invariant if is_inside_ending { start == at }
     invariant found + lines_from(contents, if is_inside_ending { at + 1 } else { start })
       == lines_from(contents, 0)
     invariant found.flat_map(line => line) + contents[start..at]

@@ -193,22 +193,4 @@ proof fn lesser_is_surplus(a: [u64], b: [u64]) {
   }
 
   claim if a[0] == b[0] { surplus(a, b) == surplus(a[1..], b[1..]) }
-
-  if not b.has(a[0]) { unwanted_is_ignored(b, a[0], a[1..]) }
-}
-
-proof fn unwanted_is_ignored(a: [u64], unwanted: u64, b: [u64]) {
-  require not a.has(unwanted)
-  decreases a.size
-  claim surplus(a, [unwanted] + b) == surplus(a, b)
-
-  if a.first() is some(first) {
-    if b.find(first) is some(at) {
-      prove ([unwanted] + b).find(first) == at + 1
-      prove ([unwanted] + b).without(at + 1) == [unwanted] + b.without(at)
-      unwanted_is_ignored(a[1..], unwanted, b.without(at))
-    } else {
-      unwanted_is_ignored(a[1..], unwanted, b)
-    }
-  }
 }

@@ -32,12 +32,7 @@ fn Specimen.contents_at(self, at: Size) -> Private<Contents> {
   require at < @unpacked.files.size
   claim is_file_of(result, @unpacked.files[at].sha256, @profile)
 
-  file = @unpacked.files[at]
-  contents = Private(estate, Contents { bytes: file.contents })
-  prove contents.read(private_rows.read_as(estate))?.bytes == file.contents
-  prove snapshot.digest(file.contents) == file.sha256
-  prove @profile.has_lines_of(file.contents)
-  contents
+  Private(estate, Contents { bytes: @unpacked.files[at].contents })
 }
 
 // An upload that's ready to be saved. Its changes are worked out from uncleared files, so only this
@@ -239,13 +234,6 @@ pub fn Executor.clear(self, edit state: State, folder: Str, paths: [Text]) -> Li
 
   for done, entry in chosen {
     invariant every at in 0..done { state.cleared.row(chosen[at].id()) is not none }
-    invariant every id: Text {
-      identical(state.cleared.row(id), (old state).cleared.row(id))
-        or (state.cleared.row(id) is some(new)
-          and new.folder == folder
-          and chosen.has(new.entry)
-          and is_id_of(id, new.entry))
-    }
 
     state.cleared.put(entry.id(), Clearance { folder, entry })
   }

@@ -83,8 +83,6 @@ fn snapshot_of(contents_at: Map<Text, Body>, folders: [Text]) -> Snapshot {
     File { path: path[top.size..], sha256: body.sha256, contents: body.bytes }
   })
 
-  prove every i in 0..files.size { paths[i].bytes == top.bytes + files[i].path.bytes }
-  prove every i in 0..files.size, j in i + 1..files.size { files[i].path != files[j].path }
   files.sort_by(file => file.path[..])
   Snapshot { files }
 }

@@ -16,7 +16,10 @@ pub fn cheapest_tree(costs: [List<Int>], root: Size) -> Tree {
   var nodes = List.filled_by(costs.size, node => node), parents: List<Int> = [0]
   nodes.swap(0, root)
   for joined in 1..costs.size {
+    // The first `joined` nodes are in the tree, and the rest are waiting.
     invariant nodes.size == costs.size and parents.size == joined and nodes[0] == root
+
+    // Swapping neither loses nor repeats a node.
     invariant is_permutation(nodes, range_list(0, costs.size))
     invariant every at in 1..joined { is_cheapest_link(costs, nodes, at, parents[at]) }
 
