@@ -6,15 +6,17 @@ fn padded(bytes: [u8], size: Size) -> List<u8> {
   out
 }
 
-// One member's header and body.
+// One member's header and body. `size` is what the header says, if that isn't the body's size.
 pub fn entry(
   name: [u8],
   flag: u8,
   body: [u8] = "",
   target: Str = "",
   prefix: Str = "",
+  size: Str? = none,
 ) -> List<u8> {
-  start = concat([padded(name, 124), padded(body.size.to_radix(8, 11), 24)])
+  size_field = if size is some(stated) { "{stated}" } else { body.size.to_radix(8, 11) }
+  start = concat([padded(name, 124), padded(size_field, 24)])
   end = concat([[flag], padded(target, 100), padded("ustar", 88), padded(prefix, 167)])
   checksum = (start + end).sum(byte => Int(byte)) + 8 * Int(' ')
   concat([start, padded(checksum.to_radix(8, 6), 8), end, padded(body, body.size.round_up(512))])

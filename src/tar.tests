@@ -36,6 +36,15 @@ test "a long name or target applies to the next member only" {
   expect listing(archive(entries)) == ["gnu name is gnu target", "pax name: a=b", "plain: "]
 }
 
+test "the size in a folder's header doesn't swallow the files after it" {
+  entries = [entry("src/", '5', size: "2000"), entry("src/a.c", '0', "int a;"), entry("z", '0')]
+  expect listing(archive(entries)) == ["folder src/", "src/a.c: int a;", "z: "]
+}
+
+test "an archive may start with a label, whose size GNU tar leaves blank" {
+  expect listing(archive([entry("backup", 'V', size: ""), entry("a", '0', "1")])) == ["a: 1"]
+}
+
 test "contents are read back exactly" (contents: List<List<u8>>) {
   bytes = archive(contents.map(body => entry("f", '0', body)))
   found = members(bytes)
