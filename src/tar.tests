@@ -54,6 +54,44 @@ test "contents are read back exactly" (contents: List<List<u8>>) {
   }
 }
 
+// The members that have no data, whatever size is stated for them.
+table Dataless | flag: u8 | path: Str {
+  hard_link    | '1'      | "other"
+  soft_link    | '2'      | "other"
+  terminal     | '3'      | "other"
+  disk         | '4'      | "other"
+  folder       | '5'      | "other"
+  pipe         | '6'      | "other"
+  old_folder   | 0        | "other/"
+  label        | 'V'      | "other"
+}
+
+type StatedSize = blank | in_header(u8) | in_pax_record(u8)
+type Part = dataless(Dataless, StatedSize) | file(contents: List<u8>, has_pax_size: Bool)
+
+fn pax_size(size: Int) -> List<u8> { entry("PaxHeader", 'x', "17 size={size.zero_pad(8)}\n") }
+
+fn Part.bytes(self) -> List<u8> {
+  match self {
+    :dataless(kind, :blank) => entry(kind.path, kind.flag, size: "")
+    :dataless(kind, :in_header(blocks)) =>
+      entry(kind.path, kind.flag, size: (Int(blocks) * block_size).to_radix(8, 11))
+    :dataless(kind, :in_pax_record(blocks)) =>
+      pax_size(Int(blocks) * block_size) + entry(kind.path, kind.flag)
+    :file(contents, false) => entry("file", '0', contents)
+    :file(contents, true) => pax_size(contents.size)
+      + entry("@LongLink", 'L', "file")
+      + entry("f", '0', contents, size: "0")
+  }
+}
+
+test "every file is read, whatever the headers around it say" (parts: List<Part>) {
+  files =
+    members(archive(parts.map(part => part.bytes()))).filter(found => found.name == "file".bytes)
+  expect files.filter_map(found => if found.kind is :file(body) { copy body } else { none })
+    == parts.filter_map(part => if part is :file(contents, _) { copy contents } else { none })
+}
+
 test "an archive that's cut anywhere before its end is refused" {
   bytes = archive([entry("a", '0', "one"), entry("b", '0', "two")])
   for size in 512..bytes.size - 512 { expect members(bytes[..size]) fails :cut_short }
