@@ -12,8 +12,8 @@ pub type Unreadable = not_tar | damaged | cut_short | unsupported_member
 // What earlier headers have said about the next member.
 type Overrides { name: [u8]? = none, target: [u8]? = none, size: Size? = none }
 
-// Returns the files and folders in the order that they're stored. Devices and pipes hold no data,
-// and are left out.
+// Returns the files and folders in the order that they're stored. Devices, pipes and the archive's
+// label hold no data, and are left out.
 pub fn members(archive: [u8]) -> List<Member> {
   var found = List<Member>(), overrides = Overrides {}, at = 0
   loop {
@@ -32,7 +32,7 @@ pub fn members(archive: [u8]) -> List<Member> {
     }
 
     at += block_size
-    size = overrides.size else (octal(header[124..136]) else fail Unreadable.damaged)
+    size = data_size(header, overrides) else fail Unreadable.damaged
     if size > archive.size - at { fail Unreadable.cut_short }
     body = archive[at..at + size]
     at += size.round_up(block_size)
@@ -41,7 +41,7 @@ pub fn members(archive: [u8]) -> List<Member> {
       'L' => overrides.name = until_nul(body)
       'K' => overrides.target = until_nul(body)
       'x' => overrides = with_pax_records(overrides, body)
-      'g' | 'V' => {}  // These describe the whole archive.
+      'g' => {}  // This describes the whole archive.
       else => {
         if member(header, overrides, body) is some(next) { found.push(next) }
         overrides = Overrides {}
@@ -50,17 +50,29 @@ pub fn members(archive: [u8]) -> List<Member> {
   }
 }
 
+// Returns how many bytes of data follow a header. A member that has none may still state a size, as
+// when a folder gives the room that it took, and skipping that much would lose the files after it.
+fn data_size(header: [u8], overrides: Overrides) -> Size? {
+  require header.size == block_size
+
+  stated = octal(header[124..136])
+  match header[156] {
+    '1'..='6' | 'V' => 0
+    'L' | 'K' | 'x' | 'g' => stated
+    else => if is_folder_name(name_of(header, overrides)) { 0 } else { overrides.size else stated }
+  }
+}
+
 fn member(header: [u8], overrides: Overrides, body: [u8]) -> Member? {
   require header.size == block_size
 
-  name = if overrides.name is some(long_name) { copy long_name } else { name_in(header) }
+  name = name_of(header, overrides)
   target = overrides.target else until_nul(header[157..257])
   kind: Kind = match header[156] {
-    // The oldest archives mark a folder only by its name.
-    '0' | '7' | 0 => if name.ends_with("/") { :folder } else { :file(body) }
+    '0' | '7' | 0 => if is_folder_name(name) { :folder } else { :file(body) }
     '1' => :hard_link(target)
     '2' => :file(target)
-    '3' | '4' | '6' => return none
+    '3' | '4' | '6' | 'V' => return none
     '5' => :folder
     else => fail Unreadable.unsupported_member
   }
@@ -68,9 +80,13 @@ fn member(header: [u8], overrides: Overrides, body: [u8]) -> Member? {
   Member { name, kind }
 }
 
-fn name_in(header: [u8]) -> List<u8> {
+// The oldest archives mark a folder only by its name.
+fn is_folder_name(name: [u8]) -> Bool { name.ends_with("/") }
+
+fn name_of(header: [u8], overrides: Overrides) -> List<u8> {
   require header.size == block_size
 
+  if overrides.name is some(long_name) { return copy long_name }
   (name, prefix) = (until_nul(header[..100]), until_nul(header[345..500]))
 
   // GNU's format keeps times where POSIX has the prefix.

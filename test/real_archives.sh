@@ -24,7 +24,7 @@ printf 'Kite\n' > laptop/kite/README
 ln laptop/kite/README laptop/kite/README.txt
 ln -s README laptop/kite/link
 
-tar -c -C laptop/kite --format=gnu . | upload folder gnu
+tar -c -C laptop/kite --format=gnu --label=backup . | upload folder gnu
 tar -c -C laptop --format=pax kite | upload folder pax
 tar -c --format=ustar --mtime=1990-01-01 laptop/kite | upload folder ustar
 
