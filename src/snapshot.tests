@@ -13,6 +13,9 @@ test "the folder's own name is left out, however it was packed" {
   expect paths_of(["kite-1.0/", "kite-1.0/README", "kite-1.0/src/a.c"]) == expected
   expect paths_of(["kite-1.0/README", "kite-1.0/src/a.c"]) == expected
   expect paths_of(["/home/jo/kite/", "/home/jo/kite/README", "/home/jo/kite/src//a.c"]) == expected
+
+  // As from `tar -c laptop/kite/*`, which doesn't list the folder itself.
+  expect paths_of(["laptop/kite/README", "laptop/kite/src/", "laptop/kite/src/a.c"]) == expected
 }
 
 test "a folder inside the project is kept" {
