@@ -18,6 +18,35 @@ test "the folder's own name is left out, however it was packed" {
   expect paths_of(["laptop/kite/README", "laptop/kite/src/", "laptop/kite/src/a.c"]) == expected
 }
 
+type Name = kite | kite2 | src
+
+// Short enough for a header's name field.
+type Folders = List<Name> where it.size <= 6
+
+fn folder_path(names: [Name]) -> Text { names.map(name => "{name}/").join("") }
+
+// The project has a README, and a file in each of these folders, which the archive may list.
+type Inside = List<(Folders, Bool)>
+
+test "where a project was kept makes no difference" (
+  place: Folders,
+  is_listed: Bool,
+  inside: Inside,
+) {
+  top = folder_path(place)
+  var names: List<Text> = ["{top}README"], expected = Set<Text>()
+  if is_listed { names.push("./{top}") }
+  for (folder, is_folder_listed) in inside {
+    path = "{folder_path(folder)}src/"
+    if is_folder_listed { names.push("{top}{path}") }
+    names.push("{top}{path}a.c")
+    expected.add("{path}a.c")
+  }
+
+  expected.add("README")
+  expect paths_of(names.map(name => name[..])) == expected.keys().sorted()
+}
+
 test "a folder inside the project is kept" {
   expect paths_of(["./", "./src/", "./src/a.c"]) == ["src/a.c"]
   expect paths_of(["kite/", "kite/src/", "kite/src/a.c"]) == ["src/a.c"]
