@@ -22,7 +22,7 @@
 - Two uploads are identical if they have the same paths with the same bytes. Dates, modes, empty
   folders and the name of the project's own folder don't count. A release can share a folder's place.
 - The project's folder is the outermost one that the archive lists around all of its files, or else
-  the one that every path starts with.
+  the innermost one that has them all.
 - Every file in an archive counts, including build output and version control's own files. A symbolic
   link is a file that holds its target. Devices and pipes are left out.
 - An archive is refused whole if it's damaged or cut short, or has no files, a sparse file, two

@@ -113,7 +113,7 @@ pub fn decode(bytes: [u8]) -> Text {
 }
 
 // Returns what to take off the start of every path. That's the outermost folder that the archive
-// lists around all of its files, or else the one that all of their paths start with, if any.
+// lists around all of its files, or else the innermost one that has them all, if any.
 fn top_prefix(paths: [Text], folders: [Text]) -> Text {
   require not paths.is_empty()
   claim every path in paths { path.starts_with(result) }
@@ -128,5 +128,5 @@ fn top_prefix(paths: [Text], folders: [Text]) -> Text {
 
   listed = folders.map(folder => "{folder}/").filter(prefix => start.starts_with(prefix))
   if listed.min_by(prefix => prefix.size) is some(outermost) { return outermost }
-  if start.cut('/') is (name, some(_)) { "{name}/" } else { "" }
+  if start.cut_last('/') is (folder, some(_)) { "{folder}/" } else { "" }
 }
