@@ -364,6 +364,17 @@ test "clearing covers neither other contents at that path nor another name for t
   })
 }
 
+test "a file with the longest path can be cleared" with scenarios {
+  with_server(() => {
+    lead = log_in("lead")
+    name = List.filled(snapshot.max_path_bytes, u8(0xe9))
+    sent = archive([entry("@LongLink", 'L', name), entry("short", '0', "new")])
+    attic = lead.call_with_bytes("POST", "/folders?name=attic", sent).text_at("id")
+    path = lead.get("/uploads/{attic}/files").text_at("files.0.path")
+    expect clear(lead, attic, [path]).status() == 200
+  })
+}
+
 test "a choice with a wrong path clears nothing" with scenarios {
   with_server(() => {
     lead = log_in("lead")
