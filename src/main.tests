@@ -364,14 +364,30 @@ test "clearing covers neither other contents at that path nor another name for t
   })
 }
 
-test "a file with the longest path can be cleared" with scenarios {
+// Each of these bytes takes a different amount of room as text, in a URL or in the store.
+test "every route works for files with the longest paths" with scenarios {
+  start_of_name = List.filled(snapshot.max_path_bytes - 1, each(u8('a'), u8('%'), u8(1), u8(0xe9)))
   with_server(() => {
     lead = log_in("lead")
-    name = List.filled(snapshot.max_path_bytes, u8(0xe9))
-    sent = archive([entry("@LongLink", 'L', name), entry("short", '0', "new")])
+    sent = archive(["1", "2"].map(end => {
+      entry("@LongLink", 'L', concat([start_of_name, end])) + entry("short", '0', end)
+    }))
+
     attic = lead.call_with_bytes("POST", "/folders?name=attic", sent).text_at("id")
-    path = lead.get("/uploads/{attic}/files").text_at("files.0.path")
-    expect clear(lead, attic, [path]).status() == 200
+    expect unreleased_files(lead, "limit=1").size == 2
+    for at in 0..2 {
+      path = lead.get("/uploads/{attic}/files").text_at("files.{at}.path")
+      query = "path={path.percent_encode()}"
+      expect lead.get("/uploads/{attic}/file?{query}").body == "{at + 1}"
+      expect lead.get("/uploads/{attic}/unreleased?{query}").text_at("lines.0.text") == "{at + 1}"
+      id = clear(lead, attic, [path]).text_at("files.0.id")
+      expect lead.get("/cleared/{id}").body == "{at + 1}"
+    }
+
+    first = lead.get("/cleared?limit=1")
+    second = lead.get("/cleared?from={first.text_at("next").percent_encode()}")
+    expect second.int_at("files.size") == 1
+    expect second.text_at("files.0.path") != first.text_at("files.0.path")
   })
 }
 
