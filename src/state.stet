@@ -64,7 +64,8 @@ pub data ClearanceIndexes { path: store.Index<Text>, folder: store.Index<Text> }
 
 pub ClearanceIndexes is store.Indexes<Text, Clearance> {
   fn add_keys(edit self, _id: Text, clearance: Clearance) {
-    @path.add(clearance.entry.path)
+    // This only orders the list, and a whole path may be too long for a key.
+    @path.add(clearance.entry.path.first_bytes(2_048))
     @folder.add(clearance.folder)
   }
 }
