@@ -1,55 +1,15 @@
 #!/usr/bin/env python3
 """Sends the largest and the most uploads that the limits allow through the built server."""
-import io
-import json
-import os
-import subprocess
 import tarfile
 import time
-import urllib.error
-import urllib.request
+
+from driver import call, log_in, start, upload
 
 MAX_BYTES = 64 << 20
 MAX_FILES = 20_000
 MAX_LINES = 4_000_000
 MAX_RELEASE_LINES = 32_000_000
 MAX_UPLOADS_OF_A_KIND = 200
-PASSWORD = "a long password"
-
-
-def start():
-    settings = dict(os.environ, LEAD_NAME="lead", LEAD_PASSWORD=PASSWORD)
-    process = subprocess.Popen([os.environ["PROGRAM"]], env=settings, stdout=subprocess.PIPE)
-    assert process.stdout.readline(), "the server didn't start"
-    return process
-
-
-def call(method, path, body=None, status=200):
-    headers = {"Authorization": f"Bearer {token}"} if token else {}
-    if isinstance(body, dict):
-        body, headers["Content-Type"] = json.dumps(body).encode(), "application/json"
-    request = urllib.request.Request(os.environ["URL"] + path, body, headers, method=method)
-    began = time.monotonic()
-    try:
-        reply = urllib.request.urlopen(request)
-    except urllib.error.HTTPError as refusal:
-        reply = refusal
-    answer = reply.read()
-    seconds = time.monotonic() - began
-    if seconds > 0.1:
-        print(f"{seconds:5.2f} s  {method} {path}")
-    assert reply.status == status, (reply.status, answer[:300])
-    return json.loads(answer) if "json" in reply.headers.get("Content-Type", "") else answer
-
-
-def upload(kind, name, files, status=201):
-    archive = io.BytesIO()
-    with tarfile.open(fileobj=archive, mode="w") as writer:
-        for path, contents in files.items():
-            member = tarfile.TarInfo(f"{name}/{path}")
-            member.size = len(contents)
-            writer.addfile(member, io.BytesIO(contents))
-    return call("POST", f"/{kind}s?name={name}", archive.getvalue(), status)
 
 
 def source_file(number, version):
@@ -73,10 +33,9 @@ def repeated_links(count):
     return member("a", contents) + member("b", contents) + links * (count // 2) + bytes(1024)
 
 
-token = None
 server = start()
 try:
-    token = call("POST", "/login", {"name": "lead", "password": PASSWORD})["token"]
+    log_in()
     disk_image = bytes(range(256)) * ((MAX_BYTES - 20_480) // 256)
     release = upload("release", "kite-1.0", project(1))["id"]
     many = upload("folder", "many", project(2))["id"]
