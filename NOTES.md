@@ -8,6 +8,11 @@
   since projects tend to grow. Executors can name another root, which changes no link.
 - **May executors clear only files that have unreleased work?** Here they may clear any file of a
   folder, since unreleased work may not make sense without the files around it.
+- **Which folder in an archive is the project?** Here it's the outermost one that the archive lists
+  around all of its files, or else the innermost one that has them all. So a copy gets a place of its
+  own if it's packed with its parent (`tar -c -C laptop .`), or if all of its files are in `src/` and
+  the archive doesn't list the project's folder. Always taking the innermost would end that, but a
+  scrap with nothing but `src/` would then lose that name.
 
 ## Rules that must always hold
 1. Volunteers see no name or content from a file that the executors haven't cleared.
@@ -21,8 +26,6 @@
 ## Other rules
 - Two uploads are identical if they have the same paths with the same bytes. Dates, modes, empty
   folders and the name of the project's own folder don't count. A release can share a folder's place.
-- The project's folder is the outermost one that the archive lists around all of its files, or else
-  the innermost one that has them all.
 - Every file in an archive counts, including build output and version control's own files. A symbolic
   link is a file that holds its target. Devices and pipes are left out.
 - An archive is refused whole if it's damaged or cut short, or has no files, a sparse file, two

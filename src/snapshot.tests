@@ -55,6 +55,10 @@ test "a folder inside the project is kept" {
   expect paths_of(["a.c"]) == ["a.c"]
 }
 
+test "a folder that has every file is taken for the project's, if none is listed around it" {
+  expect paths_of(["kite/src/a.c", "kite/src/b.c"]) == ["a.c", "b.c"]
+}
+
 test "a name that isn't UTF-8 is read as Latin-1" {
   expect unpack(archive([entry(['c', 'a', 'f', 0xe9], '0')])).files[0].path == "café"
 }

@@ -45,6 +45,9 @@ def call(method, path, body=None, status=200):
 def packed(name, files):
     archive = io.BytesIO()
     with tarfile.open(fileobj=archive, mode="w") as writer:
+        folder = tarfile.TarInfo(name)
+        folder.type = tarfile.DIRTYPE
+        writer.addfile(folder)
         for path, contents in files.items():
             member = tarfile.TarInfo(f"{name}/{path}")
             member.size = len(contents)
