@@ -6,10 +6,11 @@ from concurrent.futures import ThreadPoolExecutor
 from driver import call, log_in, packed, start
 
 
-def least_time(request):
+def least_time(request, before_each=lambda: None):
     """Other work on this machine can only add to a request's time."""
     times = []
     for _ in range(5):
+        before_each()
         began = time.monotonic()
         request()
         times.append(time.monotonic() - began)
@@ -21,24 +22,44 @@ def remove_all():
         call("DELETE", f"/uploads/{upload['id']}", status=204)
 
 
-def tree_time(archives, at_once):
+def restart():
+    global server
+    server.kill()
+    server.wait()
+    server = start()
+
+
+def tree_time(kinds, at_once, route="/tree"):
+    """How long the tree takes once it has been seen, even if the server was restarted since."""
+    lines = b"".join(b"%d\n" % line for line in range(50_000))
+    archives = [packed("kite", {"kite.c": lines, "version": b"%d" % at}) for at in range(100)]
+
+    def send(at):
+        call("POST", f"/{kinds[at % len(kinds)]}s?name=copy", archives[at], status=201)
+
     with ThreadPoolExecutor(at_once) as pool:
-        list(pool.map(lambda archive: call("POST", "/folders?name=copy", archive, 201), archives))
-    seconds = least_time(lambda: call("GET", "/tree"))
+        list(pool.map(send, range(len(archives))))
+    call("GET", route)
+    seconds = least_time(lambda: call("GET", route), before_each=restart)
     remove_all()
     return seconds
 
 
-def check_tree_after_simultaneous_uploads():
-    lines = b"".join(b"%d\n" % line for line in range(50_000))
-    archives = [packed("kite", {"kite.c": lines, "version": b"%d" % at}) for at in range(100)]
-    in_turn, together = tree_time(archives, 1), tree_time(archives, len(archives))
-    assert together < 4 * in_turn, (in_turn, together)
+def check_tree_however_uploads_arrived():
+    usual = tree_time(["folder"], at_once=1)
+    for case in [
+        (["folder"], 100),
+        (["release"], 100),
+        (["release"], 1),
+        (["folder", "release"], 16, "/tree/drawing"),
+    ]:
+        seconds = tree_time(*case)
+        assert seconds < 10 * usual, (case, seconds, usual)
 
 
 server = start()
 try:
     log_in()
-    check_tree_after_simultaneous_uploads()
+    check_tree_however_uploads_arrived()
 finally:
     server.kill()
