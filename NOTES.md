@@ -33,6 +33,8 @@
 - A name or a line that isn't UTF-8 is shown as Latin-1. Downloads are the exact bytes.
 - The change between two copies is the number of files added, removed or edited, plus the number of
   lines added or removed. Lines are counted over the whole copy, so moving one costs nothing.
+- The tree measures the pairs of uploads that haven't been measured yet, and saves them. So it may be
+  slow once. If a request runs out of time, the next one carries on from there.
 - Ties between links are settled by the copies' fingerprints.
 - Lines are the same if their bytes are, apart from their ending (LF, CR LF or CR). So indentation
   counts. A line is released if any file of any release has it.

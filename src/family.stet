@@ -47,6 +47,13 @@ pub fn likely_root(all: [Place]) -> Size? {
   )
 }
 
+// Returns the ids of the uploads that `of` compares, from the fewest lines to the most.
+pub fn sample_ids(state: State, executor: Executor) -> List<Text> {
+  places(executor.uploads_of(state, :release) + executor.uploads_of(state, :folder))
+    .sorted_by(place => place.sample().line_count)
+    .map(place => "{place.sample_id()}")
+}
+
 // `parent` is a position in the same list of branches.
 pub data Descent { parent: Size, change: Change }
 pub data Branch { place: Place, descent: Descent? }

@@ -3,7 +3,9 @@ import json
 import tasks
 import server/access_test { Customer }
 import server/request_search
-import server/scenarios { Reply, TestClient, anonymous, as_user, day, kill, start, wait }
+import server/scenarios {
+  Reply, TestClient, anonymous, as_user, day, kill, set_disk_fault, start, wait,
+}
 import server/two_worlds
 import ./model { Model, ModelClearance, ModelUpload, Project }
 import ./packing { archive, entry, packed }
@@ -255,6 +257,35 @@ test "the tree is the same if uploads arrive at the same time, in any order" wit
   with_server(() => {
     lead = log_in("lead")
     _ = simulate(only: [], () => tasks.map_index(history.size, at => upload_history(lead, at)))
+    expect_family_tree(lead.get("/tree"))
+  })
+}
+
+test "the tree is right while others ask for it, add to it and remove from it" with scenarios {
+  with_server(() => {
+    lead = log_in("lead")
+    stray = upload(lead, "release", "stray", [("other.c", "z\n")]).text_at("id")
+    simulate(only: [], () => {
+      _ = tasks.map_index(history.size + 3, at => {
+        if at < history.size {
+          _ = upload_history(lead, at)
+        } else if at == history.size {
+          expect lead.delete("/uploads/{stray}").status() == 204
+        } else {
+          expect lead.get("/tree").status() == 200
+        }
+      })
+    })
+
+    expect_family_tree(lead.get("/tree"))
+  })
+}
+
+test "the tree is shown when the disk is full" with scenarios {
+  with_server(() => {
+    lead = log_in("lead")
+    _ = tasks.map_index(history.size, at => upload_history(lead, at))
+    set_disk_fault(:full)
     expect_family_tree(lead.get("/tree"))
   })
 }

@@ -154,6 +154,54 @@ pub fn State.add_upload(
   upload.view(id)
 }
 
+// The changes from one upload to some others, measured outside the write that saves them.
+pub type Measures { from: Text, changes: List<(Text, Change)> }
+
+// Whether they're right for the uploads that are stored. That lasts until they're saved, since an
+// upload doesn't change while it's stored, and its id isn't used again.
+spec fn Measures.are_current(self, state: State) -> Bool {
+  every (to, change) in @changes {
+    if state.uploads.row(@from) is not none and state.uploads.row(to) is not none {
+      state.is_change(change, @from, to)
+    }
+  }
+}
+
+// Measures an upload against those of the others for which no change is saved, if there are any.
+pub fn Executor.measure(self, state: State, from: Str, others: [Text]) -> Measures? {
+  claim if state.is_valid() and result is some(measures) { measures.are_current(state) }
+
+  unmeasured = others.filter(to => {
+    state.uploads.has(to)
+      and not state.changes.has((from, to))
+      and not state.changes.has((to, from))
+  })
+
+  if unmeasured.is_empty() or not state.uploads.has(from) { return none }
+  own = state.profile(from)
+  Measures { from, changes: unmeasured.map(to => (to, profile.change(own, state.profile(to)))) }
+}
+
+pub fn Executor.save_measures(self, edit state: State, measures: Measures) {
+  claim if (old state).is_valid() { state.is_valid() }
+  claim if (old state).has_true_changes() and measures.are_current(old state) {
+    state.has_true_changes()
+  }
+
+  if not state.uploads.has(measures.from) { return }
+  for (other, change) in measures.changes {
+    invariant every from: Text, to: Text {
+      identical(state.changes.row((from, to)), (old state).changes.row((from, to)))
+        or (from == measures.from
+          and state.uploads.row(to) is not none
+          and state.changes.row((from, to)) is some(saved)
+          and measures.changes.has((to, saved)))
+    }
+
+    if state.uploads.has(other) { state.changes.put((measures.from, other), change) }
+  }
+}
+
 // Each kind has its own quotas, so that a refusal tells a volunteer nothing about the folders.
 fn check_quotas(same_kind: [Summary], kind: Kind, new_lines: Int) {
   if same_kind.size >= max_uploads_of_a_kind {

@@ -81,7 +81,7 @@ pub type State {
   contents: store.Table<(Text, Digest), Private<Contents>, store.OnDisk> = store.Table(),
   profiles: store.Table<Text, Profile, store.OnDisk> = store.Table(),
 
-  // From each upload to those that were already saved when it arrived.
+  // The pairs of uploads that have been measured, in one direction or the other.
   changes: store.Table<(Text, Text), Change> = store.Table(),
 
   // By `Entry.id`, so that no other contents under the same path are cleared with it.
@@ -112,7 +112,7 @@ fn State.profile(self, upload: Str) -> Profile {
   @profiles.get(upload) else panic("an upload has no profile")
 }
 
-// Two uploads that arrived at the same time didn't see each other, so they're measured here.
+// A pair whose change isn't saved yet is measured here.
 fn State.change(self, from: Str, to: Str) -> Change {
   // The answer is the same whether it was saved or not.
   claim if @is_valid()
@@ -179,8 +179,8 @@ pub State is saved_state.Stored {
     if not tx.skips_proof {
       proved require if before.is_valid() { after.is_valid() }
 
-      // `State.add_upload` has this claim for a change that adds one.
-      proved require if before.has_true_changes() and after.has_no_new_upload(before) {
+      // The functions that save a measured change have this claim for those writes.
+      proved require if before.has_true_changes() and after.has_no_new_change(before) {
         after.has_true_changes()
       }
     }

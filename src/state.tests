@@ -101,7 +101,21 @@ test "a change is the same whether it was saved or not" (projects: [Project; 4])
   executor().remove_upload(edit state, "0")
   for arrival in arrivals { _ = state.add_upload(arrival, :folder, "copy", "ann") }
   expect state.changes.all().keys() == [("2", "1"), ("3", "1")]
+  expect_true_changes(state, projects)
 
+  measures = executor().measure(state, "3", ["0", "1", "2"]) else panic("nothing was measured")
+  executor().save_measures(edit state, measures)
+  expect state.changes.all().keys() == [("2", "1"), ("3", "1"), ("3", "2")]
+  expect executor().measure(state, "2", ["0", "1", "3"]) is none
+  expect_true_changes(state, projects)
+
+  // Nothing is saved about an upload that was removed after it was measured.
+  executor().remove_upload(edit state, each("2", "3"))
+  executor().save_measures(edit state, measures)
+  expect state.changes.size() == 1
+}
+
+fn expect_true_changes(state: State, projects: [Project; 4]) {
   for from in 1..4 {
     for to in 1..4 {
       change = state.change("{from}", "{to}")

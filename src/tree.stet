@@ -14,8 +14,9 @@ import ./uploads
 // distances whether an uncleared file has that name or line.
 pub fn add_routes(edit router: http.Router<Text>) {
   router.with(uploads.heavy, group => {
-    group.read("GET /tree", show)
-    group.read("GET /tree/drawing", draw)
+    // These save what they measure, which is safe to repeat.
+    group.write("GET /tree", show)
+    group.write("GET /tree/drawing", draw)
   })
 }
 
@@ -38,7 +39,24 @@ TreeView is Json
 PlaceView is Json { writes_null = true }
 
 fn show(caller: Staff<Text>, request: Request, rooting: Rooting) -> TreeView {
+  save_missing_changes(caller, request)
   database.read(request, state => tree_view(state, as_executor(caller), rooting))
+}
+
+// Measures the pairs that no earlier request did. It saves as it goes, so a request that runs out
+// of time still helps the next one. Each upload is compared with the smaller ones, so that the
+// larger profile of a pair is read only once.
+fn save_missing_changes(caller: Staff<Text>, request: Request) {
+  executor = as_executor(caller)
+  ids = database.read(request, state => family.sample_ids(state, executor))
+  for at, id in ids {
+    measures = database.read(request, state => executor.measure(state, id, ids[..at])) else continue
+    database.change(caller, (state, _) => executor.save_measures(edit state, measures)) catch e {
+      // The tree can be shown without saving them, as it has to be when the disk is full.
+      if e.status >= 500 { return }
+      fail e
+    }
+  }
 }
 
 fn tree_view(state: State, executor: Executor, rooting: Rooting) -> TreeView {
@@ -66,13 +84,9 @@ fn view(branch: Branch, branches: [Branch], unreleased: Tally) -> PlaceView {
 }
 
 fn draw(caller: Staff<Text>, request: Request, rooting: Rooting) -> Response {
-  drawing = database.read(request, state => {
-    places = tree_view(state, as_executor(caller), rooting).places
-    root = places.first() else return "Nothing has been uploaded.\n"
-    "{caption(root)}\n{draw_descendants(places, root, "")}"
-  })
-
-  http.text(200, drawing)
+  places = show(caller, request, rooting).places
+  root = places.first() else return http.text(200, "Nothing has been uploaded.\n")
+  http.text(200, "{caption(root)}\n{draw_descendants(places, root, "")}")
 }
 
 // allow(may-not-terminate): each child comes later in `places` than its parent.

@@ -104,9 +104,9 @@ pub proof fn released_line_seems_so(state: State, line: [u8]) {
   claim if state.is_in_a_release(line) { state.seems_released(line) }
 }
 
-spec fn State.has_no_new_upload(self, before: State) -> Bool {
-  every id: Text {
-    @uploads.row(id) is none or before.uploads.row(id) is not none
+spec fn State.has_no_new_change(self, before: State) -> Bool {
+  every pair: (Text, Text) {
+    @changes.row(pair) is none or identical(@changes.row(pair), before.changes.row(pair))
   }
 }
 
