@@ -3,7 +3,7 @@
 import time
 from concurrent.futures import ThreadPoolExecutor
 
-from driver import call, log_in, packed, start
+from driver import call, log_in, packed, start, upload
 
 
 def least_time(request, before_each=lambda: None):
@@ -17,9 +17,10 @@ def least_time(request, before_each=lambda: None):
     return min(times)
 
 
-def remove_all():
-    for upload in call("GET", "/folders")["uploads"] + call("GET", "/releases")["uploads"]:
-        call("DELETE", f"/uploads/{upload['id']}", status=204)
+def remove_all(lists=("folders", "releases")):
+    for name in lists:
+        for listed in call("GET", f"/{name}")["uploads"]:
+            call("DELETE", f"/uploads/{listed['id']}", status=204)
 
 
 def restart():
@@ -57,9 +58,26 @@ def check_tree_however_uploads_arrived():
         assert seconds < 10 * usual, (case, seconds, usual)
 
 
+def check_guesses_take_equally_long():
+    """A release has one line, as often as it may, and is compared with a folder's line by hash."""
+    for _ in range(200):
+        upload("folder", "desk", {"password.txt": b"hunter42\n"})
+
+    # The second guess's hash is lower than the password's, and the third's is higher.
+    seconds = []
+    for guess in (b"hunter42", b"hunter51", b"hunter69"):
+        archive = packed("guess", {"guess": (guess + b"\n") * 2_000_000})
+        seconds.append(least_time(
+            lambda: call("POST", "/releases?name=guess", archive, status=201),
+            before_each=lambda: remove_all(["releases"]),
+        ))
+    assert max(seconds) < 3 * min(seconds), seconds
+
+
 server = start()
 try:
     log_in()
     check_tree_however_uploads_arrived()
+    check_guesses_take_equally_long()
 finally:
     server.kill()
