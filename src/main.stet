@@ -35,6 +35,13 @@ import ./uploads
 // Stored names and contents can only be read for an executor, or once they're cleared.
 claim never uses private_rows.read_as except [state.as_executor, state.cleared_file]
 
+// An upload's hashes are only read for an executor. Work on them takes a time that depends on what's
+// in the files, so it tells a volunteer something even if its result never reaches them.
+claim never uses state.State.profile except [
+  state.Executor.profile, state.Executor.released, state.Executor.changes_among,
+  state.Executor.measure,
+]
+
 // The routes that aren't just for executors. privacy.stet has a proof for each of the first four,
 // and the rest don't read the uploads. Give a new one a proof too.
 const open_routes: [Str] = [
