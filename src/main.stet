@@ -4,7 +4,8 @@
 // - Someone gets in uninvited. There's no sign-up, and `State.rules` lets only executors invite.
 // - A volunteer sees an uncleared file's name or content. Those are `Private`, and the claim below
 //   lists the ways to them. What's worked out from them can only be read through access.stet, and
-//   privacy.stet claims that no reply to a volunteer depends on any of it.
+//   privacy.stet claims that no reply to a volunteer depends on any of it. A volunteer's request
+//   does no work on it either, which they could time. The second claim below stops that.
 // - Someone other than an executor clears a file. `State.rules` refuses that.
 // - A file is cleared that wasn't chosen. `Executor.clear` and validity.stet claim otherwise.
 // - An upload is altered. It's saved in one change, and `State.rules` refuses any edit to it.
@@ -35,11 +36,14 @@ import ./uploads
 // Stored names and contents can only be read for an executor, or once they're cleared.
 claim never uses private_rows.read_as except [state.as_executor, state.cleared_file]
 
-// An upload's hashes are only read for an executor. Work on them takes a time that depends on what's
-// in the files, so it tells a volunteer something even if its result never reaches them.
+// An upload's hashes are only read for an executor. Work on them takes a time that depends on
+// what's in the files, so it tells a volunteer something even if its result never reaches them.
 claim never uses state.State.profile except [
-  state.Executor.profile, state.Executor.released, state.Executor.changes_among,
+  state.Executor.profile,
+  state.Executor.released,
+  state.Executor.changes_among,
   state.Executor.measure,
+  state.Executor.measure_arrival,
 ]
 
 // The routes that aren't just for executors. privacy.stet has a proof for each of the first four,

@@ -4,8 +4,7 @@
 import error
 import server/saved_state { Tx }
 import ./clearing { WhichPage }
-import ./snapshot { Snapshot }
-import ./state { Arrival, State, UploadName, releases_agree }
+import ./state { Arrival, Executor, Measures, State, UploadName, releases_agree }
 import ./uploads
 
 type Outcome<T> = replied(T) | refused(error.Error)
@@ -44,25 +43,21 @@ pub fn download_hides(a: State, b: State, id: Str) -> ProofOnly<Bool> fails noth
   proof_only(identical(first, second))
 }
 
-// POST /releases, even of a right guess at a folder. The archive may have been examined before some
-// other writes, in any state at all. The two states go on looking alike, so later replies hide as
-// much.
+// POST /releases, even of a right guess at a folder. The two states go on looking alike, so later
+// replies hide as much.
 pub fn upload_hides(
   edit a: State,
   edit b: State,
-  earlier: (State, State),
   tx: Tx,
-  id: Str,
+  arrival: Arrival,
   name: UploadName,
-  unpacked: Snapshot,
 ) -> ProofOnly<Bool> fails nothing {
   proved require a.is_valid() and b.is_valid() and a.looks_like(b)
   claim result
 
   proof releases_agree(a, b)
-  (arrival_a, arrival_b) = (earlier.0.examine(id, unpacked), earlier.1.examine(id, unpacked))
-  first = outcome(() => uploads.save(edit a, tx, arrival_a, :release, name))
-  second = outcome(() => uploads.save(edit b, tx, arrival_b, :release, name))
+  first = outcome(() => uploads.save(edit a, tx, arrival, :release, name))
+  second = outcome(() => uploads.save(edit b, tx, arrival, :release, name))
   prove identical(first, second)
   prove first is :refused(_) or a.looks_like(b)
   proof_only(identical(first, second) and (first is :refused(_) or a.looks_like(b)))
@@ -80,4 +75,16 @@ pub fn new_folder_is_hidden(
 
   saved = outcome(() => uploads.save(edit state, tx, arrival, :folder, name))
   proof_only(saved is :refused(_) or state.looks_like(old state))
+}
+
+// Nor that changes have been measured, as they are for a new folder and for the tree.
+pub fn measures_are_hidden(
+  edit state: State,
+  executor: Executor,
+  measures: Measures,
+) -> ProofOnly<Bool> fails nothing {
+  claim result
+
+  executor.save_measures(edit state, measures)
+  proof_only(state.looks_like(old state))
 }

@@ -35,34 +35,20 @@ fn Specimen.contents_at(self, at: Size) -> Private<Contents> {
   Private(estate, Contents { bytes: @unpacked.files[at].contents })
 }
 
-// An upload that's ready to be saved. Its changes are worked out from uncleared files, so only this
-// module can look inside it.
-pub type Arrival { id: Text, specimen: Specimen, changes: List<(Text, Change)> }
+// An upload that's ready to be saved. It's made from nothing that's stored, since a volunteer can
+// time that work.
+pub type Arrival { id: Text, specimen: Specimen }
+
+// Does the slow work before the change, which other writers have to wait for.
+pub fn Arrival.of(id: Str, take unpacked: Snapshot) -> Arrival {
+  claim result.id == id and result.specimen.unpacked.files == unpacked.files
+  claim result.specimen.profile == Profile.of(unpacked.files)
+
+  Arrival { id, specimen: Specimen.of(unpacked) }
+}
 
 fn Arrival.line_count(self) -> Int {
   @specimen.profile.text_lines.size + @specimen.profile.binary_lines.size
-}
-
-// Whether its changes are right for the uploads that are stored. That lasts from `examine` to
-// `add_upload`, since an upload doesn't change while it's stored, and its id isn't used again.
-spec fn Arrival.is_current(self, state: State) -> Bool {
-  every (other, change) in @changes {
-    if state.uploads.row(other) is not none {
-      state.profiles.row(other) is some(stored) and change.leads(@specimen.profile, stored)
-    }
-  }
-}
-
-// Does the slow work before the change, which other writers have to wait for.
-pub fn State.examine(self, id: Str, take unpacked: Snapshot) -> Arrival {
-  claim result.id == id and result.specimen.unpacked.files == unpacked.files
-  claim result.specimen.profile == Profile.of(unpacked.files)
-  claim if @is_valid() { result.is_current(self) }
-
-  specimen = Specimen.of(unpacked)
-  changes =
-    @uploads.all().keys().map(other => (other, profile.change(specimen.profile, @profile(other))))
-  Arrival { id, specimen, changes }
 }
 
 pub fn State.add_upload(
@@ -73,9 +59,7 @@ pub fn State.add_upload(
   uploader: Str,
 ) -> UploadView {
   claim if succeeds and (old self).is_valid() { @is_valid() }
-  claim if succeeds and (old self).has_true_changes() and arrival.is_current(old self) {
-    @has_true_changes()
-  }
+  claim if succeeds and (old self).has_true_changes() { @has_true_changes() }
 
   // Only the quotas of its own kind can refuse it, and the reply has only what the caller sent.
   spec verdict = check_quotas((old self).summaries(kind), kind, arrival.line_count())
@@ -105,7 +89,7 @@ pub fn State.add_upload(
       and describe(upload, manifest, stored, arrival.specimen)
   }
 
-  Arrival { id, specimen, .. } = arrival
+  Arrival { id, specimen } = arrival
   files = specimen.unpacked.files
   upload = Upload {
     kind,
@@ -118,18 +102,6 @@ pub fn State.add_upload(
   }
 
   check_quotas(@summaries(kind), kind, arrival.line_count())
-  for (other, change) in arrival.changes {
-    invariant every from: Text, to: Text {
-      identical(@changes.row((from, to)), (old self).changes.row((from, to)))
-        or (from == id
-          and @uploads.row(to) is not none
-          and @changes.row((from, to)) is some(saved)
-          and arrival.changes.has((to, saved)))
-    }
-
-    if @uploads.has(other) { @changes.put((id, other), change) }
-  }
-
   @uploads.insert(id, upload)
   @profiles.insert(id, specimen.profile)
   @manifests.insert(id, Private(estate, specimen.manifest))
@@ -160,11 +132,26 @@ pub type Measures { from: Text, changes: List<(Text, Change)> }
 // Whether they're right for the uploads that are stored. That lasts until they're saved, since an
 // upload doesn't change while it's stored, and its id isn't used again.
 spec fn Measures.are_current(self, state: State) -> Bool {
+  state.uploads.row(@from) is none
+    or (state.profiles.row(@from) is some(own) and @lead_from(own, state))
+}
+
+spec fn Measures.lead_from(self, own: Profile, state: State) -> Bool {
   every (to, change) in @changes {
-    if state.uploads.row(@from) is not none and state.uploads.row(to) is not none {
-      state.is_change(change, @from, to)
+    if state.uploads.row(to) is not none {
+      state.profiles.row(to) is some(stored) and change.leads(own, stored)
     }
   }
+}
+
+// Measures a new upload against all of the stored ones, so that the tree won't have to.
+pub fn Executor.measure_arrival(self, state: State, arrival: Arrival) -> Measures {
+  claim result.from == arrival.id
+  claim if state.is_valid() { result.lead_from(arrival.specimen.profile, state) }
+
+  own = arrival.specimen.profile
+  changes = state.uploads.all().keys().map(to => (to, profile.change(own, state.profile(to))))
+  Measures { from: arrival.id, changes }
 }
 
 // Measures an upload against those of the others for which no change is saved, if there are any.

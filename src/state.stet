@@ -179,7 +179,7 @@ pub State is saved_state.Stored {
     if not tx.skips_proof {
       proved require if before.is_valid() { after.is_valid() }
 
-      // The functions that save a measured change have this claim for those writes.
+      // `Executor.save_measures` has this claim for a write that saves one.
       proved require if before.has_true_changes() and after.has_no_new_change(before) {
         after.has_true_changes()
       }

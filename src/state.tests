@@ -85,21 +85,29 @@ test "a removed upload leaves no rows, and takes none of another's" {
   expect state.changes.size() == 0 and state.cleared.size() == 0
 }
 
-fn examined(state: State, id: Str, project: Project) -> Arrival {
+fn examined(state: State, id: Str, project: Project) -> (Arrival, Measures) {
   files = project.files()
-  state.examine(id, snapshot.unpack(packed(files.map(file => (file.path[..], file.body.text)))))
+  archive = packed(files.map(file => (file.path[..], file.body.text)))
+  arrival = Arrival.of(id, snapshot.unpack(archive))
+  measures = executor().measure_arrival(state, arrival)
+  (arrival, measures)
+}
+
+fn add_folder(edit state: State, folder: (Arrival, Measures)) {
+  _ = state.add_upload(folder.0, :folder, "copy", "ann")
+  executor().save_measures(edit state, folder.1)
 }
 
 test "a change is the same whether it was saved or not" (projects: [Project; 4]) {
   var state = State {}
   for at in 0..2 {
-    _ = state.add_upload(examined(state, "{at}", projects[at]), :folder, "copy", "ann")
+    add_folder(edit state, examined(state, "{at}", projects[at]))
   }
 
   // The last two don't see each other, and the first is removed after they've seen it.
   arrivals = [2, 3].map(at => examined(state, "{at}", projects[at]))
   executor().remove_upload(edit state, "0")
-  for arrival in arrivals { _ = state.add_upload(arrival, :folder, "copy", "ann") }
+  for arrival in arrivals { add_folder(edit state, arrival) }
   expect state.changes.all().keys() == [("2", "1"), ("3", "1")]
   expect_true_changes(state, projects)
 

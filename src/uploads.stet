@@ -29,14 +29,16 @@ pub fn add_routes(edit router: http.Router<Text>) {
 data Naming is http.Query { name: UploadName }
 
 fn add_folder(caller: Staff<Text>, request: Request, naming: Naming, body: http.Body) -> Response {
-  arrival = examine(request, body.bytes)
-  database.write(
-    request,
-    caller,
-    (state, tx) => save(edit state, tx, arrival, :folder, naming.name),
-  )
+  (executor, arrival) = (as_executor(caller), examine(request, body.bytes))
+  measures = database.read(request, state => executor.measure_arrival(state, arrival))
+  database.write(request, caller, (state, tx) => {
+    reply = save(edit state, tx, arrival, :folder, naming.name)
+    executor.save_measures(edit state, measures)
+    reply
+  })
 }
 
+// A release isn't measured until an executor asks for the tree.
 fn add_release(
   caller: SignedIn<Text>,
   request: Request,
@@ -54,7 +56,7 @@ fn add_release(
 fn examine(request: Request, archive: [u8]) -> Frozen<Arrival> {
   // Ids from the store count up, and would tell volunteers how much the executors have done.
   id = codec.hex(Random.bytes(16))
-  database.read(request, state => {
+  request.compute(() => {
     unpacked = snapshot.unpack(archive) catch e {
       fail match e {
         tar.Unreadable(why) => unreadable_error(why)
@@ -62,7 +64,7 @@ fn examine(request: Request, archive: [u8]) -> Frozen<Arrival> {
       }
     }
 
-    Frozen.of(state.examine(id, unpacked))
+    Frozen.of(Arrival.of(id, unpacked))
   })
 }
 

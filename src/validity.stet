@@ -51,7 +51,7 @@ spec fn State.has_true_clearances(self) -> Bool {
 
 // Each saved change is the one between its two uploads' profiles. This isn't part of `is_valid`,
 // since a change is measured before the write that saves it, and a proof can't know that no random
-// id was removed and drawn again in between. See `Arrival.is_current`.
+// id was removed and drawn again in between. See `Measures.are_current`.
 pub spec fn State.has_true_changes(self) -> Bool {
   every from: Text, to: Text {
     if @changes.row((from, to)) is some(change) { @is_change(change, from, to) }
