@@ -13,6 +13,19 @@
   own if it's packed with its parent (`tar -c -C laptop .`), or if all of its files are in `src/` and
   the archive doesn't list the project's folder. Always taking the innermost would end that, but a
   scrap with nothing but `src/` would then lose that name.
+- **Should the `._` files that macOS's tar adds count?** Here they do, like any file. So a copy that
+  has them gets a place of its own, and one beside the project's folder leaves its name on every path.
+- **Should a Latin-1 name differ from the same name in UTF-8?** Here it doesn't. A folder that has
+  both is refused if their contents differ, and otherwise they count as one file.
+- **How far are volunteers trusted?** Here nobody checks a release. One who knows a line can hide it
+  from the unreleased lines, by uploading it or other bytes with the same 64-bit hash. A release named
+  `1.0 = folder attic` looks like two uploads in the drawing. Executors can remove such a release.
+- **May volunteers know how many lines the releases have in all?** Here they can find the exact number,
+  by seeing which uploads the quota refuses. A quota for each volunteer would hide it.
+- **May an executor take back their invitation of another executor?** Here only the lead may withdraw
+  or renew it, so a code that went to the wrong person works until the lead acts or the week ends.
+- **What if the lead's password is lost or stolen?** Starting with a new `LEAD_NAME` adds a second
+  lead, but nobody can remove the first or change that password.
 
 ## Rules that must always hold
 1. Volunteers see no name or content from a file that the executors haven't cleared.
@@ -33,8 +46,6 @@
 - A name or a line that isn't UTF-8 is shown as Latin-1. Downloads are the exact bytes.
 - The change between two copies is the number of files added, removed or edited, plus the number of
   lines added or removed. Lines are counted over the whole copy, so moving one costs nothing.
-- The tree measures the pairs of uploads that haven't been measured yet, and saves them. So it may be
-  slow once. If a request runs out of time, the next one carries on from there.
 - Ties between links are settled by the copies' fingerprints.
 - Lines are the same if their bytes are, apart from their ending (LF, CR LF or CR). So indentation
   counts. A line is released if any file of any release has it.
