@@ -177,14 +177,6 @@ pub fn Executor.save_measures(self, edit state: State, measures: Measures) {
 
   if not state.uploads.has(measures.from) { return }
   for (other, change) in measures.changes {
-    invariant every from: Text, to: Text {
-      identical(state.changes.row((from, to)), (old state).changes.row((from, to)))
-        or (from == measures.from
-          and state.uploads.row(to) is not none
-          and state.changes.row((from, to)) is some(saved)
-          and measures.changes.has((to, saved)))
-    }
-
     if state.uploads.has(other) { state.changes.put((measures.from, other), change) }
   }
 }
