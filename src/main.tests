@@ -8,7 +8,7 @@ import server/scenarios {
 }
 import server/two_worlds
 import ./model { Model, ModelClearance, ModelUpload, Project }
-import ./packing { archive, entry, packed }
+import ./packing { archive, entry, mac_metadata, packed }
 
 fn with_server(scenario: fn()) {
   scenarios.run(main, settings: ["LEAD_NAME=lead", "LEAD_PASSWORD=lead password"], scenario)
@@ -169,6 +169,49 @@ test "a bad upload is refused with its reason, and nothing is saved" with scenar
     expect escaping.status() == 400 and escaping.contains("bad_path")
     expect upload(lead, "folder", "", [("a", "1")]).status() == 400
     expect lead.get("/folders").int_at("uploads.size") == 0
+  })
+}
+
+fn stored_paths(client: TestClient, uploaded: Reply) -> List<Text> {
+  listed = json.parse(client.get("/uploads/{uploaded.text_at("id")}/files").body)
+  listed.at("files").items().map(file => file.at("path").text())
+}
+
+test "a folder that was packed on a Mac shares a place with one that wasn't" with scenarios {
+  with_server(() => {
+    lead = log_in("lead")
+    (kite, source) = (entry("kite/", '5'), entry("kite/a.c", '0', "one\n"))
+    from_mac = archive([
+      entry("._kite", '0', mac_metadata),
+      kite,
+      entry("kite/._a.c", '0', mac_metadata),
+      source,
+    ])
+
+    _ = lead.call_with_bytes("POST", "/folders?name=desk", archive([kite, source]))
+    mac = lead.call_with_bytes("POST", "/folders?name=mac", from_mac)
+    expect stored_paths(lead, mac) == ["a.c"]
+    expect lead.get("/tree/drawing").body
+      == "folder desk = folder mac  * unreleased: 1 file, 1 line\n"
+  })
+}
+
+test "a file is a Mac's metadata only if both its own name and its bytes say so" with scenarios {
+  route = each("/folders?name=mac", "/releases?name=mac")
+  with_server(() => {
+    lead = log_in("lead")
+    alike = lead.call_with_bytes("POST", route, archive([
+      entry("kite/", '5'),
+      entry("kite/._notes", '0', "idea\n"),
+      entry("kite/logo", '0', mac_metadata),
+      entry("kite/._old/b.c", '0', mac_metadata),
+    ]))
+
+    expect stored_paths(lead, alike) == ["._notes", "._old/b.c", "logo"]
+
+    only_metadata = archive([entry("._kite", '0', mac_metadata), entry("kite/", '5')])
+    refusal = lead.call_with_bytes("POST", route, only_metadata)
+    expect refusal.status() == 400 and refusal.contains("no_files")
   })
 }
 

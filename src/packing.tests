@@ -28,3 +28,6 @@ pub fn archive(entries: [List<u8>]) -> List<u8> { entries.flatten() + padded("",
 pub fn packed(files: [(Str, Str)]) -> List<u8> {
   archive([entry("./", '5')] + files.map(((path, text)) => entry("./{path}", '0', text)))
 }
+
+// The start of a `._` file, as a Mac writes it.
+pub const mac_metadata = "\u{0}\u{5}\u{16}\u{7}\u{0}\u{2}\u{0}\u{0}"
