@@ -1,4 +1,4 @@
-import ./packing { archive, entry, packed }
+import ./packing { archive, entry, mac_metadata, packed }
 
 fn paths_of(names: [Str]) -> List<Text> {
   unpack(archive(names.map(name => entry(name, '0')))).files.map(file => file.path)
@@ -93,4 +93,74 @@ test "hard links can't get around the limit on size" {
 
 test "a small archive with too many lines is refused" {
   expect unpack(packed([("a", "\n".repeat(max_lines)), ("b", "x")])) fails :too_many_lines
+}
+
+// None of these is metadata, however much it looks it.
+const ordinary_files: [(Str, Str)] = [
+  ("a.c", "one\n"),
+  ("._notes", "idea\n"),
+  ("._empty", ""),
+  ("._short", "\u{0}\u{5}\u{16}"),
+  ("._single", "\u{0}\u{5}\u{16}\u{0}"),
+  ("._late", " \u{0}\u{5}\u{16}\u{7}"),
+  ("logo", mac_metadata),
+  (".logo", mac_metadata),
+  ("a._b", mac_metadata),
+  ("._old/b.c", mac_metadata),
+]
+
+// Metadata may be anywhere, even at the path of other metadata or of an ordinary file.
+type Described = notes | kite
+type Stored = shortest | usual | with_resource_fork | as_hard_link
+data Metadata { is_inside: Bool, folder: Folders, of: Described, stored: Stored, position: u8 }
+
+fn Metadata.entries(self, top: Str) -> List<u8> {
+  path = "{if @is_inside { top } else { "" }}{folder_path(@folder)}._{@of}"
+  match @stored {
+    :shortest => entry(path, '0', "\u{0}\u{5}\u{16}\u{7}")
+    :usual => entry(path, '0', mac_metadata)
+    :with_resource_fork => entry(path, '0', "{mac_metadata}icon\n")
+    :as_hard_link => entry("./._.", '0', mac_metadata) + entry(path, '1', target: "./._.")
+  }
+}
+
+test "a copy has its own files and no others, whatever metadata a Mac adds" (
+  place: Folders,
+  is_listed: Bool,
+  added: List<Metadata>,
+) {
+  top = folder_path(place)
+  var entries = ordinary_files.map(((path, text)) => entry("{top}{path}", '0', text))
+  entries.push(entry("{top}link", '1', target: "{top}._notes"))
+  if is_listed { entries.push(entry("./{top}", '5')) }
+  for metadata in added {
+    entries.insert(metadata.position % (entries.size + 1), metadata.entries(top))
+  }
+
+  expected = ordinary_files + [("link", "idea\n")]
+  expect unpack(archive(entries)).files.map(file => (file.path, decode(file.contents)))
+    == expected.map(((path, text)) => ("{path}", "{text}")).sorted()
+}
+
+test "a hard link is metadata or not by its own name" {
+  linked = archive([
+    entry("._a", '0', mac_metadata),
+    entry("logo", '1', target: "._a"),
+    entry("._b", '1', target: "logo"),
+  ])
+
+  expect unpack(linked).fingerprint() == fingerprint_of([("logo", mac_metadata)])
+}
+
+test "metadata doesn't take a copy over the limit on lines, bytes or a path's length" {
+  long_name = "n".repeat(max_path_bytes)
+  added = match each(0..3) {
+    0 => entry("._a", '0', "{mac_metadata}{"\n".repeat(max_lines)}")
+    1 => entry("._a", '0', "{mac_metadata}{"x".repeat(1 << 20)}")
+      + List.filled_by(64, i => entry("._{i}", '1', target: "._a")).flatten()
+    else => entry("name", 'L', "._{long_name}") + entry("n", '0', mac_metadata)
+  }
+
+  sent = archive([added, entry("name", 'L', long_name), entry("n", '0', "x")])
+  expect unpack(sent).files.map(file => file.path) == [long_name]
 }

@@ -38,7 +38,8 @@ try:
     log_in()
     disk_image = bytes(range(256)) * ((MAX_BYTES - 20_480) // 256)
     release = upload("release", "kite-1.0", project(1))["id"]
-    many = upload("folder", "many", project(2))["id"]
+    metadata = {f"src/._{number:05}.c": b"\0\5\x16\7\n" for number in range(1_000)}
+    many = upload("folder", "many", project(2) | metadata)["id"]
     large = upload("folder", "large", {"disk.img": disk_image})["id"]
     long = upload("folder", "long", {"log": b"x\n" * MAX_LINES})["id"]
     too_many = {str(number): b"" for number in range(MAX_FILES + 1)}
