@@ -13,8 +13,6 @@
   own if it's packed with its parent (`tar -c -C laptop .`), or if all of its files are in `src/` and
   the archive doesn't list the project's folder. Always taking the innermost would end that, but a
   scrap with nothing but `src/` would then lose that name.
-- **Should the `._` files that macOS's tar adds count?** Here they do, like any file. So a copy that
-  has them gets a place of its own, and one beside the project's folder leaves its name on every path.
 - **Should a Latin-1 name differ from the same name in UTF-8?** Here it doesn't. A folder that has
   both is refused if their contents differ, and otherwise they count as one file.
 - **How far are volunteers trusted?** Here nobody checks a release. One who knows a line can hide it
@@ -35,12 +33,15 @@
 4. Identical folders occupy one place in the tree, and the upload order makes no difference to it.
 5. The tree links every copy, and no other tree has less total change.
 6. An accepted upload is kept whole and unchanged until an executor removes it.
+7. Adding a Mac's `._` metadata to an archive changes neither its paths nor its place in the tree.
 
 ## Other rules
 - Two uploads are identical if they have the same paths with the same bytes. Dates, modes, empty
   folders and the name of the project's own folder don't count. A release can share a folder's place.
 - Every file in an archive counts, including build output and version control's own files. A symbolic
-  link is a file that holds its target. Devices and pipes are left out.
+  link is a file that holds its target. Devices, pipes and a Mac's metadata are left out.
+- A Mac's metadata may share a path with another file, and its path may be two bytes over the limit,
+  for its `._`. A hard link to it under an ordinary name is an ordinary file.
 - An archive is refused whole if it's damaged or cut short, or has no files, a sparse file, two
   different files at one path, or a path that has `..` or is over 4,096 bytes.
 - A name or a line that isn't UTF-8 is shown as Latin-1. Downloads are the exact bytes.

@@ -12,6 +12,7 @@
 // - Part of an upload is missing, or describes other files. validity.stet claims otherwise.
 // - Identical copies are apart in the tree, or another tree has less change. `family.of` claims
 //   otherwise.
+// - A Mac's metadata changes a copy's paths or place. `snapshot.unpack` leaves it out.
 // - A released line is called unreleased. `findings.unreleased_lines` claims otherwise.
 
 import cores

@@ -1,5 +1,5 @@
 // One copy of the project: its files' paths and contents, and nothing else. Dates, owners, modes,
-// the folder's own name and the order in which it was packed make no difference.
+// a Mac's metadata, the folder's own name and the order in which it was packed make no difference.
 import codec
 import sha256
 import ./lines
@@ -37,17 +37,26 @@ type Body { bytes: [u8], sha256: Digest }
 // Returns the archive's files in the order of their paths, which start inside the project's folder.
 pub fn unpack(archive: [u8]) -> Snapshot {
   var contents_at = Map<Text, Body>(), folders = List<Text>()
+  var metadata_at = Map<Text, Body>()  // An ordinary file may be a hard link to one of these.
   for member in tar.members(archive) {
-    path = clean_path(member.name)
     body = match member.kind {
       :folder => {
-        folders.push(path)
+        folders.push(clean_path(member.name))
         continue
       }
       :file(bytes) => Body { bytes, sha256: digest(bytes) }
-      :hard_link(target) => contents_at.get(clean_path(target)) else fail Refusal.broken_link
+      :hard_link(target) => {
+        linked = clean_path(target)
+        contents_at.get(linked) else metadata_at.get(linked) else fail Refusal.broken_link
+      }
     }
 
+    if is_mac_metadata(member.name, body.bytes) {
+      metadata_at[clean_path(member.name, max_path_bytes + metadata_prefix.size)] = body
+      continue
+    }
+
+    path = clean_path(member.name)
     if path.is_empty() { fail Refusal.bad_path }
     if contents_at.get(path) is some(earlier) and earlier.sha256 != body.sha256 {
       fail Refusal.repeated_path
@@ -97,8 +106,18 @@ pub fn version_id(path: Str, contents: Digest) -> Digest { digest("{contents} {p
 
 pub fn digest(bytes: [u8]) -> Digest { codec.hex(sha256.sha256(bytes)) }
 
-fn clean_path(name: [u8]) -> Text {
-  if name.size > max_path_bytes or name.has(0) { fail Refusal.bad_path }
+// A Mac's tar puts each file's attributes and resource fork in a second file, in AppleDouble
+// format, whose name is the first one's with this in front.
+const metadata_prefix = "._"
+const apple_double_magic: [u8] = [0x00, 0x05, 0x16, 0x07]
+
+fn is_mac_metadata(name: [u8], contents: [u8]) -> Bool {
+  own_name = name.cut_last('/').1 else name
+  own_name.starts_with(metadata_prefix) and contents.starts_with(apple_double_magic)
+}
+
+fn clean_path(name: [u8], max_size: Size = max_path_bytes) -> Text {
+  if name.size > max_size or name.has(0) { fail Refusal.bad_path }
   parts = name.split('/').filter(part => not part.is_empty() and part != ".".bytes)
   if parts.any(part => part == "..".bytes) { fail Refusal.bad_path }
   parts.map(part => decode(part)).join("/")
