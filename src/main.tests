@@ -117,6 +117,36 @@ test "a removed executor's open invitations end, and those who had joined stay" 
   })
 }
 
+test "an executor can renew or withdraw their own invitation of an executor" with scenarios {
+  with_server(() => {
+    lead = log_in("lead")
+    (eve, ed) = (joined(lead, "eve", "executor"), joined(lead, "ed", "executor"))
+    first = invite(eve, "zed", "executor")
+    expect remove_person(ed, "zed") == 403
+    for role in ["executor", "volunteer"] { expect invite(ed, "zed", role).status() == 403 }
+
+    second = invite(eve, each("zed", "Zed"), "executor")
+    expect second.status() == 201
+    expect join(first).status() == 403
+
+    expect remove_person(eve, "zed") == 204
+    expect join(second).status() == 403
+    expect not lead.get("/people").body.lower_ascii().contains(`"zed"`)
+  })
+}
+
+test "an executor has no say over one whom they invited, once that one has joined" with scenarios {
+  with_server(() => {
+    lead = log_in("lead")
+    eve = joined(lead, "eve", "executor")
+    _ = joined(eve, "zed", "executor")
+    expect remove_person(eve, "zed") == 403
+    for role in ["executor", "volunteer"] { expect invite(eve, "zed", role).status() == 409 }
+    expect log_in("zed").get("/people").status() == 200
+    expect remove_person(lead, "zed") == 204
+  })
+}
+
 fn upload(client: TestClient, kind: Str, name: Str, files: [(Str, Str)]) -> Reply {
   client.call_with_bytes("POST", "/{kind}s?name={name}", packed(files))
 }
