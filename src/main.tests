@@ -9,6 +9,7 @@ import server/scenarios {
 import server/two_worlds
 import ./model { Model, ModelClearance, ModelUpload, Project }
 import ./packing { archive, entry, mac_metadata, packed }
+import ./people_model { ModelPerson, People }
 
 fn with_server(scenario: fn()) {
   scenarios.run(main, settings: ["LEAD_NAME=lead", "LEAD_PASSWORD=lead password"], scenario)
@@ -145,6 +146,101 @@ test "an executor has no say over one whom they invited, once that one has joine
     expect log_in("zed").get("/people").status() == 200
     expect remove_person(lead, "zed") == 204
   })
+}
+
+test "an executor who joins just as their invitation is changed gets all or nothing"
+    with scenarios {
+  new_role = each(none, some("executor"), some("volunteer"))
+  with_server(() => {
+    eve = joined(log_in("lead"), "eve", "executor")
+    invitation = invite(eve, "zed", "executor")
+    replies = simulate(only: [], () => tasks.map_index(2, turn => match (turn, new_role) {
+      (0, _) => join(invitation)
+      (_, some(role)) => invite(eve, "zed", role)
+      (_, none) => eve.delete("/people/{invitation.text_at("id")}")
+    }))
+
+    (joining, change) = (replies[0].status(), replies[1].status())
+    login = anonymous().post("/login", "name=zed&password=zed+password", :form)
+    if joining == 200 {
+      expect change == if new_role is none { 403 } else { 409 }
+      expect login.text_at("role") == "executor"
+    } else {
+      expect change == if new_role is none { 204 } else { 201 }
+      expect joining == 403 and login.status() == 401
+    }
+  })
+}
+
+// A number picks one of those who have joined by then.
+type Invitee = eve | zed | kim
+
+type PeopleAction =
+  | invite_executor(actor: u8, name: Invitee)
+  | invite_volunteer(actor: u8, name: Invitee)
+  | remove(actor: u8, person: u8)
+  | join(Invitee)
+
+test "the server agrees with a plain model of who may remove whom" (actions: [PeopleAction; 16])
+    with scenarios {
+  set_time_limit(5m)
+  with_server(() => {
+    var plain = People { by_name: Map.of_pairs([("lead", ModelPerson { role: "lead" })]) }
+    var held = Held { clients: Map.of_pairs([("lead", log_in("lead"))]) }
+    opening: List<PeopleAction> = [
+      :invite_executor(0, :eve),
+      :join(:eve),
+      :invite_executor(1, :zed),
+    ]
+    for action in opening + actions {
+      act_on_people(edit plain, edit held, action)
+      expect_same_people(plain, held)
+    }
+  })
+}
+
+// People's sessions and latest invitations, by name.
+data Held { clients: Map<Text, TestClient>, invitations: Map<Text, Reply> = Map() }
+
+fn act_on_people(edit plain: People, edit held: Held, action: PeopleAction) {
+  match action {
+    :invite_executor(at, invitee) | :invite_volunteer(at, invitee) => {
+      actor = pick(plain.joined_names(), at) else panic("nobody has joined")
+      role = if action is :invite_executor(_, _) { "executor" } else { "volunteer" }
+      reply = invite(held.clients[actor], invitee.name, role)
+      expect reply.status() == plain.invite(actor, invitee.name, role)
+      if reply.status() != 201 { return }
+      if held.invitations.get(invitee.name) is some(earlier) {
+        expect join(earlier).status() == 403
+      }
+
+      held.invitations[invitee.name] = reply
+    }
+    :remove(at, person_at) => {
+      actor = pick(plain.joined_names(), at) else panic("nobody has joined")
+      person = pick(listed_people(plain, held), person_at) else panic("nobody is listed")
+      expect held.clients[actor].delete("/people/{person.id}").status()
+        == plain.remove(actor, person.name)
+    }
+    :join(invitee) => if held.invitations.get(invitee.name) is some(invitation) {
+      status = join(invitation).status()
+      expect status == plain.join(invitee.name)
+      if status == 200 { held.clients[invitee.name] = log_in(invitee.name) }
+    }
+  }
+}
+
+data ListedPerson is json.Json { id: Text, name: Text, role: Text, has_joined: Bool }
+
+fn listed_people(plain: People, held: Held) -> List<ListedPerson> {
+  lead = plain.joined_names().first_where(name => plain.by_name[name].role == "lead")
+    else panic("there's no lead")
+  json.decode<List<ListedPerson>>(held.clients[lead].get("/people").json_at("people"))
+}
+
+fn expect_same_people(plain: People, held: Held) {
+  expect listed_people(plain, held).map(it => (it.name, it.role, it.has_joined)).sorted()
+    == plain.by_name.map((name, it) => (name, it.role, it.sender is none)).sorted()
 }
 
 fn upload(client: TestClient, kind: Str, name: Str, files: [(Str, Str)]) -> Reply {
