@@ -20,8 +20,6 @@
   `1.0 = folder attic` looks like two uploads in the drawing. Executors can remove such a release.
 - **May volunteers know how many lines the releases have in all?** Here they can find the exact number,
   by seeing which uploads the quota refuses. A quota for each volunteer would hide it.
-- **May an executor take back their invitation of another executor?** Here only the lead may withdraw
-  or renew it, so a code that went to the wrong person works until the lead acts or the week ends.
 - **What if the lead's password is lost or stolen?** Starting with a new `LEAD_NAME` adds a second
   lead, but nobody can remove the first or change that password.
 
@@ -34,6 +32,8 @@
 5. The tree links every copy, and no other tree has less total change.
 6. An accepted upload is kept whole and unchanged until an executor removes it.
 7. Adding a Mac's `._` metadata to an archive changes neither its paths nor its place in the tree.
+8. Nobody but the lead can remove, demote or take over an executor who has joined, even one who joins
+   at that moment.
 
 ## Other rules
 - Two uploads are identical if they have the same paths with the same bytes. Dates, modes, empty
@@ -56,7 +56,9 @@
 - Clearing covers one path with one exact contents, and lasts even if a release later has the file.
   It ends when it's withdrawn, or when the folder that it was last cleared from is removed.
 - A release's files can't be cleared, so volunteers see only its name and who uploaded it.
-- Any executor can act alone. Only the lead can remove an executor, and nobody can remove the lead.
-- An invitation works once, within a week. It ends if the person is invited again or its sender is
+- Any executor can act alone. Nobody can remove the lead.
+- Until an executor's invitation is accepted, its latest sender or the lead may withdraw it, or renew
+  it in either role. Other executors get 403. Any executor may do so for a volunteer's.
+- An invitation works once, within a week. It ends if it's withdrawn or renewed, or its sender is
   removed. Someone who forgets their password is removed and invited again.
 - A removed person's uploads and clearances stay.

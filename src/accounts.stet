@@ -5,9 +5,9 @@ import server/auth
 import server/http { Anyone, NoLimit, Request, Response, SignedIn, Staff }
 import server/members
 import server/password_reset
-import server/saved_state { Draft }
+import server/saved_state { Draft, Tx }
 import server/verbs { Verbs }
-import ./state { database, Role }
+import ./state { database, Role, State }
 
 pub fn add_routes(edit router: http.Router<Text>) {
   router.write("POST /invitations", invite)
@@ -32,6 +32,19 @@ fn person(member: members.Member) -> Person {
   Person { id: member.id, name: member.name, role: role.name, has_joined: not member.invited }
 }
 
+// Staff have a say only over lower roles, but an open invitation is also its latest sender's to
+// change. Call this in the change that uses the answer, since the member may join at any moment.
+fn permission_over(
+  member: members.Member?,
+  caller: Staff<Text>,
+  state: State,
+  tx: Tx,
+) -> members.Permission {
+  is_own_invitation =
+    member is some(invitee) and invitee.invited and state.inviters.get(invitee.id) == tx.user_id
+  if is_own_invitation { members.allowed_by_app() } else { members.as_staff(caller) }
+}
+
 fn invite(caller: Staff<Text>, request: Request, new: NewInvitation) -> Response {
   role = match new.role {
     :volunteer => Role.volunteer
@@ -39,7 +52,8 @@ fn invite(caller: Staff<Text>, request: Request, new: NewInvitation) -> Response
   }
 
   database.write(request, caller, (state, tx) => {
-    (code, permission) = (auth.new_token(), members.as_staff(caller))
+    code = auth.new_token()
+    permission = permission_over(tx.members.by_name(new.name), caller, state, tx)
     member = password_reset.invite_by_hand(edit tx, new.name, code, permission, database)
     members.set_role(edit tx, member.id, role.rank, permission, database)
     state.inviters.put(member.id, tx.user_id)
@@ -83,7 +97,8 @@ fn list(_: Staff<Text>) -> People {
 // The invitations that they sent end too, or a removed executor could use one to get back in.
 fn remove(caller: Staff<Text>, request: Request, id: Str) -> Response {
   database.write(request, caller, (state, tx) => {
-    members.remove_account(edit tx, id, members.as_staff(caller), database)
+    permission = permission_over(tx.members.get(id), caller, state, tx)
+    members.remove_account(edit tx, id, permission, database)
     state.inviters.remove(id)
     for (invited, inviter) in state.inviters.all().to_list() {
       if inviter != id { continue }

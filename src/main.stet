@@ -2,10 +2,12 @@
 //
 // What must never happen, and what stops it:
 // - Someone gets in uninvited. There's no sign-up, and `State.rules` lets only executors invite.
-// - A volunteer sees an uncleared file's name or content. Those are `Private`, and the claim below
+// - Someone other than the lead removes, demotes or takes over an executor who has joined. The
+//   library refuses that, and `accounts.permission_over` only lets off an open invitation.
+// - A volunteer sees an uncleared file's name or content. Those are `Private`, and a claim below
 //   lists the ways to them. What's worked out from them can only be read through access.stet, and
 //   privacy.stet claims that no reply to a volunteer depends on any of it. A volunteer's request
-//   does no work on it either, which they could time. The second claim below stops that.
+//   does no work on it either, which they could time. Another claim below stops that.
 // - Someone other than an executor clears a file. `State.rules` refuses that.
 // - A file is cleared that wasn't chosen. `Executor.clear` and validity.stet claim otherwise.
 // - An upload is altered. It's saved in one change, and `State.rules` refuses any edit to it.
@@ -33,6 +35,9 @@ import ./snapshot
 import ./state { database, Role }
 import ./tree
 import ./uploads
+
+// Nothing else gets around the rule that people have a say only over lower roles.
+claim never uses members.allowed_by_app except [accounts.permission_over]
 
 // Stored names and contents can only be read for an executor, or once they're cleared.
 claim never uses private_rows.read_as except [state.as_executor, state.cleared_file]
