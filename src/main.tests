@@ -172,6 +172,32 @@ test "an executor who joins just as their invitation is changed gets all or noth
   })
 }
 
+fn restart_with_lead(name: Str) { start(["LEAD_NAME={name}", "LEAD_PASSWORD={name} password"]) }
+
+// Each person as "name role", sorted.
+fn roles(client: TestClient) -> List<Text> {
+  listed = json.parse(client.get("/people").body)
+  listed.at("people").items().map(it => "{it.at("name").text()} {it.at("role").text()}").sorted()
+}
+
+test "a new lead replaces the old one, and can put them out for good" with scenarios {
+  with_server(() => {
+    former = log_in("lead")
+    for name in ["bea", "lead"] {
+      restart_with_lead(name)
+      expect roles(former) == ["bea lead", "lead executor"]
+      expect remove_person(former, "bea") == 403
+    }
+
+    bea = log_in("bea")
+    expect remove_person(bea, "lead") == 204
+    if each(false, true) { restart_with_lead("lead") }
+    expect former.get("/people").status() == 401
+    expect anonymous().post("/login", "name=lead&password=lead+password", :form).status() == 401
+    expect roles(bea) == ["bea lead"]
+  })
+}
+
 // A number picks one of those who have joined by then.
 type Invitee = eve | zed | kim
 
