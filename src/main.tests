@@ -198,6 +198,61 @@ test "a new lead replaces the old one, and can put them out for good" with scena
   })
 }
 
+test "a start that adds no lead changes nobody's role" with scenarios {
+  with_server(() => {
+    lead = log_in("lead")
+    _ = joined(lead, "eve", "executor")
+    _ = invite(lead, "val", "volunteer")
+    (name, password) = each(
+      ("bea", "short"),
+      ("bea", ""),
+      ("", "a long password"),
+      ("Lead", "a long password"),
+      ("eve", "a long password"),
+      ("val", "a long password"),
+    )
+
+    start(["LEAD_NAME={name}", "LEAD_PASSWORD={password}"])
+    expect roles(lead) == ["eve executor", "lead lead", "val volunteer"]
+
+    restart_with_lead("bea")
+    expect roles(lead) == ["bea lead", "eve executor", "lead executor", "val volunteer"]
+  })
+}
+
+// Earlier versions added a lead like this, beside any others.
+fn add_extra_lead() {
+  with saved_state.Store = saved_state_disk.open(database) {
+    members.add_admin_from_env("EXTRA_LEAD", "LEAD_PASSWORD", database, role: Role.lead.rank)
+  }
+}
+
+fn main_with_extra_lead() -> u8 {
+  add_extra_lead() catch e { panic("the extra lead wasn't added: {e}") }
+  main()
+}
+
+test "data that has two leads keeps them, until a new one replaces both" with scenarios {
+  given: [Str] = ["LEAD_NAME=lead", "LEAD_PASSWORD=lead password"]
+  scenarios.run(main_with_extra_lead, settings: given, () => {
+    start(["EXTRA_LEAD=ann"])
+    expect roles(log_in("lead")) == ["ann lead", "lead lead"]
+    restart_with_lead("bea")
+    expect roles(log_in("bea")) == ["ann executor", "bea lead", "lead executor"]
+  })
+}
+
+test "whatever fails as a new lead is added, there's never a second lead" with scenarios {
+  with_server(() => {
+    former = log_in("lead")
+    simulate(() => restart_with_lead("bea"))
+    expect roles(former).count(it => it.ends_with(" lead")) == 1
+
+    restart_with_lead("bea")
+    expect roles(former) == ["bea lead", "lead executor"]
+  })
+}
+
 // A number picks one of those who have joined by then.
 type Invitee = eve | zed | kim
 
@@ -206,12 +261,14 @@ type PeopleAction =
   | invite_volunteer(actor: u8, name: Invitee)
   | remove(actor: u8, person: u8)
   | join(Invitee)
+  | restart_with_lead(Invitee)
 
 test "the server agrees with a plain model of who may remove whom" (actions: [PeopleAction; 16])
     with scenarios {
   set_time_limit(5m)
   with_server(() => {
-    var plain = People { by_name: Map.of_pairs([("lead", ModelPerson { role: "lead" })]) }
+    var plain = People {}
+    expect plain.start("lead")
     var held = Held { clients: Map.of_pairs([("lead", log_in("lead"))]) }
     opening: List<PeopleAction> = [
       :invite_executor(0, :eve),
@@ -252,6 +309,10 @@ fn act_on_people(edit plain: People, edit held: Held, action: PeopleAction) {
       status = join(invitation).status()
       expect status == plain.join(invitee.name)
       if status == 200 { held.clients[invitee.name] = log_in(invitee.name) }
+    }
+    :restart_with_lead(named) => {
+      restart_with_lead(named.name)
+      if plain.start(named.name) { held.clients[named.name] = log_in(named.name) }
     }
   }
 }

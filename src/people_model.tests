@@ -4,7 +4,7 @@
 // `sender` is who last invited them, until they join.
 pub data ModelPerson { role: Text, sender: Text? = none }
 
-pub data People { by_name: Map<Text, ModelPerson> }
+pub data People { by_name: Map<Text, ModelPerson> = Map(), lead_names: List<Text> = [] }
 
 pub fn People.joined_names(self) -> List<Text> {
   @by_name.keys().filter(name => @by_name[name].sender is none)
@@ -39,4 +39,16 @@ pub fn People.remove(edit self, actor: Str, name: Str) -> Int {
 pub fn People.join(edit self, name: Str) -> Int {
   edit person = @by_name.get(name) else return 403
   if person.sender.take() is none { 403 } else { 200 }
+}
+
+// Starts the server with this LEAD_NAME, and returns whether that adds a lead.
+pub fn People.start(edit self, name: Str) -> Bool {
+  if @by_name.has(name) or @lead_names.has(name) { return false }
+  for other in @by_name.keys() {
+    if @by_name[other].role == "lead" { @by_name[other].role = "executor" }
+  }
+
+  @by_name[name] = ModelPerson { role: "lead" }
+  @lead_names.push(name)
+  true
 }
