@@ -20,8 +20,6 @@
   `1.0 = folder attic` looks like two uploads in the drawing. Executors can remove such a release.
 - **May volunteers know how many lines the releases have in all?** Here they can find the exact number,
   by seeing which uploads the quota refuses. A quota for each volunteer would hide it.
-- **What if the lead's password is lost or stolen?** Starting with a new `LEAD_NAME` adds a second
-  lead, but nobody can remove the first or change that password.
 
 ## Rules that must always hold
 1. Volunteers see no name or content from a file that the executors haven't cleared.
@@ -57,6 +55,7 @@
   It ends when it's withdrawn, or when the folder that it was last cleared from is removed.
 - A release's files can't be cleared, so volunteers see only its name and who uploaded it.
 - Any executor can act alone. Nobody can remove the lead.
+- A lead who is replaced keeps their password, sessions and open invitations, as an executor.
 - Until an executor's invitation is accepted, its latest sender or the lead may withdraw it, or renew
   it in either role. Other executors get 403. Any executor may do so for a volunteer's.
 - An invitation works once, within a week. It ends if it's withdrawn or renewed, or its sender is

@@ -22,6 +22,23 @@ pub fn add_routes(edit router: http.Router<Text>) {
   })
 }
 
+// Adds the lead whom the operator names, if that name is new. Earlier leads become executors in the
+// same change, so that the new one can remove them.
+pub fn appoint_lead() {
+  members.add_admin_from_env_with(
+    "LEAD_NAME",
+    "LEAD_PASSWORD",
+    database,
+    role: Role.lead.rank,
+    (Draft { tx, .. }, lead) => {
+      for member in tx.members.list().items {
+        if member.role != Role.lead.rank or member.id == lead.id { continue }
+        members.set_role(edit tx, member.id, Role.executor.rank, members.allowed_by_app(), database)
+      }
+    },
+  )
+}
+
 type InvitedRole = volunteer | executor
 
 data NewInvitation is Json { name: Text, role: InvitedRole }

@@ -4,6 +4,7 @@
 // - Someone gets in uninvited. There's no sign-up, and `State.rules` lets only executors invite.
 // - Someone other than the lead removes, demotes or takes over an executor who has joined. The
 //   library refuses that, and `accounts.permission_over` only lets off an open invitation.
+// - A stolen lead's account can't be put out. `accounts.appoint_lead` demotes every earlier lead.
 // - A volunteer sees an uncleared file's name or content. Those are `Private`, and a claim below
 //   lists the ways to them. What's worked out from them can only be read through access.stet, and
 //   privacy.stet claims that no reply to a volunteer depends on any of it. A volunteer's request
@@ -37,7 +38,7 @@ import ./tree
 import ./uploads
 
 // Nothing else gets around the rule that people have a say only over lower roles.
-claim never uses members.allowed_by_app except [accounts.permission_over]
+claim never uses members.allowed_by_app except [accounts.permission_over, accounts.appoint_lead]
 
 // Stored names and contents can only be read for an executor, or once they're cleared.
 claim never uses private_rows.read_as except [state.as_executor, state.cleared_file]
@@ -92,7 +93,7 @@ fn main() {
   // An upload is one change, which has its files and what's worked out from them.
   options = saved_state.Options { max_change_bytes: 4 * snapshot.max_bytes }
   with saved_state.Store = saved_state_disk.open(database, options) {
-    members.add_admin_from_env("LEAD_NAME", "LEAD_PASSWORD", database, role: Role.lead.rank)
+    accounts.appoint_lead()
     cores.each(config.core_count(port), _ => {
       http.serve(
         host,
