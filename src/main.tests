@@ -840,6 +840,24 @@ test "a release's name can't send commands to a terminal" with scenarios {
   })
 }
 
+test "a name is drawn in quotes unless it's plain" with scenarios {
+  (name, drawn) = each(
+    ("1.0 = folder attic", `"1.0 = folder attic"`),
+    (`a"b\c`, `"a\"b\\c"`),
+    ("a\n", `"a\u{a}"`),
+    (`a\u{a}`, `"a\\u{a}"`),
+    ("café", `"café"`),
+    ("kite-1.0_rc2", "kite-1.0_rc2"),
+  )
+
+  with_server(() => {
+    lead = log_in("lead")
+    _ = upload(lead, "release", name.percent_encode(), [("a", "1")])
+    expect lead.get("/tree/drawing").body == "release {drawn}\n"
+    expect lead.get("/tree").text_at("places.0.uploads.0.name") == name
+  })
+}
+
 // A number picks one of the uploads, files or clearances that there are by then.
 type Action =
   | add_folder(Project)
