@@ -16,8 +16,8 @@
 - **Should a Latin-1 name differ from the same name in UTF-8?** Here it doesn't. A folder that has
   both is refused if their contents differ, and otherwise they count as one file.
 - **How far are volunteers trusted?** Here nobody checks a release. One who knows a line can hide it
-  from the unreleased lines, by uploading it or other bytes with the same 64-bit hash. A release named
-  `1.0 = folder attic` looks like two uploads in the drawing. Executors can remove such a release.
+  from the unreleased lines, by uploading it or other bytes with the same 64-bit hash. Executors can
+  remove such a release.
 - **May volunteers know how many lines the releases have in all?** Here they can find the exact number,
   by seeing which uploads the quota refuses. A quota for each volunteer would hide it.
 
@@ -46,6 +46,8 @@
 - The change between two copies is the number of files added, removed or edited, plus the number of
   lines added or removed. Lines are counted over the whole copy, so moving one costs nothing.
 - Ties between links are settled by the copies' fingerprints.
+- In the drawing, a name of only ASCII letters, digits, `.`, `-` and `_` is bare. Any other is in double
+  quotes, with `\` before each `"` or `\` of its own. An unprintable character is written like `\u{a}`.
 - Lines are the same if their bytes are, apart from their ending (LF, CR LF or CR). So indentation
   counts. A line is released if any file of any release has it.
 - A file with a NUL byte is binary. It's compared whole, and none of its lines are reported.

@@ -16,6 +16,7 @@
 // - Identical copies are apart in the tree, or another tree has less change. `family.of` claims
 //   otherwise.
 // - A Mac's metadata changes a copy's paths or place. `snapshot.unpack` leaves it out.
+// - A name passes for part of the drawing. `tree.drawn_name` quotes it.
 // - A released line is called unreleased. `findings.unreleased_lines` claims otherwise.
 
 import cores

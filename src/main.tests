@@ -836,7 +836,7 @@ test "a release's name can't send commands to a terminal" with scenarios {
   with_server(() => {
     lead = log_in("lead")
     _ = upload(lead, "release", "%1B%5B2J%0A", [("a", "1")])
-    expect lead.get("/tree/drawing").body == `release \u{1b}[2J\u{a}` + "\n"
+    expect lead.get("/tree/drawing").body == `release "\u{1b}[2J\u{a}"` + "\n"
   })
 }
 

@@ -105,9 +105,7 @@ fn draw_descendants(places: [PlaceView], parent: PlaceView, indent: Str) -> Text
 }
 
 fn caption(place: PlaceView) -> Text {
-  // Volunteers name releases, and this goes to an executor's terminal.
-  names =
-    place.uploads.map(upload => "{upload.kind} {error.printable(upload.name, system.no_limit)}")
+  names = place.uploads.map(upload => "{upload.kind} {drawn_name(upload.name)}")
   var text = names.join(" = ")
   if place.change is some(change) {
     files = change.files_added + change.files_removed + change.files_edited
@@ -122,4 +120,15 @@ fn caption(place: PlaceView) -> Text {
   }
 
   text
+}
+
+// Volunteers name releases, so a name mustn't pass for part of the drawing, or command a terminal.
+fn drawn_name(name: Str) -> Text {
+  is_plain = name.bytes.all(byte => byte.is_letter() or byte.is_digit() or byte is '.' | '-' | '_')
+  if is_plain { name } else { "\"{name.char_list().map(escaped).join("")}\"" }
+}
+
+// Given a whole name, `printable` would escape some backslashes a second time.
+fn escaped(char: Char) -> Text {
+  if char is '"' | '\\' { "\\{char}" } else { error.printable("{char}", system.no_limit) }
 }
