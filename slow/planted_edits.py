@@ -1,0 +1,82 @@
+#!/usr/bin/env python3
+"""Makes harmful edits to a copy of the project, one at a time, and expects stet to refuse each.
+
+Run it from the project's top. An argument picks the edits whose names have it.
+"""
+import shutil
+import subprocess
+import sys
+import tempfile
+import textwrap
+from pathlib import Path
+
+# STATE stands for the state, and LINES for the hashes to compare.
+COMPARE = """\
+for other in STATE.uploads.all().keys() {
+  _ = STATE.profiles.get(other) is some(known) and known.text_lines == LINES
+}"""
+WALK = "_ = STATE.profiles.all().values().any(known => known.text_lines == LINES)"
+LOOK_UP = """\
+for other in STATE.uploads.all().keys() {
+  _ = STATE.contents.get((other, files[0].sha256)) is none
+}"""
+
+# This lets other modules make the edit, though the tables are private.
+HELPERS = f"""
+pub fn State.compare(self) {{
+{textwrap.indent(COMPARE, "  ")}
+}}
+"""
+
+
+def filled(edit, state="self", lines="[1]"):
+    return edit.replace("STATE", state).replace("LINES", lines)
+
+
+# Each is a name, a module, the start of the line that the edit goes before, and the edit.
+NEW_LINES = "specimen.profile.text_lines"
+READS = [
+    ("read in add_upload", "saving", "  @uploads.insert(", filled(COMPARE, lines=NEW_LINES)),
+    ("read by a walk", "saving", "  @uploads.insert(", filled(WALK, lines=NEW_LINES)),
+    ("read of contents", "saving", "  @uploads.insert(", filled(LOOK_UP)),
+    ("read in releases", "access", "  @summaries(:release).map(", filled(COMPARE)),
+    ("read in cleared_file", "access", "  Clearance { folder, entry } =", filled(COMPARE, "state")),
+    ("read in rules", "state", "    is_executor =", filled(COMPARE, "after")),
+    ("read in comes_or_goes", "state", "  before.uploads.has(upload)", filled(COMPARE, "after")),
+    ("read in save", "uploads", "  Created(state.add_upload(", "state.compare()"),
+    ("read in examine", "uploads", "  request.compute(", "database.read(request, it => it.compare())"),
+    ("read in cleared_list", "clearing", "  by_path =", "state.compare()"),
+    ("read in join", "accounts", "      state.inviters.remove(member.id)", "state.compare()"),
+]
+
+
+def is_refused(project, planted, command, reason):
+    name, module, line_start, edit = planted
+    path = project / "src" / f"{module}.stet"
+    original = path.read_text()
+    assert original.count(f"\n{line_start}") == 1, f"{name}: the line for this edit has changed"
+    indent = line_start[:len(line_start) - len(line_start.lstrip())]
+    edited = f"\n{textwrap.indent(edit, indent)}\n{line_start}"
+    path.write_text(original.replace(f"\n{line_start}", edited))
+    run = subprocess.run(["stet", command], cwd=project, capture_output=True, text=True)
+    path.write_text(original)
+
+    output = run.stdout + run.stderr
+    refused = run.returncode != 0 and reason in output
+    print(f"refused: {name}" if refused else f"MISSED: {name}\n{output}", flush=True)
+    return refused
+
+
+with tempfile.TemporaryDirectory() as folder:
+    project = Path(folder)
+    shutil.copy("package.stet", project)
+    for part in ("src", "proofs", "saved"):
+        shutil.copytree(part, project / part)
+    with open(project / "src" / "access.stet", "a") as access:
+        access.write(filled(HELPERS))
+    subprocess.run(["stet", "check"], cwd=project, capture_output=True, check=True)
+
+    trials = [(planted, "check", "claim never uses") for planted in READS]
+    wanted = "".join(sys.argv[1:])
+    results = [is_refused(project, *trial) for trial in trials if wanted in trial[0][0]]
+    sys.exit(not results or not all(results))
