@@ -22,7 +22,8 @@
   by seeing which uploads the quota refuses. A quota for each volunteer would hide it.
 
 ## Rules that must always hold
-1. Volunteers see no name or content from a file that the executors haven't cleared.
+1. Volunteers see no name or content from a file that the executors haven't cleared, and their
+   requests do no work on one.
 2. Only executors decide what is cleared, and only people whom they invited get in.
 3. A line is called unreleased only if no uploaded release contains it, and no unreleased line is
    passed over.

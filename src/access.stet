@@ -100,7 +100,7 @@ pub fn Executor.file(self, state: State, upload: Str, path: Str) -> List<u8> {
 }
 
 pub fn Executor.contents(self, state: State, upload: Str, entry: Entry) -> List<u8> {
-  read_contents(state, @reader, upload, entry)
+  read_contents(state.contents, @reader, upload, entry)
 }
 
 // Lists the releases in the order of their names, for anyone.
@@ -166,15 +166,28 @@ pub fn cleared_file(state: State, id: Str) -> Download? {
       and stored.read(private_rows.read_as(estate))?.bytes == download.contents
   }
 
+  // No other file is read.
+  claim before read_contents(_, _, upload, wanted) {
+    state.cleared.row(id) == Clearance { folder: upload, entry: wanted }
+  }
+
   Clearance { folder, entry } = try state.cleared.get(id)
   Download {
     path: entry.path,
-    contents: read_contents(state, private_rows.read_as(estate), folder, entry),
+    contents: read_contents(state.contents, private_rows.read_as(estate), folder, entry),
   }
 }
 
-fn read_contents(state: State, reader: Reader, upload: Str, entry: Entry) -> List<u8> {
-  stored = state.contents.get((upload, entry.sha256)) else panic("a listed file has no contents")
+fn read_contents(
+  all: store.Table<(Text, Digest), Private<Contents>, store.OnDisk>,
+  reader: Reader,
+  upload: Str,
+  entry: Entry,
+) -> List<u8> {
+  claim never uses store.DiskReads except [store.OnDisk.get]
+  claim store.Table.get.calls.size <= 1
+
+  stored = all.get((upload, entry.sha256)) else panic("a listed file has no contents")
   contents = stored.read(reader) else panic("a file isn't the estate's")
   contents.bytes
 }

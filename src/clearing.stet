@@ -2,6 +2,7 @@
 import error
 import json { Json }
 import server/http { Request, Response, SignedIn, Staff }
+import server/store
 import server/verbs { Verbs }
 import ./findings { PageSize }
 import ./state { as_executor, cleared_file, database, Download, Entry, State }
@@ -43,6 +44,8 @@ fn withdraw(caller: Staff<Text>, request: Request, id: Str) -> Response {
 pub data WhichPage is http.Query { from: Text = "", limit: PageSize = 1_000 }
 
 fn list(_: SignedIn<Text>, request: Request, which: WhichPage) -> Files {
+  claim never uses store.DiskReads
+
   database.read(request, state => cleared_list(state, which))
 }
 
@@ -53,6 +56,8 @@ pub fn cleared_list(state: State, which: WhichPage) -> Files {
 }
 
 fn download(_: SignedIn<Text>, request: Request, id: Str) -> Response {
+  claim never uses store.DiskReads except [state.read_contents]
+
   file = database.read(request, state => cleared_download(state, id))
   uploads.as_download(file.path, file.contents)
 }

@@ -8,7 +8,7 @@
 // - A volunteer sees an uncleared file's name or content. Those are `Private`, and a claim below
 //   lists the ways to them. What's worked out from them can only be read through access.stet, and
 //   privacy.stet claims that no reply to a volunteer depends on any of it. A volunteer's request
-//   does no work on it either, which they could time. Another claim below stops that.
+//   does no work on it either, which they could time. The claims on disk reads stop that.
 // - Someone other than an executor clears a file. `State.rules` refuses that.
 // - A file is cleared that wasn't chosen. `Executor.clear` and validity.stet claim otherwise.
 // - An upload is altered. It's saved in one change, and `State.rules` refuses any edit to it.
@@ -29,6 +29,7 @@ import server/members
 import server/private_rows
 import server/saved_state
 import server/saved_state_disk
+import server/store
 import ./accounts
 import ./clearing
 import ./findings
@@ -52,6 +53,17 @@ claim never uses state.State.profile except [
   state.Executor.changes_among,
   state.Executor.measure,
   state.Executor.measure_arrival,
+]
+
+// Files' names, contents and hashes are the only tables on disk, and only these functions get a row
+// of one. `Database.write` gets its own stored replies. The handlers that volunteers can call for
+// uploads and cleared files also rule out the other ways to read a table, such as a walk.
+claim never uses store.OnDisk.get except [
+  state.State.profile,
+  state.Executor.entries,
+  state.read_contents,
+  state.keeps_stored_files,
+  saved_state.Database.write,
 ]
 
 // The routes that aren't just for executors. privacy.stet has a proof for each of the first four,

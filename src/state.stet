@@ -132,7 +132,7 @@ pub State is saved_state.Stored {
 
   fn rules(before: State, after: State, edit tx: Tx) {
     // A new table won't compile until it's listed here.
-    State { inviters, uploads, manifests, contents, profiles, changes: _, cleared } = after
+    State { inviters, uploads, manifests: _, contents: _, profiles: _, changes: _, cleared } = after
     is_executor = tx.role >= Role.executor.rank
 
     executors_invite = inviters.all_new_values(before.inviters, id => id, _ => is_executor)
@@ -170,9 +170,7 @@ pub State is saved_state.Stored {
     proved require kept_executors_remove
 
     is_kept = uploads.all_changes(before.uploads, (id, _, _) => comes_or_goes(before, after, id))
-      and manifests.all_changes(before.manifests, (id, _, _) => comes_or_goes(before, after, id))
-      and profiles.all_changes(before.profiles, (id, _, _) => comes_or_goes(before, after, id))
-      and contents.all_changes(before.contents, ((id, _), _, _) => comes_or_goes(before, after, id))
+      and keeps_stored_files(before, after)
     kept_is_kept = tx.keeps_rule("an upload doesn't change while it's stored", is_kept)
     proved require kept_is_kept
 
@@ -185,6 +183,17 @@ pub State is saved_state.Stored {
       }
     }
   }
+}
+
+// This runs in a volunteer's writes too, so it reads only the rows that the write changed.
+fn keeps_stored_files(before: State, after: State) -> Bool {
+  claim never uses store.DiskReads except [store.OnDisk.get, store.OnDisk.get_before]
+  claim never uses store.Table.get except [store.Table.all_changes]
+
+  State { manifests, profiles, contents, .. } = after
+  manifests.all_changes(before.manifests, (id, _, _) => comes_or_goes(before, after, id))
+    and profiles.all_changes(before.profiles, (id, _, _) => comes_or_goes(before, after, id))
+    and contents.all_changes(before.contents, ((id, _), _, _) => comes_or_goes(before, after, id))
 }
 
 fn comes_or_goes(before: State, after: State, upload: Str) -> Bool {

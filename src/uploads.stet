@@ -4,6 +4,7 @@ import error
 import json { Json }
 import server/http { Created, Reply, Request, Response, SignedIn, Staff }
 import server/saved_state { Tx }
+import server/store
 import server/verbs { Verbs }
 import ./snapshot { max_bytes, max_files, max_lines, max_path_bytes }
 import ./state { as_executor, database, Arrival, Kind, State, UploadName, UploadView }
@@ -45,6 +46,14 @@ fn add_release(
   naming: Naming,
   body: http.Body,
 ) -> Response {
+  // It adds its own rows, and reads no other upload's names, contents or hashes.
+  claim never uses store.DiskReads except [
+    saved_state.Database.write,
+    store.OnDisk.has,
+    store.OnDisk.put,
+    state.keeps_stored_files,
+  ]
+
   arrival = examine(request, body.bytes)
   database.write(
     request,
@@ -116,6 +125,8 @@ fn list_folders(caller: Staff<Text>, request: Request) -> Uploads {
 }
 
 fn list_releases(_: SignedIn<Text>, request: Request) -> Uploads {
+  claim never uses store.DiskReads
+
   database.read(request, release_list)
 }
 
