@@ -20,11 +20,20 @@ LOOK_UP = """\
 for other in STATE.uploads.all().keys() {
   _ = STATE.contents.get((other, files[0].sha256)) is none
 }"""
+BLANK = "for pair in STATE.changes.all().keys() { STATE.changes.put(pair, profile.no_change) }"
+FORGE = """\
+for (from, to) in state.changes.all().keys() {
+  @save_measures(edit state, Measures { from, changes: [(to, profile.no_change)] })
+}"""
 
-# This lets other modules make the edit, though the tables are private.
+# These let other modules make the edits, though the tables are private.
 HELPERS = f"""
 pub fn State.compare(self) {{
 {textwrap.indent(COMPARE, "  ")}
+}}
+
+pub fn State.blank(edit self) {{
+  {BLANK}
 }}
 """
 
@@ -48,6 +57,13 @@ READS = [
     ("read in cleared_list", "clearing", "  by_path =", "state.compare()"),
     ("read in join", "accounts", "      state.inviters.remove(member.id)", "state.compare()"),
 ]
+BLANKS = [
+    ("blank in withdraw", "saving", "  state.cleared.remove(id)", filled(BLANK, "state")),
+    ("blank in clear", "saving", "  entry_at =", filled(BLANK, "state")),
+    ("blank in join", "accounts", "      state.inviters.remove(member.id)", "state.blank()"),
+    ("blank beside save_measures", "uploads", "    executor.save_measures(", "state.blank()"),
+]
+FORGERY = ("blank through save_measures", "saving", "  state.cleared.remove(id)", FORGE)
 
 
 def is_refused(project, planted, command, reason):
@@ -76,7 +92,8 @@ with tempfile.TemporaryDirectory() as folder:
         access.write(filled(HELPERS))
     subprocess.run(["stet", "check"], cwd=project, capture_output=True, check=True)
 
-    trials = [(planted, "check", "claim never uses") for planted in READS]
+    trials = [(planted, "check", "claim never uses") for planted in READS + [FORGERY]]
+    trials += [(planted, "prove", "has_true_changes") for planted in BLANKS]
     wanted = "".join(sys.argv[1:])
     results = [is_refused(project, *trial) for trial in trials if wanted in trial[0][0]]
     sys.exit(not results or not all(results))
