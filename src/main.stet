@@ -15,6 +15,7 @@
 // - Part of an upload is missing, or describes other files. validity.stet claims otherwise.
 // - Identical copies are apart in the tree, or another tree has less change. `family.of` claims
 //   otherwise.
+// - A write makes a saved change false. `State.rules` has it proved that none does.
 // - A Mac's metadata changes a copy's paths or place. `snapshot.unpack` leaves it out.
 // - A name passes for part of the drawing. `tree.drawn_name` quotes it.
 // - A released line is called unreleased. `findings.unreleased_lines` claims otherwise.
@@ -65,6 +66,10 @@ claim never uses store.OnDisk.get except [
   state.keeps_stored_files,
   saved_state.Database.write,
 ]
+
+// `State.rules` excuses a write that saves stale measures. These two save what they've just
+// measured.
+claim never uses state.Executor.save_measures except [uploads.add_folder, tree.save_missing_changes]
 
 // The routes that aren't just for executors. privacy.stet has a proof for each of the first four,
 // and the rest don't read the uploads. Give a new one a proof too.

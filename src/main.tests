@@ -632,6 +632,20 @@ test "a volunteer can download a file only while it's cleared" with scenarios {
   })
 }
 
+test "clearing a file and withdrawing it leave the tree as it was" with scenarios {
+  with_server(() => {
+    lead = log_in("lead")
+    _ = upload(lead, "release", "1.0", [("a.c", "one\n")])
+    desk = upload(lead, "folder", "desk", [("a.c", "one\ntwo\n")]).text_at("id")
+    before = lead.get("/tree")
+    expect before.int_at("total_change") == 2
+
+    id = clear(lead, desk, ["a.c"]).text_at("files.0.id")
+    expect lead.delete("/cleared/{id}").status() == 204
+    expect lead.get("/tree").body == before.body
+  })
+}
+
 test "clearing covers neither other contents at that path nor another name for them"
     with scenarios {
   with_server(() => {

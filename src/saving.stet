@@ -170,11 +170,13 @@ pub fn Executor.measure(self, state: State, from: Str, others: [Text]) -> Measur
 }
 
 pub fn Executor.save_measures(self, edit state: State, measures: Measures) {
+  claim state.saved_stale_measures() == not measures.are_current(old state)
   claim if (old state).is_valid() { state.is_valid() }
   claim if (old state).has_true_changes() and measures.are_current(old state) {
     state.has_true_changes()
   }
 
+  state.staleness.put(0, proof_only(not measures.are_current(state)))
   if not state.uploads.has(measures.from) { return }
   for (other, change) in measures.changes {
     if state.uploads.has(other) { state.changes.put((measures.from, other), change) }
@@ -217,6 +219,7 @@ pub fn Executor.remove_upload(self, edit state: State, id: Str) {
     contents: _,
     profiles: _,
     changes: _,
+    staleness: _,
     cleared: _,
   } = state
 

@@ -84,6 +84,10 @@ pub type State {
   // The pairs of uploads that have been measured, in one direction or the other.
   changes: store.Table<(Text, Text), Change> = store.Table(),
 
+  // Whether the latest measures were out of date when they were saved, under the key 0. Only proofs
+  // know that, and a State can only keep such a value in a table that isn't saved.
+  staleness: store.Table<Int, ProofOnly<Bool>, store.Unsaved> = store.Table(),
+
   // By `Entry.id`, so that no other contents under the same path are cleared with it.
   pub readonly cleared: store.Table<Text, Clearance, store.InMemory, ClearanceIndexes> =
     store.Table(),
@@ -132,7 +136,17 @@ pub State is saved_state.Stored {
 
   fn rules(before: State, after: State, edit tx: Tx) {
     // A new table won't compile until it's listed here.
-    State { inviters, uploads, manifests: _, contents: _, profiles: _, changes: _, cleared } = after
+    State {
+      inviters,
+      uploads,
+      manifests: _,
+      contents: _,
+      profiles: _,
+      changes: _,
+      staleness: _,
+      cleared,
+    } = after
+
     is_executor = tx.role >= Role.executor.rank
 
     executors_invite = inviters.all_new_values(before.inviters, id => id, _ => is_executor)
@@ -176,9 +190,7 @@ pub State is saved_state.Stored {
 
     if not tx.skips_proof {
       proved require if before.is_valid() { after.is_valid() }
-
-      // `Executor.save_measures` has this claim for a write that saves one.
-      proved require if before.has_true_changes() and after.has_no_new_change(before) {
+      proved require if before.has_true_changes() and not after.saved_stale_measures() {
         after.has_true_changes()
       }
     }

@@ -8,7 +8,9 @@ pub spec fn State.is_valid(self) -> Bool {
     and @has_true_clearances()
 }
 
-pub proof fn new_state_is_valid() { claim State {}.is_valid() and State {}.has_true_changes() }
+pub proof fn new_state_is_valid() {
+  claim State {}.is_valid() and State {}.has_true_changes() and not State {}.saved_stale_measures()
+}
 
 // Each upload has a manifest and a profile, and all three are those of one copy.
 spec fn State.has_whole_uploads(self) -> Bool {
@@ -104,10 +106,8 @@ pub proof fn released_line_seems_so(state: State, line: [u8]) {
   claim if state.is_in_a_release(line) { state.seems_released(line) }
 }
 
-spec fn State.has_no_new_change(self, before: State) -> Bool {
-  every pair: (Text, Text) {
-    @changes.row(pair) is none or identical(@changes.row(pair), before.changes.row(pair))
-  }
+spec fn State.saved_stale_measures(self) -> Bool {
+  @staleness.row(0) is some(is_stale) and is_stale
 }
 
 spec fn is_id_of(id: Text, entry: Entry) -> Bool {
