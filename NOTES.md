@@ -1,25 +1,7 @@
 # Notes
 
 ## Open questions
-- **May volunteers see the tree?** Here they may not. A volunteer could upload a guess as a
-  "release" and learn from the distances whether an uncleared file has that line or name.
-- **Which way does the tree run?** The least total change gives links but no direction, and dates
-  can't be trusted. The root is the smallest release, or the smallest folder if there's no release,
-  since projects tend to grow. Executors can name another root, which changes no link.
-- **May executors clear only files that have unreleased work?** Here they may clear any file of a
-  folder, since unreleased work may not make sense without the files around it.
-- **Which folder in an archive is the project?** Here it's the outermost one that the archive lists
-  around all of its files, or else the innermost one that has them all. So a copy gets a place of its
-  own if it's packed with its parent (`tar -c -C laptop .`), or if all of its files are in `src/` and
-  the archive doesn't list the project's folder. Always taking the innermost would end that, but a
-  scrap with nothing but `src/` would then lose that name.
-- **Should a Latin-1 name differ from the same name in UTF-8?** Here it doesn't. A folder that has
-  both is refused if their contents differ, and otherwise they count as one file.
-- **How far are volunteers trusted?** Here nobody checks a release. One who knows a line can hide it
-  from the unreleased lines, by uploading it or other bytes with the same 64-bit hash. Executors can
-  remove such a release.
-- **May volunteers know how many lines the releases have in all?** Here they can find the exact number,
-  by seeing which uploads the quota refuses. A quota for each volunteer would hide it.
+None.
 
 ## Rules that must always hold
 1. Volunteers see no name or content from a file that the executors haven't cleared, and their
@@ -44,9 +26,14 @@
 - An archive is refused whole if it's damaged or cut short, or has no files, a sparse file, two
   different files at one path, or a path that has `..` or is over 4,096 bytes.
 - A name or a line that isn't UTF-8 is shown as Latin-1. Downloads are the exact bytes.
+- A Latin-1 name is the same name in UTF-8. An archive that has both is refused if their contents
+  differ, and otherwise they count as one file.
 - The change between two copies is the number of files added, removed or edited, plus the number of
   lines added or removed. Lines are counted over the whole copy, so moving one costs nothing.
 - Ties between links are settled by the copies' fingerprints.
+- The root is the smallest release, or the smallest folder if there's no release. Executors can name
+  another root, which changes no link.
+- Volunteers don't see the tree, since its distances could confirm a guess at an uncleared file.
 - In the drawing, a name of only ASCII letters, digits, `.`, `-` and `_` is bare. Any other is in double
   quotes, with `\` before each `"` or `\` of its own. An unprintable character is written like `\u{a}`.
 - Lines are the same if their bytes are, apart from their ending (LF, CR LF or CR). So indentation
@@ -54,8 +41,10 @@
 - A file with a NUL byte is binary. It's compared whole, and none of its lines are reported.
 - A file is unreleased if no release has exactly its contents, under any name. It may have no
   unreleased lines, as when lines were only deleted or their endings changed.
+- Any file of a folder may be cleared, whether or not it has unreleased work.
 - Clearing covers one path with one exact contents, and lasts even if a release later has the file.
   It ends when it's withdrawn, or when the folder that it was last cleared from is removed.
+- Nobody checks a release, and all releases share one quota. Executors can remove a false one.
 - A release's files can't be cleared, so volunteers see only its name and who uploaded it.
 - Any executor can act alone. Nobody can remove the lead.
 - A lead who is replaced keeps their password, sessions and open invitations, as an executor.
