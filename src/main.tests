@@ -220,6 +220,18 @@ test "a start that adds no lead changes nobody's role" with scenarios {
   })
 }
 
+// Otherwise removing that person would let the next routine restart demote the lead.
+test "a LEAD_NAME that was taken when it was given isn't new once it's free" with scenarios {
+  with_server(() => {
+    lead = log_in("lead")
+    _ = invite(lead, "kim", "executor")
+    restart_with_lead("kim")
+    expect remove_person(lead, "kim") == 204
+    restart_with_lead("kim")
+    expect roles(lead) == ["lead lead"]
+  })
+}
+
 // Earlier versions added a lead like this, beside any others.
 fn add_extra_lead() {
   with saved_state.Store = saved_state_disk.open(database) {

@@ -43,12 +43,13 @@ pub fn People.join(edit self, name: Str) -> Int {
 
 // Starts the server with this LEAD_NAME, and returns whether that adds a lead.
 pub fn People.start(edit self, name: Str) -> Bool {
-  if @by_name.has(name) or @lead_names.has(name) { return false }
+  is_new = not @by_name.has(name) and not @lead_names.has(name)
+  @lead_names.push(name)
+  if not is_new { return false }
   for other in @by_name.keys() {
     if @by_name[other].role == "lead" { @by_name[other].role = "executor" }
   }
 
   @by_name[name] = ModelPerson { role: "lead" }
-  @lead_names.push(name)
   true
 }
