@@ -52,4 +52,6 @@ None.
   it in either role. Other executors get 403. Any executor may do so for a volunteer's.
 - An invitation works once, within a week. It ends if it's withdrawn or renewed, or its sender is
   removed. Someone who forgets their password is removed and invited again.
+- If a removal is cut short, someone's invitations past the first 1,000 may stay listed. Their codes
+  don't work.
 - A removed person's uploads and clearances stay.

@@ -1,4 +1,5 @@
 // Invitations, signing in and removing people. Nobody joins uninvited.
+import error
 import json { Json }
 import server/account
 import server/auth
@@ -88,7 +89,12 @@ fn join(_: Anyone<NoLimit>, request: Request, form: Acceptance) -> Response {
     form.code,
     form.password,
     database,
-    (Draft { state, .. }, member) => {
+    (Draft { state, tx }, member) => {
+      // `remove` may not have got to this invitation yet.
+      if state.inviters.get(member.id) is some(sender) and tx.members.get(sender) is none {
+        fail error.new(403, code: "bad_code")
+      }
+
       state.inviters.remove(member.id)
       http.json_of(200, person(member))
     },
@@ -113,16 +119,37 @@ fn list(_: Staff<Text>) -> People {
 
 // The invitations that they sent end too, or a removed executor could use one to get back in.
 fn remove(caller: Staff<Text>, request: Request, id: Str) -> Response {
-  database.write(request, caller, (state, tx) => {
+  reply = database.write(request, caller, (state, tx) => {
     permission = permission_over(tx.members.get(id), caller, state, tx)
     members.remove_account(edit tx, id, permission, database)
     state.inviters.remove(id)
-    for (invited, inviter) in state.inviters.all().to_list() {
-      if inviter != id { continue }
-      members.remove_account(edit tx, invited, members.as_staff(caller), database)
-      state.inviters.remove(invited)
-    }
-
+    end_some_invitations(edit state, edit tx, caller, id)
     http.empty(204)
   })
+
+  while database.read(request, state => not some_invitees(state, id).is_empty()) {
+    database.change(caller, (state, tx) => end_some_invitations(edit state, edit tx, caller, id))
+  }
+
+  reply
+}
+
+// A change has about a second, and nobody may escape removal by sending more than it can end.
+pub const invitations_per_change = 1_000
+
+fn some_invitees(state: State, sender: Str) -> List<Text> {
+  var found = List<Text>()
+  for row in state.inviters.all() {
+    if row.value() == sender { found.push(row.key()) }
+    if found.size == invitations_per_change { break }
+  }
+
+  found
+}
+
+fn end_some_invitations(edit state: State, edit tx: Tx, caller: Staff<Text>, sender: Str) {
+  for invited in some_invitees(state, sender) {
+    members.remove_account(edit tx, invited, members.as_staff(caller), database)
+    state.inviters.remove(invited)
+  }
 }

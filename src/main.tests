@@ -118,6 +118,19 @@ test "a removed executor's open invitations end, and those who had joined stay" 
   })
 }
 
+test "a removed executor's invitations all end, even if that takes several changes" with scenarios {
+  set_time_limit(5m)
+  with_server(() => {
+    lead = log_in("lead")
+    eve = joined(lead, "eve", "executor")
+    sent =
+      List.filled_by(accounts.invitations_per_change + 1, i => invite(eve, "v{i}", "volunteer"))
+    expect remove_person(lead, "eve") == 204
+    expect roles(lead) == ["lead lead"]
+    expect join(sent[sent.size - 1]).status() == 403
+  })
+}
+
 test "an executor can renew or withdraw their own invitation of an executor" with scenarios {
   with_server(() => {
     lead = log_in("lead")
