@@ -9,17 +9,21 @@ None.
 2. Only executors decide what is cleared, and only people whom they invited get in.
 3. A line is called unreleased only if no uploaded release contains it, and no unreleased line is
    passed over.
-4. Identical folders occupy one place in the tree, and the upload order makes no difference to it.
-5. The tree links every copy, and no other tree has less total change.
+4. Copies whose kept files are identical occupy one place in the tree. It depends only on the stored
+   uploads and the current patterns, whatever order they came in, even at the same moment.
+5. The tree links every copy, and no other tree has less total change between their kept files.
 6. An accepted upload is kept whole and unchanged until an executor removes it.
 7. Adding a Mac's `._` metadata to an archive changes neither its paths nor its place in the tree.
 8. Nobody but the lead can remove, demote or take over an executor who has joined, even one who joins
    at that moment.
+9. Ignoring loses nothing. Each unreleased version is in exactly one of the two lists, and emptying the
+   patterns brings back every answer.
+10. Volunteers learn nothing of the patterns, and their requests do no work on them.
 
 ## Other rules
 - Two uploads are identical if they have the same paths with the same bytes. Dates, modes, empty
   folders and the name of the project's own folder don't count. A release can share a folder's place.
-- Every file in an archive counts, including build output and version control's own files. A symbolic
+- Every file in an archive is stored, and counts toward the limits even if it's ignored. A symbolic
   link is a file that holds its target. Devices, pipes and a Mac's metadata are left out.
 - A Mac's metadata may share a path with another file, and its path may be two bytes over the limit,
   for its `._`. A hard link to it under an ordinary name is an ordinary file.
@@ -28,20 +32,24 @@ None.
 - A name or a line that isn't UTF-8 is shown as Latin-1. Downloads are the exact bytes.
 - A Latin-1 name is the same name in UTF-8. An archive that has both is refused if their contents
   differ, and otherwise they count as one file.
-- The change between two copies is the number of files added, removed or edited, plus the number of
-  lines added or removed. Lines are counted over the whole copy, so moving one costs nothing.
-- Ties between links are settled by the copies' fingerprints.
-- The root is the smallest release, or the smallest folder if there's no release. Executors can name
-  another root, which changes no link.
+- A pattern's characters are Unicode code points, and its `!` and slashes count toward its 200. Only
+  the first `!` means keep. A list that's too long and has a bad pattern is refused for the bad one.
+- Kept files stay under their stored paths, even if all that's left is in one folder. An upload with no
+  kept file is an empty copy.
+- The change between two copies is the number of kept files added, removed or edited, plus the number
+  of their lines added or removed. Lines are counted over the whole copy, so moving one costs nothing.
+- Ties between links are settled by the fingerprints of the copies' kept files.
+- The root is the release whose kept files are smallest, even if it has none, or the smallest folder if
+  there's no release. Executors can name another root, which changes no link.
 - Volunteers don't see the tree, since its distances could confirm a guess at an uncleared file.
 - In the drawing, a name of only ASCII letters, digits, `.`, `-` and `_` is bare. Any other is in double
   quotes, with `\` before each `"` or `\` of its own. An unprintable character is written like `\u{a}`.
 - Lines are the same if their bytes are, apart from their ending (LF, CR LF or CR). So indentation
-  counts. A line is released if any file of any release has it.
+  counts. A line is released if any file of any release has it, even an ignored one.
 - A file with a NUL byte is binary. It's compared whole, and none of its lines are reported.
-- A file is unreleased if no release has exactly its contents, under any name. It may have no
-  unreleased lines, as when lines were only deleted or their endings changed.
-- Any file of a folder may be cleared, whether or not it has unreleased work.
+- A file is unreleased if no release has exactly its contents, under any name, ignored or not. It may
+  have no unreleased lines, as when lines were only deleted or their endings changed.
+- Any file of a folder may be cleared, whether or not it's ignored or has unreleased work.
 - Clearing covers one path with one exact contents, and lasts even if a release later has the file.
   It ends when it's withdrawn, or when the folder that it was last cleared from is removed.
 - Nobody checks a release, and all releases share one quota. Executors can remove a false one.
