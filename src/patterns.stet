@@ -1,0 +1,82 @@
+// The patterns by which executors ignore clutter. README.md says what they match.
+import glob
+import server/store
+
+pub const max_patterns = 100
+pub const max_pattern_chars = 200
+
+type Pattern {
+  text: Text,
+  keeps: Bool,
+  is_from_top: Bool,
+  is_for_folders: Bool,
+  names: List<Text>,  // There's just one, unless it's matched from the top.
+}
+
+pub Pattern is store.Row, Equal
+
+// `bad_pattern` has the position of the first one.
+pub type Refusal = bad_pattern(Size) | too_many
+
+pub type Patterns { list: List<Pattern> }
+
+pub Patterns is store.Row, Equal
+
+pub fn Patterns.new() -> Patterns { Patterns { list: [] } }
+
+pub fn parse(texts: [Text]) -> Patterns {
+  var list = List<Pattern>()
+  for at, text in texts {
+    list.push(parse_pattern(text) else fail Refusal.bad_pattern(at))
+  }
+
+  if list.size > max_patterns { fail Refusal.too_many }
+  Patterns { list }
+}
+
+fn parse_pattern(text: Str) -> Pattern? {
+  if text.char_count() > max_pattern_chars { return none }
+  if text.contains("**") or text.has('[') or text.has('\\') { return none }
+
+  rest = text.strip_prefix("!") else text
+  path = rest.strip_suffix("/") else rest
+  names = (path.strip_prefix("/") else path).split('/').map(name => "{name}")
+  if names.any(name => name is "" | "." | "..") { return none }
+  Pattern {
+    text,
+    keeps: text.starts_with("!"),
+    is_from_top: path.has('/'),
+    is_for_folders: rest.ends_with("/"),
+    names,
+  }
+}
+
+pub fn Patterns.is_empty(self) -> Bool { @list.is_empty() }
+
+pub fn Patterns.texts(self) -> List<Text> { @list.map(pattern => pattern.text) }
+
+// Returns the position of the last pattern that matches a file.
+pub fn Patterns.decider(self, path: Str) -> Size? {
+  if @is_empty() { return none }
+  names = path.split('/').list()
+  @list.find_last_where(pattern => pattern.matches(names))
+}
+
+pub fn Patterns.ignores(self, path: Str) -> Bool {
+  @decider(path) is some(at) and not @list[at].keeps
+}
+
+// Whether it matches a file, or a folder that the file is under. `path` ends with the file's name.
+fn Pattern.matches(self, path: [Str]) -> Bool {
+  names = if @is_for_folders { path[..path.size - 1] } else { path }
+  if not @is_from_top {
+    return names.any(name => glob.matches_wildcard(@names[0], name))
+  }
+
+  if @names.size > names.size { return false }
+  for at, wanted in @names {
+    if not glob.matches_wildcard(wanted, names[at]) { return false }
+  }
+
+  true
+}
