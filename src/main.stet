@@ -34,6 +34,7 @@ import server/store
 import ./accounts
 import ./clearing
 import ./findings
+import ./ignoring
 import ./privacy
 import ./snapshot
 import ./state { database, Role }
@@ -88,6 +89,7 @@ fn add_routes(edit router: http.Router<Text>) {
   tree.add_routes(edit router)
   findings.add_routes(edit router)
   clearing.add_routes(edit router)
+  ignoring.add_routes(edit router)
   router.health("/healthz", () => true)
 }
 

@@ -824,6 +824,78 @@ test "removing a folder withdraws its files, even as they're cleared and downloa
   })
 }
 
+fn ignore(client: TestClient, texts: List<Text>) -> Reply {
+  client.put("/ignored", json.object().put("patterns", texts).finish())
+}
+
+// Each pattern, with the number of files that it decides.
+fn decided(client: TestClient) -> List<(Text, Int)> {
+  listed = json.parse(client.get("/ignored").body)
+  listed.at("patterns").items().map(it => (it.at("pattern").text(), it.at("files").int()))
+}
+
+data Cluttered { desk: Text, attic: Text }
+
+fn upload_clutter(client: TestClient) -> Cluttered {
+  log = ("build/log", "made\nok\n")
+  _ = upload(client, "release", "1.0", [("a.c", "one\n")])
+  desk = upload(client, "folder", "desk", [("a.c", "one\n"), ("a.o", "\u{0}"), log])
+  attic =
+    upload(client, "folder", "attic", [("a.c", "one\ntwo\n"), log, ("build/idea.txt", "plan\n")])
+  Cluttered { desk: desk.text_at("id"), attic: attic.text_at("id") }
+}
+
+test "the list is stored, and each pattern counts the files that it decides" with scenarios {
+  with_server(() => {
+    lead = log_in("lead")
+    _ = upload_clutter(lead)
+    expect lead.get("/ignored").body == `{"patterns":[]}`
+    expect ignore(lead, ["*.o", "build/"]).status() == 204
+    kill()
+    start([])
+    expect lead.get("/ignored").body
+      == `{"patterns":[{"pattern":"*.o","files":1},{"pattern":"build/","files":3}]}`
+
+    _ = ignore(lead, ["*.o", "build/", "!*.txt"])
+    expect decided(lead) == [("*.o", 1), ("build/", 2), ("!*.txt", 1)]
+    _ = ignore(lead, ["!*.txt", "*.o", "build/"])
+    expect decided(lead) == [("!*.txt", 0), ("*.o", 1), ("build/", 3)]
+    _ = ignore(lead, ["*", "*"])
+    expect decided(lead) == [("*", 0), ("*", 7)]
+    _ = ignore(lead, [])
+    expect decided(lead).is_empty()
+  })
+}
+
+test "a bad list is refused, and changes nothing" with scenarios {
+  with_server(() => {
+    lead = log_in("lead")
+    _ = upload_clutter(lead)
+    _ = ignore(lead, ["*.o"])
+    bad: List<Text> = ["", "!", "/", "a//b", "./build", "**/a", "*.[oa]", `a\b`, "a".repeat(201)]
+    for text in bad {
+      refusal = ignore(lead, ["a.c", text])
+      expect refusal.status() == 400 and refusal.contains("bad_pattern")
+      expect refusal.contains("patterns[1]")
+    }
+
+    too_many = ignore(lead, List.filled(101, "a.c"))
+    expect too_many.status() == 400 and too_many.contains("bad_pattern")
+    expect lead.put("/ignored", "\{}").status() == 400
+    expect decided(lead) == [("*.o", 1)]
+  })
+}
+
+test "the longest list is accepted, however its characters are written" with scenarios {
+  (written, char) = each(("a", "a"), ("🪁", "🪁"), (`\ud83e\ude81`, "🪁"))
+  with_server(() => {
+    lead = log_in("lead")
+    texts = List.filled(100, "\"{written.repeat(200)}\"").join(", ")
+    expect lead.put("/ignored", "\{\"patterns\": [{texts}]}").status() == 204
+    expect decided(lead) == List.filled(100, (char.repeat(200), 0))
+  })
+}
+
 // Everyone works on the same estate, so a "customer" is just an executor and a volunteer.
 fn set_up_team(name: Str) -> Customer {
   executor = joined(log_in("lead"), "{name}-executor", "executor")
@@ -831,6 +903,7 @@ fn set_up_team(name: Str) -> Customer {
   _ = upload(volunteer, "release", "{name}-release", [("kite.c", "old {name}")])
   folder = upload(executor, "folder", "{name}-folder", [("kite.c", "new {name}")]).text_at("id")
   _ = clear(executor, folder, ["kite.c"])
+  _ = ignore(executor, ["{name}.o"])
   _ = executor.get("/uploads/{folder}/file?path=kite.c")
   _ = executor.get("/uploads/{folder}/unreleased?path=kite.c")
   Customer {

@@ -218,6 +218,7 @@ pub fn Executor.remove_upload(self, edit state: State, id: Str) {
     manifests: _,
     contents: _,
     profiles: _,
+    pattern_list: _,
     changes: _,
     staleness: _,
     cleared: _,
@@ -233,6 +234,14 @@ pub fn Executor.remove_upload(self, edit state: State, id: Str) {
   for file in state.cleared.all_with_key(it => it.folder, id).keys() { state.cleared.remove(file) }
   prove every file: Text { state.cleared.row(file)?.folder != id }
   prove state.cleared.rows_with(it => it.folder, id).size() == 0
+}
+
+pub fn Executor.set_patterns(self, edit state: State, new: Patterns) {
+  if new.is_empty() {
+    state.pattern_list.remove(0)
+  } else {
+    state.pattern_list.put(0, Private(estate, new))
+  }
 }
 
 // Clears all of the paths, or none of them if any isn't in the folder. Returns their entries.

@@ -9,6 +9,7 @@ import server/private_rows { Private, Reader }
 import server/saved_state { Tx }
 import server/store
 import ./lines
+import ./patterns { Patterns }
 import ./profile { Change, Profile }
 import ./released { Released }
 import ./snapshot { Digest, File, Snapshot }
@@ -81,6 +82,9 @@ pub type State {
   contents: store.Table<(Text, Digest), Private<Contents>, store.OnDisk> = store.Table(),
   profiles: store.Table<Text, Profile, store.OnDisk> = store.Table(),
 
+  // The executors' list, under the key 0. There's no row while it's empty.
+  pattern_list: store.Table<Int, Private<Patterns>> = store.Table(),
+
   // The pairs of uploads that have been measured, in one direction or the other.
   changes: store.Table<(Text, Text), Change> = store.Table(),
 
@@ -142,6 +146,7 @@ pub State is saved_state.Stored {
       manifests: _,
       contents: _,
       profiles: _,
+      pattern_list,
       changes: _,
       staleness: _,
       cleared,
@@ -166,6 +171,10 @@ pub State is saved_state.Stored {
     kept_executors_clear =
       tx.keeps_rule("only an executor clears a file or withdraws it", executors_clear)
     proved require kept_executors_clear
+
+    executors_ignore = pattern_list.all_changes(before.pattern_list, (_, _, _) => is_executor)
+    kept_executors_ignore = tx.keeps_rule("only an executor changes the patterns", executors_ignore)
+    proved require kept_executors_ignore
 
     is_from_folder = cleared.all_new_values(
       before.cleared,

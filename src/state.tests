@@ -55,6 +55,8 @@ test "a volunteer can add a release, and change nothing else" {
   }))
 
   expect is_only_for_executors(state => state.cleared.remove("file"))
+  clutter = patterns.parse(["*.o"])
+  expect is_only_for_executors(state => executor().set_patterns(edit state, clutter))
 }
 
 test "a cleared file is in a stored folder" {
