@@ -19,7 +19,13 @@ pub fn add_routes(edit router: http.Router<Text>) {
 
 pub type PageSize = Int where 1 <= it <= 10_000
 
-data WhichFiles is http.Query { folder: Text?, from: Text = "", limit: PageSize = 1_000 }
+// `ignored` chooses the versions that the patterns ignore, in place of those that they keep.
+data WhichFiles is http.Query {
+  folder: Text?,
+  ignored: Bool = false,
+  from: Text = "",
+  limit: PageSize = 1_000,
+}
 
 data FileView {
   id: Text,
@@ -73,11 +79,13 @@ fn unreleased_versions(
     folders = [error.found(folders.first_where(other => other == id))]
   }
 
+  patterns = executor.patterns(state)
   var found = Map<Text, Version>()
   for folder in folders {
     for entry in executor.entries(state, folder) {
       key = cursor(entry)
       if key < which.from or released.has_file(entry.sha256) { continue }
+      if patterns.ignores(entry.path) != which.ignored { continue }
       found.get_or_insert(key, Version { entry, folders: [] }).folders.push(folder)
     }
 

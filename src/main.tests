@@ -896,6 +896,56 @@ test "the longest list is accepted, however its characters are written" with sce
   })
 }
 
+test "each unreleased version is listed as either kept or ignored" with scenarios {
+  with_server(() => {
+    lead = log_in("lead")
+    desk = upload_clutter(lead).desk
+    at_first = lead.get("/unreleased").body
+    expect unreleased_files(lead, "ignored=true").is_empty()
+
+    _ = ignore(lead, ["*.o", "build/"])
+    for query in ["", "ignored=false"] { expect unreleased_files(lead, query) == ["a.c: 1 in 1"] }
+    for query in ["ignored=true", "ignored=true&limit=1"] {
+      expect unreleased_files(lead, query)
+        == ["a.o: 0 in 1", "build/idea.txt: 1 in 1", "build/log: 2 in 2"]
+    }
+
+    expect unreleased_files(lead, "folder={desk}").is_empty()
+    expect unreleased_files(lead, "ignored=true&folder={desk}")
+      == ["a.o: 0 in 1", "build/log: 2 in 1"]
+    expect lead.get("/unreleased?ignored=perhaps").status() == 400
+
+    _ = ignore(lead, ["*.o", "build/", "!*.txt"])
+    expect unreleased_files(lead, "limit=1") == ["a.c: 1 in 1", "build/idea.txt: 1 in 1"]
+    _ = ignore(lead, ["*"])
+    expect unreleased_files(lead).is_empty() and unreleased_files(lead, "ignored=true").size == 4
+    _ = ignore(lead, [])
+    expect lead.get("/unreleased").body == at_first
+  })
+}
+
+test "an ignored file can still be listed, read and cleared" with scenarios {
+  with_server(() => {
+    lead = log_in("lead")
+    val = joined(lead, "val", "volunteer")
+    Cluttered { desk, attic } = upload_clutter(lead)
+    log = clear(lead, desk, ["build/log"]).text_at("files.0.id")
+    routes: List<Text> = ["/cleared", "/cleared/{log}", "/releases"]
+    before = routes.map(route => val.get(route).body)
+
+    _ = ignore(lead, ["build/"])
+    expect routes.map(route => val.get(route).body) == before
+    expect val.get("/ignored").status() == 403 and ignore(val, []).status() == 403
+
+    expect lead.get("/uploads/{attic}/files").text_at("files.1.path") == "build/idea.txt"
+    expect lead.get("/uploads/{attic}/file?path=build/idea.txt").body == "plan\n"
+    expect lead.get("/uploads/{attic}/unreleased?path=build/idea.txt").json_at("lines")
+      == `[{"number":1,"text":"plan"}]`
+    idea = clear(lead, attic, ["build/idea.txt"]).text_at("files.0.id")
+    expect val.get("/cleared/{idea}").body == "plan\n"
+  })
+}
+
 // Everyone works on the same estate, so a "customer" is just an executor and a volunteer.
 fn set_up_team(name: Str) -> Customer {
   executor = joined(log_in("lead"), "{name}-executor", "executor")
