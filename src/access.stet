@@ -21,8 +21,6 @@ pub fn Executor.patterns(self, state: State) -> Patterns {
   stored.read(@reader) else panic("the patterns aren't the estate's")
 }
 
-pub fn Executor.profile(self, state: State, upload: Str) -> Profile { state.profile(upload) }
-
 // Returns the change from each of the uploads to each other one. A pair is only measured once.
 pub fn Executor.changes_among(self, state: State, ids: [Text]) -> List<List<Change>> {
   spec is_sound =

@@ -5,40 +5,43 @@ import error
 import ./profile { Change }
 import ./snapshot { Digest }
 import ./spanning { Rival, Tree }
-import ./state { Executor, State, Upload }
+import ./state { Executor, Kept, Sifted, State }
 
-// All the uploads, with their ids, that have the same files.
-pub data Place { fingerprint: Digest, uploads: List<(Text, Upload)> }
+// All the uploads, with their ids, that have the same kept files.
+pub data Place { fingerprint: Digest, uploads: List<(Text, Sifted)> }
 
 // Returns the places in the order of their fingerprints, which is what breaks ties in the tree.
-pub fn places(uploads: [(Text, Upload)]) -> List<Place> {
+pub fn places(uploads: [(Text, Sifted)]) -> List<Place> {
   claim every i in 0..result.size, j in i + 1..result.size {
     result[i].fingerprint < result[j].fingerprint
   }
 
   claim every upload in uploads {
     any place in result {
-      place.fingerprint == upload.1.fingerprint and place.uploads.has(upload)
+      place.fingerprint == upload.1.kept.fingerprint and place.uploads.has(upload)
     }
   }
 
   claim every place in result {
     not place.uploads.is_empty()
-      and place.uploads == uploads.filter(upload => upload.1.fingerprint == place.fingerprint)
+      and place.uploads == uploads.filter(upload => upload.1.kept.fingerprint == place.fingerprint)
   }
 
-  fingerprints = Set.of(uploads.map(upload => upload.1.fingerprint)).keys().sorted()
+  fingerprints = Set.of(uploads.map(upload => upload.1.kept.fingerprint)).keys().sorted()
   fingerprints.map(fingerprint => {
-    Place { fingerprint, uploads: uploads.filter(upload => upload.1.fingerprint == fingerprint) }
+    Place {
+      fingerprint,
+      uploads: uploads.filter(upload => upload.1.kept.fingerprint == fingerprint),
+    }
   })
 }
 
 // The id of an upload that stands for them all.
 pub fn Place.sample_id(self) -> Str { @uploads[0].0 }
 
-pub fn Place.sample(self) -> read Upload { @uploads[0].1 }
+pub fn Place.sample(self) -> read Kept { @uploads[0].1.kept }
 
-pub fn Place.is_released(self) -> Bool { @uploads.any(upload => upload.1.kind is :release) }
+pub fn Place.is_released(self) -> Bool { @uploads.any(upload => upload.1.upload.kind is :release) }
 
 // Projects tend to grow, but a small folder may be just a scrap, so releases come first.
 pub fn likely_root(all: [Place]) -> Size? {
@@ -49,7 +52,7 @@ pub fn likely_root(all: [Place]) -> Size? {
 
 // Returns the ids of the uploads that `of` compares, from the fewest lines to the most.
 pub fn sample_ids(state: State, executor: Executor) -> List<Text> {
-  places(executor.uploads_of(state, :release) + executor.uploads_of(state, :folder))
+  places(executor.sifted_uploads(state))
     .sorted_by(place => place.sample().line_count)
     .map(place => "{place.sample_id()}")
 }
@@ -58,18 +61,18 @@ pub fn sample_ids(state: State, executor: Executor) -> List<Text> {
 pub data Descent { parent: Size, change: Change }
 pub data Branch { place: Place, descent: Descent? }
 
-// Returns the tree of all the stored uploads. `root` is the id of one, and it fails with 404 if
+// Returns the tree of the sifted uploads. `root` is the id of one, and it fails with 404 if
 // there's no such upload.
 pub fn of(state: State, executor: Executor, root: Text?) -> List<Branch> {
-  claim succeeds == (root is not some(id) or state.upload(id) is not none)
+  claim succeeds == (root is not some(id) or state.sifted(id) is not none)
   claim if succeeds { places_every_upload(result, state) }
   claim if succeeds and state.is_valid() and state.has_true_changes() {
     has_true_descents(result, state) and is_cheapest(result, state)
   }
 
-  all = places(executor.uploads_of(state, :release) + executor.uploads_of(state, :folder))
+  all = places(executor.sifted_uploads(state))
   prove every id: Text {
-    if state.upload(id) is some(upload) {
+    if state.sifted(id) is some(upload) {
       any place in all { place.uploads.has((id, upload)) }
     }
   }
@@ -130,7 +133,7 @@ fn arrange(all: [Place], root: Size, changes: [List<Change>]) -> List<Branch> {
 // tree.
 pub spec fn places_every_upload(branches: [Branch], state: State) -> Bool {
   (every id: Text {
-    if state.upload(id) is some(upload) {
+    if state.sifted(id) is some(upload) {
       any branch in branches { branch.place.uploads.has((id, upload)) }
     }
   })
@@ -142,7 +145,7 @@ pub spec fn places_every_upload(branches: [Branch], state: State) -> Bool {
 
 spec fn is_stored(place: Place, state: State) -> Bool {
   place.uploads.size > 0 and every (id, upload) in place.uploads {
-    state.upload(id) == upload and upload.fingerprint == place.fingerprint
+    state.sifted(id) == upload and upload.kept.fingerprint == place.fingerprint
   }
 }
 

@@ -3,19 +3,26 @@ import random
 // With three possible files and no lines, most links tie and many copies are identical.
 type Sketch { files: u8, is_release: Bool }
 
-fn sketched(id: Int, sketch: Sketch) -> (Text, Upload) {
+fn sketched(id: Int, sketch: Sketch) -> (Text, Sifted) {
   files = sketch.files % 8
-  upload = Upload {
+  upload = state.Upload {
     kind: if sketch.is_release { :release } else { :folder },
     name: "copy {id}",
     uploader: "ann",
-    fingerprint: "{files}",
-    file_count: files.count_ones(),
+    fingerprint: "{id}",
+    file_count: files.count_ones() + 1,
     line_count: 0,
     binary_line_count: 0,
   }
 
-  ("{files} {id}", upload)
+  kept = Kept {
+    fingerprint: "{files}",
+    file_count: files.count_ones(),
+    line_count: 0,
+    ignored_files: 1,
+  }
+
+  ("{files} {id}", Sifted { upload, kept })
 }
 
 fn measure_sketches(from: Str, to: Str) -> Change {
@@ -29,7 +36,7 @@ fn measure_sketches(from: Str, to: Str) -> Change {
   }
 }
 
-fn shape(uploads: [(Text, Upload)]) -> List<(List<Text>, Descent?)> {
+fn shape(uploads: [(Text, Sifted)]) -> List<(List<Text>, Descent?)> {
   all = places(uploads)
   root = likely_root(all) else return []
   changes = all.map(from => all.map(to => measure_sketches(from.sample_id(), to.sample_id())))

@@ -50,8 +50,13 @@ claim never uses private_rows.read_as except [state.as_executor, state.cleared_f
 // An upload's hashes are only read for an executor. Work on them takes a time that depends on
 // what's in the files, so it tells a volunteer something even if its result never reaches them.
 claim never uses state.State.profile except [
-  state.Executor.profile,
+  state.State.kept_profile,
   state.Executor.released,
+  state.Executor.measure_arrival,
+]
+
+claim never uses state.State.kept_profile except [
+  state.Executor.kept_profile,
   state.Executor.changes_among,
   state.Executor.measure,
   state.Executor.measure_arrival,
@@ -62,6 +67,7 @@ claim never uses state.State.profile except [
 // uploads and cleared files also rule out the other ways to read a table, such as a walk.
 claim never uses store.OnDisk.get except [
   state.State.profile,
+  state.State.kept_profile,
   state.Executor.entries,
   state.read_contents,
   state.keeps_stored_files,

@@ -946,6 +946,88 @@ test "an ignored file can still be listed, read and cleared" with scenarios {
   })
 }
 
+const tree_without_clutter = """
+  release 1.0 = folder desk  [2 ignored]
+  └── folder attic  (1 file, lines +1 -0)  * unreleased: 1 file, 1 line  [2 ignored]
+
+  """
+
+test "the tree is that of the kept files, until the list is emptied" with scenarios {
+  with_server(() => {
+    lead = log_in("lead")
+    _ = upload_clutter(lead)
+    at_first = lead.get("/tree")
+    expect at_first.int_at("total_change") == 9 and at_first.int_at("places.size") == 3
+    expect at_first.int_at("places.0.ignored_files") == 0
+
+    _ = ignore(lead, ["*.o", "build/"])
+    for _ in 0..2 {
+      expect lead.get("/tree/drawing").body == tree_without_clutter
+      expect lead.get("/tree").int_at("total_change") == 2
+      kill()
+      start([])
+    }
+
+    _ = ignore(lead, ["*.o", "build/", "!*.txt"])
+    expect lead.get("/tree").int_at("total_change") == 4
+    expect lead.get("/tree/drawing").body.lines()[1]
+      == "└── folder attic  (2 files, lines +2 -0)  * unreleased: 2 files, 2 lines  [1 ignored]"
+    _ = ignore(lead, ["!*.txt", "*.o", "build/"])
+    expect lead.get("/tree/drawing").body == tree_without_clutter
+
+    _ = ignore(lead, [])
+    expect lead.get("/tree").body == at_first.body
+  })
+}
+
+test "patterns apply to later uploads too" with scenarios {
+  with_server(() => {
+    lead = log_in("lead")
+    _ = ignore(lead, ["*.o", "build/"])
+    _ = upload_clutter(lead)
+    expect lead.get("/tree/drawing").body == tree_without_clutter
+  })
+}
+
+test "the tree of the kept files is shown when the disk is full" with scenarios {
+  with_server(() => {
+    lead = log_in("lead")
+    _ = upload_clutter(lead)
+    _ = ignore(lead, ["*.o", "build/"])
+    set_disk_fault(:full)
+    expect lead.get("/tree/drawing").body == tree_without_clutter
+  })
+}
+
+test "an upload with no kept file stays in the tree, as an empty copy" with scenarios {
+  with_server(() => {
+    lead = log_in("lead")
+    _ = upload_clutter(lead)
+    _ = ignore(lead, ["*"])
+    tree = lead.get("/tree")
+    expect tree.int_at("places.size") == 1
+    expect tree.int_at("places.0.files") == 0 and tree.int_at("places.0.lines") == 0
+    expect lead.get("/tree/drawing").body
+      == "release 1.0 = folder attic = folder desk  [7 ignored]\n"
+  })
+}
+
+test "a release's ignored files still count as released" with scenarios {
+  with_server(() => {
+    lead = log_in("lead")
+    _ = upload(lead, "release", "1.0", [("a.c", "one\n"), ("gen/t.c", "two\n")])
+    desk = upload(lead, "folder", "desk", [("a.c", "one\ntwo\nsix\n"), ("t.c", "two\n")])
+    _ = ignore(lead, ["gen/"])
+    expect unreleased_files(lead) == ["a.c: 1 in 1"]
+    expect lead.get("/uploads/{desk.text_at("id")}/unreleased?path=a.c").json_at("lines")
+      == `[{"number":3,"text":"six"}]`
+    expect lead.get("/tree/drawing").body.lines() == [
+      "release 1.0  [1 ignored]",
+      "└── folder desk  (2 files, lines +3 -0)  * unreleased: 1 file, 1 line",
+    ]
+  })
+}
+
 // Everyone works on the same estate, so a "customer" is just an executor and a volunteer.
 fn set_up_team(name: Str) -> Customer {
   executor = joined(log_in("lead"), "{name}-executor", "executor")

@@ -127,7 +127,7 @@ pub fn State.add_upload(
 }
 
 // The changes from one upload to some others, measured outside the write that saves them.
-pub type Measures { from: Text, changes: List<(Text, Change)> }
+pub type Measures { patterns: Patterns, from: Text, changes: List<(Text, Change)> }
 
 // Whether they're right for the uploads that are stored. That lasts until they're saved, since an
 // upload doesn't change while it's stored, and its id isn't used again.
@@ -149,9 +149,10 @@ pub fn Executor.measure_arrival(self, state: State, arrival: Arrival) -> Measure
   claim result.from == arrival.id
   claim if state.is_valid() { result.lead_from(arrival.specimen.profile, state) }
 
-  own = arrival.specimen.profile
-  changes = state.uploads.all().keys().map(to => (to, profile.change(own, state.profile(to))))
-  Measures { from: arrival.id, changes }
+  (current, own) = (@patterns(state), arrival.specimen.profile)
+  others = if current.is_empty() { state.uploads.all().keys() } else { [] }
+  changes = others.map(to => (to, profile.change(own, state.profile(to))))
+  Measures { patterns: current, from: arrival.id, changes }
 }
 
 // Measures an upload against those of the others for which no change is saved, if there are any.
@@ -159,14 +160,13 @@ pub fn Executor.measure(self, state: State, from: Str, others: [Text]) -> Measur
   claim if state.is_valid() and result is some(measures) { measures.are_current(state) }
 
   unmeasured = others.filter(to => {
-    state.uploads.has(to)
-      and not state.changes.has((from, to))
-      and not state.changes.has((to, from))
+    not state.changes.has((from, to)) and not state.changes.has((to, from)) and state.is_sifted(to)
   })
 
-  if unmeasured.is_empty() or not state.uploads.has(from) { return none }
-  own = state.profile(from)
-  Measures { from, changes: unmeasured.map(to => (to, profile.change(own, state.profile(to)))) }
+  if unmeasured.is_empty() or not state.is_sifted(from) { return none }
+  own = state.kept_profile(from)
+  changes = unmeasured.map(to => (to, profile.change(own, state.kept_profile(to))))
+  Measures { patterns: @patterns(state), from, changes }
 }
 
 pub fn Executor.save_measures(self, edit state: State, measures: Measures) {
@@ -177,9 +177,22 @@ pub fn Executor.save_measures(self, edit state: State, measures: Measures) {
   }
 
   state.staleness.put(0, proof_only(not measures.are_current(state)))
-  if not state.uploads.has(measures.from) { return }
+  if measures.patterns != @patterns(state) or not state.is_sifted(measures.from) { return }
   for (other, change) in measures.changes {
-    if state.uploads.has(other) { state.changes.put((measures.from, other), change) }
+    if state.is_sifted(other) { state.changes.put((measures.from, other), change) }
+  }
+}
+
+pub fn Executor.save_sifting(self, edit state: State, sifting: Sifting) {
+  Sifting { id, part, .. } = sifting
+  if sifting.patterns != @patterns(state) or state.is_sifted(id) { return }
+  upload = state.uploads.get(id) else return
+  if part is some(Part { kept, profile: own }) {
+    state.siftings.put(id, kept)
+    state.kept_profiles.put(id, own)
+  } else {
+    state.siftings.put(id, upload.whole())
+    state.kept_profiles.remove(id)
   }
 }
 
@@ -219,6 +232,8 @@ pub fn Executor.remove_upload(self, edit state: State, id: Str) {
     contents: _,
     profiles: _,
     pattern_list: _,
+    siftings: _,
+    kept_profiles: _,
     changes: _,
     staleness: _,
     cleared: _,
@@ -229,6 +244,8 @@ pub fn Executor.remove_upload(self, edit state: State, id: Str) {
   state.manifests.remove(id)
   _ = state.contents.remove_range(:under(id))
   state.profiles.remove(id)
+  state.siftings.remove(id)
+  state.kept_profiles.remove(id)
   _ = state.changes.remove_range(:under(id))
   for other in state.uploads.all().keys() { state.changes.remove((other, id)) }
   for file in state.cleared.all_with_key(it => it.folder, id).keys() { state.cleared.remove(file) }
@@ -237,6 +254,11 @@ pub fn Executor.remove_upload(self, edit state: State, id: Str) {
 }
 
 pub fn Executor.set_patterns(self, edit state: State, new: Patterns) {
+  if new == @patterns(state) { return }
+
+  // The kept profiles may take gigabytes, so each stays until its upload is sifted or removed.
+  state.siftings.clear()
+  state.changes.clear()
   if new.is_empty() {
     state.pattern_list.remove(0)
   } else {

@@ -97,8 +97,11 @@ fn snapshot_of(contents_at: Map<Text, Body>, folders: [Text]) -> Snapshot {
 }
 
 // Identical folders, and only those, have the same fingerprint.
-pub fn Snapshot.fingerprint(self) -> Digest {
-  digest(@files.map(file => version_id(file.path, file.sha256)).join(""))
+pub fn Snapshot.fingerprint(self) -> Digest { fingerprint(@files) }
+
+// The files have to be in the order of their paths.
+pub fn fingerprint(files: [File]) -> Digest {
+  digest(files.map(file => version_id(file.path, file.sha256)).join(""))
 }
 
 // Names one version of one file, in whichever uploads have it.

@@ -1,6 +1,7 @@
 // The stored data, and the rules that every change to it follows. Only this module can reach the
-// uploads' tables. access.stet has the ways to read them, and saving.stet the ways to change them.
-part access, saving, validity
+// uploads' tables. access.stet and sifting.stet have the ways to read them, and saving.stet the
+// ways to change them.
+part access, saving, sifting, validity
 
 import error
 import json { Json }
@@ -85,7 +86,12 @@ pub type State {
   // The executors' list, under the key 0. There's no row while it's empty.
   pattern_list: store.Table<Int, Private<Patterns>> = store.Table(),
 
-  // The pairs of uploads that have been measured, in one direction or the other.
+  // What that list keeps of each upload that has been sifted since it was put. A kept profile only
+  // counts while its upload has a sifting with ignored files. Earlier lists may have left others.
+  siftings: store.Table<Text, Kept> = store.Table(),
+  kept_profiles: store.Table<Text, Profile, store.OnDisk> = store.Table(),
+
+  // The pairs of uploads whose kept files have been measured, in one direction or the other.
   changes: store.Table<(Text, Text), Change> = store.Table(),
 
   // Whether the latest measures were out of date when they were saved, under the key 0. Only proofs
@@ -132,7 +138,7 @@ fn State.change(self, from: Str, to: Str) -> Change {
 
   @changes.get((from, to))
     else @changes.get((to, from))?.reversed()
-    else profile.change(@profile(from), @profile(to))
+    else profile.change(@kept_profile(from), @kept_profile(to))
 }
 
 pub State is saved_state.Stored {
@@ -147,6 +153,8 @@ pub State is saved_state.Stored {
       contents: _,
       profiles: _,
       pattern_list,
+      siftings: _,
+      kept_profiles: _,
       changes: _,
       staleness: _,
       cleared,

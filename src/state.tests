@@ -81,7 +81,13 @@ test "a removed upload leaves no rows, and takes none of another's" {
     state.changes.put(pair, state.change(pair.0, pair.1))
   }
 
+  for id in ["attic", "1.0"] {
+    state.siftings.put(id, Kept { fingerprint: "", file_count: 0, line_count: 0, ignored_files: 1 })
+    state.kept_profiles.put(id, Profile.of([]))
+  }
+
   executor().remove_upload(edit state, "attic")
+  expect state.siftings.all().keys() == ["1.0"] and state.kept_profiles.size() == 1
   expect state.uploads.all().keys() == ["1.0"]
   expect state.manifests.size() == 1 and state.profiles.size() == 1 and state.contents.size() == 1
   expect state.changes.size() == 0 and state.cleared.size() == 0

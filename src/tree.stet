@@ -28,6 +28,7 @@ data PlaceView {
   uploads: List<UploadView>,
   files: Int,
   lines: Int,
+  ignored_files: Int,
   unreleased_files: Int,
   unreleased_lines: Int,
   parent: Text?,
@@ -39,32 +40,55 @@ TreeView is Json
 PlaceView is Json { writes_null = true }
 
 fn show(caller: Staff<Text>, request: Request, rooting: Rooting) -> TreeView {
-  save_missing_changes(caller, request)
+  save_missing_work(caller, request)
   database.read(request, state => tree_view(state, as_executor(caller), rooting))
 }
 
-// Measures the pairs that no earlier request did. It saves as it goes, so a request that runs out
-// of time still helps the next one. Each upload is compared with the smaller ones, so that the
-// larger profile of a pair is read only once.
-fn save_missing_changes(caller: Staff<Text>, request: Request) {
+// Sifts and measures what no earlier request did. It saves as it goes, so a request that runs out
+// of time still helps the next one. New patterns undo that work, so it then starts again.
+fn save_missing_work(caller: Staff<Text>, request: Request) {
   executor = as_executor(caller)
-  ids = database.read(request, state => family.sample_ids(state, executor))
-  for at, id in ids {
-    measures = database.read(request, state => executor.measure(state, id, ids[..at])) else continue
-    database.change(caller, (state, _) => executor.save_measures(edit state, measures)) catch e {
-      // The tree can be shown without saving them, as it has to be when the disk is full.
-      if e.status >= 500 { return }
-      fail e
+  loop {
+    at_start = database.read(request, state => executor.patterns(state))
+    save_missing_siftings(caller, request, executor)
+    save_missing_changes(caller, request, executor)
+    if database.read(request, state => executor.patterns(state)) == at_start { return }
+  }
+}
+
+fn save_missing_siftings(caller: Staff<Text>, request: Request, executor: Executor) {
+  for id in database.read(request, state => executor.unsifted_ids(state)) {
+    sifting = database.read(request, state => executor.sift(state, id)) else continue
+    database.change(caller, (state, _) => executor.save_sifting(edit state, sifting)) catch e {
+      return pass_over(e)
     }
   }
 }
 
-fn tree_view(state: State, executor: Executor, rooting: Rooting) -> TreeView {
+// Each upload is compared with the smaller ones, so that the larger profile of a pair is read only
+// once.
+fn save_missing_changes(caller: Staff<Text>, request: Request, executor: Executor) {
+  ids = database.read(request, state => family.sample_ids(state, executor))
+  for at, id in ids {
+    measures = database.read(request, state => executor.measure(state, id, ids[..at])) else continue
+    database.change(caller, (state, _) => executor.save_measures(edit state, measures)) catch e {
+      return pass_over(e)
+    }
+  }
+}
+
+// The tree can be shown without saving anything, as it has to be when the disk is full.
+fn pass_over(unsaved: error.Error) {
+  if unsaved.status < 500 { fail unsaved }
+}
+
+fn tree_view(stored: State, executor: Executor, rooting: Rooting) -> TreeView {
+  state = executor.all_sifted(stored)
   (branches, released) = (family.of(state, executor, rooting.root), executor.released(state))
   TreeView {
     total_change: branches.filter_map(branch => branch.descent?.change.total()).sum(),
     places: branches.map(branch => {
-      view(branch, branches, released.tally(executor.profile(state, branch.place.sample_id())))
+      view(branch, branches, released.tally(executor.kept_profile(state, branch.place.sample_id())))
     }),
   }
 }
@@ -73,9 +97,10 @@ fn view(branch: Branch, branches: [Branch], unreleased: Tally) -> PlaceView {
   place = branch.place
   PlaceView {
     fingerprint: place.fingerprint,
-    uploads: place.uploads.map(((id, upload)) => upload.view(id)),
+    uploads: place.uploads.map(((id, sifted)) => sifted.upload.view(id)),
     files: place.sample().file_count,
     lines: place.sample().line_count,
+    ignored_files: place.uploads.sum(((_, sifted)) => sifted.kept.ignored_files),
     unreleased_files: unreleased.files,
     unreleased_lines: unreleased.lines,
     parent: branch.descent.map(descent => branches[descent.parent].place.fingerprint),
@@ -119,6 +144,7 @@ fn caption(place: PlaceView) -> Text {
     text.add("  * unreleased: {files}, {place.unreleased_lines.with_noun("line", "lines")}")
   }
 
+  if place.ignored_files > 0 { text.add("  [{place.ignored_files} ignored]") }
   text
 }
 

@@ -73,6 +73,7 @@ test "a caption reads back as just its uploads' names" (first: NameParts, more: 
     uploads: names.map(name => UploadView { id: "", kind: :release, name, uploader: "val" }),
     files: 1,
     lines: 1,
+    ignored_files: 0,
     unreleased_files: 0,
     unreleased_lines: 0,
     parent: none,

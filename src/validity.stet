@@ -76,6 +76,12 @@ pub spec fn State.distance(self, from: Text, to: Text) -> Int {
 
 pub spec fn State.upload(self, id: Text) -> Upload? { @uploads.row(id) }
 
+pub spec fn State.sifted(self, id: Text) -> Sifted? {
+  upload = try @uploads.row(id)
+  kept = if @pattern_list.row(0) is none { upload.whole() } else { try @siftings.row(id) }
+  Sifted { upload, kept }
+}
+
 spec fn State.bytes(self, id: Text, sha256: Digest) -> List<u8>? {
   @contents.row((id, sha256))?.read(private_rows.read_as(estate))?.bytes
 }
