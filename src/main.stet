@@ -49,11 +49,7 @@ claim never uses private_rows.read_as except [state.as_executor, state.cleared_f
 
 // An upload's hashes are only read for an executor. Work on them takes a time that depends on
 // what's in the files, so it tells a volunteer something even if its result never reaches them.
-claim never uses state.State.profile except [
-  state.State.kept_profile,
-  state.Executor.released,
-  state.Executor.measure_arrival,
-]
+claim never uses state.State.profile except [state.State.kept_profile, state.Executor.released]
 
 claim never uses state.State.kept_profile except [
   state.Executor.kept_profile,

@@ -144,15 +144,17 @@ spec fn Measures.lead_from(self, own: Profile, state: State) -> Bool {
   }
 }
 
-// Measures a new upload against all of the stored ones, so that the tree won't have to.
-pub fn Executor.measure_arrival(self, state: State, arrival: Arrival) -> Measures {
-  claim result.from == arrival.id
-  claim if state.is_valid() { result.lead_from(arrival.specimen.profile, state) }
+// Sifts a new upload and measures it against the sifted ones, so that the tree won't have to.
+pub fn Executor.measure_arrival(self, state: State, arrival: Arrival) -> (Sifting, Measures) {
+  claim result.1.from == arrival.id
+  claim if state.is_valid() { result.1.lead_from(arrival.specimen.profile, state) }
 
-  (current, own) = (@patterns(state), arrival.specimen.profile)
-  others = if current.is_empty() { state.uploads.all().keys() } else { [] }
-  changes = others.map(to => (to, profile.change(own, state.profile(to))))
-  Measures { patterns: current, from: arrival.id, changes }
+  (id, current) = (arrival.id, @patterns(state))
+  part = arrival.specimen.kept_part(current)
+  own = if part is some(kept) { kept.profile } else { arrival.specimen.profile }
+  others = state.uploads.all().keys().filter(to => state.is_sifted(to))
+  changes = others.map(to => (to, profile.change(own, state.kept_profile(to))))
+  (Sifting { id, patterns: current, part }, Measures { patterns: current, from: id, changes })
 }
 
 // Measures an upload against those of the others for which no change is saved, if there are any.

@@ -58,6 +58,13 @@ fn Part.of(files: [File], ignored_files: Size) -> Part {
   Part { kept, profile: own }
 }
 
+fn Specimen.kept_part(self, current: Patterns) -> Part? {
+  files = @unpacked.files
+  if not files.any(file => current.ignores(file.path)) { return none }
+  kept = files.filter(file => not current.ignores(file.path))
+  Part.of(kept, files.size - kept.size)
+}
+
 // One upload's sifting, done outside the write that saves it. It has no part if all is kept.
 pub type Sifting { id: Text, patterns: Patterns, part: Part? }
 

@@ -93,17 +93,18 @@ test "a removed upload leaves no rows, and takes none of another's" {
   expect state.changes.size() == 0 and state.cleared.size() == 0
 }
 
-fn examined(state: State, id: Str, project: Project) -> (Arrival, Measures) {
+fn examined(state: State, id: Str, project: Project) -> (Arrival, Sifting, Measures) {
   files = project.files()
   archive = packed(files.map(file => (file.path[..], file.body.text)))
   arrival = Arrival.of(id, snapshot.unpack(archive))
-  measures = executor().measure_arrival(state, arrival)
-  (arrival, measures)
+  (sifting, measures) = executor().measure_arrival(state, arrival)
+  (arrival, sifting, measures)
 }
 
-fn add_folder(edit state: State, folder: (Arrival, Measures)) {
+fn add_folder(edit state: State, folder: (Arrival, Sifting, Measures)) {
   _ = state.add_upload(folder.0, :folder, "copy", "ann")
-  executor().save_measures(edit state, folder.1)
+  executor().save_sifting(edit state, folder.1)
+  executor().save_measures(edit state, folder.2)
 }
 
 test "a change is the same whether it was saved or not" (projects: [Project; 4]) {
@@ -139,4 +140,51 @@ fn expect_true_changes(state: State, projects: [Project; 4]) {
       expect change.total() == model.distance(projects[from], projects[to])
     }
   }
+}
+
+fn ignore(edit state: State, texts: List<Text>) {
+  executor().set_patterns(edit state, patterns.parse(texts))
+}
+
+fn sift(state: State, id: Str) -> Sifting {
+  executor().sift(state, id) else panic("there's nothing to sift")
+}
+
+test "a folder is sifted the same way as it arrives and afterward" (projects: [Project; 2]) {
+  var early = State {}, late = State {}
+  pattern = each("src/", "*", "other")
+  ignore(edit early, [pattern])
+  for at, project in projects {
+    add_folder(edit early, examined(early, "{at}", project))
+    add_folder(edit late, examined(late, "{at}", project))
+  }
+
+  // Nothing is left for the tree to do, even if the same list is put again.
+  ignore(edit early, [pattern])
+  expect executor().unsifted_ids(early).is_empty() and executor().measure(early, "1", ["0"]) is none
+
+  ignore(edit late, [pattern])
+  sifted = executor().all_sifted(late)
+  expect executor().sifted_uploads(sifted) == executor().sifted_uploads(early)
+  expect sifted.kept_profile("0") == early.kept_profile("0")
+  expect sifted.change("0", "1") == early.change("0", "1")
+}
+
+test "nothing is saved that was worked out under other patterns" {
+  project = Project { readme: :short, source: :windows }
+  var state = State {}
+  add_folder(edit state, examined(state, "0", project))
+  ignore(edit state, ["src/"])
+  sifting = sift(state, "0")
+  executor().save_sifting(edit state, sifting)
+  arrival = examined(state, "1", project)
+
+  ignore(edit state, each([], ["README"]))
+  executor().save_sifting(edit state, sifting)
+  add_folder(edit state, arrival)
+  expect state.siftings.size() == 0
+
+  state = executor().all_sifted(state)
+  executor().save_measures(edit state, arrival.2)
+  expect state.changes.size() == 0
 }

@@ -31,15 +31,16 @@ data Naming is http.Query { name: UploadName }
 
 fn add_folder(caller: Staff<Text>, request: Request, naming: Naming, body: http.Body) -> Response {
   (executor, arrival) = (as_executor(caller), examine(request, body.bytes))
-  measures = database.read(request, state => executor.measure_arrival(state, arrival))
+  (sifting, measures) = database.read(request, state => executor.measure_arrival(state, arrival))
   database.write(request, caller, (state, tx) => {
     reply = save(edit state, tx, arrival, :folder, naming.name)
+    executor.save_sifting(edit state, sifting)
     executor.save_measures(edit state, measures)
     reply
   })
 }
 
-// A release isn't measured until an executor asks for the tree.
+// A release isn't sifted or measured until an executor asks for the tree.
 fn add_release(
   caller: SignedIn<Text>,
   request: Request,
