@@ -7,7 +7,7 @@ import server/scenarios {
   Reply, TestClient, anonymous, as_user, day, kill, set_disk_fault, start, wait,
 }
 import server/two_worlds
-import ./model { Model, ModelClearance, ModelUpload, Project }
+import ./model { Model, ModelClearance, ModelFile, ModelPattern, ModelUpload, Project }
 import ./packing { archive, entry, mac_metadata, packed }
 import ./people_model { ModelPerson, People }
 
@@ -1109,21 +1109,32 @@ type Action =
   | remove(upload: u8)
   | clear(upload: u8, file: u8)
   | withdraw(clearance: u8)
+  | ignore(ModelPatterns)
   | crash
 
+type ModelPatterns = List<ModelPattern> where it.size <= 3
 type Actions = List<Action> where it.size <= 10
 
-test "the server agrees with a plain model" (first: [Project; 3], actions: Actions) with scenarios {
+test "the server agrees with a plain model" (
+  first: [Project; 3],
+  actions: Actions,
+  last: ModelPatterns,
+) with scenarios {
   set_time_limit(5m)
   opening: List<Action> = [:add_folder(first[0]), :add_release(first[1]), :add_folder(first[2])]
   with_server(() => {
     lead = log_in("lead")
     val = joined(lead, "val", "volunteer")
     var plain = Model {}
-    for action in opening + actions {
+    for action in opening + actions + [Action.ignore(last)] {
       act(edit plain, action, lead, val)
       expect_same_tree(plain, lead)
-      expect unreleased_files(lead, "limit=2").sorted() == plain.unreleased_files().sorted()
+      for ignored in [false, true] {
+        expect unreleased_files(lead, "limit=2&ignored={ignored}").sorted()
+          == plain.unreleased_files(ignored).sorted()
+      }
+
+      expect decided(lead) == plain.decided()
       expect_same_cleared(plain, val)
     }
 
@@ -1156,6 +1167,10 @@ fn act(edit plain: Model, action: Action, lead: TestClient, val: TestClient) {
       expect val.get("/cleared/{clearance.id}").status() == 404
       plain.cleared.retain(other => other != clearance)
     }
+    :ignore(chosen) => {
+      plain.patterns = chosen.map(pattern => "{pattern.text}")
+      expect ignore(lead, plain.patterns).status() == 204
+    }
     :crash => {
       kill()
       start([])
@@ -1169,34 +1184,36 @@ fn pick<T: Copy + Owned>(items: [T], at: u8) -> T? {
 
 fn expect_same_tree(plain: Model, lead: TestClient) {
   tree = json.parse(lead.get("/tree").body)
-  var project_at = Map<Text, Project>(), total = 0
+  var files_at = Map<Text, List<ModelFile>>(), total = 0
   for place in tree.at("places").items() {
     ids = place.at("uploads").items().map(item => item.at("id").text())
     project = plain.uploads.first_where(stored => stored.id == ids[0])?.project
       else panic("the tree has an upload that was removed")
-    identical_ones = plain.uploads.filter(stored => stored.project == project)
+    files = plain.kept(project)
+    identical_ones = plain.uploads.filter(stored => plain.kept(stored.project) == files)
     expect ids.sorted() == identical_ones.map(stored => stored.id).sorted()
 
-    files = project.files()
     expect place.at("files").int() == files.size
+    expect place.at("ignored_files").int()
+      == identical_ones.sum(stored => stored.project.files().size - files.size)
     expect place.at("lines").int() == files.sum(file => file.text_lines().size)
     expect place.at("unreleased_files").int() == files.count(file => not plain.is_released(file))
     expect place.at("unreleased_lines").int()
       == files.sum(file => plain.unreleased_lines(file).size)
 
-    expect (place.at("parent").opt_text() is none) == project_at.is_empty()
+    expect (place.at("parent").opt_text() is none) == files_at.is_empty()
     if place.at("parent").opt_text() is some(parent) {
-      total += model.distance(project_at[parent], project)
+      total += model.distance(files_at[parent], files)
       growth =
         place.at("change").at("lines_added").int() - place.at("change").at("lines_removed").int()
       expect growth
-        == place.at("lines").int() - project_at[parent].files().sum(file => file.text_lines().size)
+        == place.at("lines").int() - files_at[parent].sum(file => file.text_lines().size)
     }
 
-    project_at[place.at("fingerprint").text()] = project
+    files_at[place.at("fingerprint").text()] = files
   }
 
-  expect project_at.size == plain.projects().size
+  expect files_at.size == plain.places().size
   expect total == plain.least_total_change() and tree.at("total_change").int() == total
 }
 

@@ -1,6 +1,8 @@
 // A slow, plain model of the service, written from SPEC.md and NOTES.md. It shares no code with the
 // server, and uses no hashes. main.tests compares the two.
 
+import ./patterns_model
+
 // With so few contents and paths, copies often share a line, a file or everything.
 pub table Body | text: Str  | is_binary: Bool | lines: List<Text> {
   empty        | ""         | false           | []
@@ -24,18 +26,51 @@ pub fn ModelFile.text_lines(self) -> List<Text> {
 }
 
 // The files that differ, plus the lines that differ.
-pub fn distance(a: Project, b: Project) -> Int {
-  files = [a.readme != b.readme, a.source != b.source].count(differs => differs)
-  files + ["x", "y", "z"].sum(line => (a.count(line) - b.count(line)).abs())
+pub fn distance(a: [ModelFile], b: [ModelFile]) -> Int {
+  files = ["README", "src/a.c"].count(path => body_at(a, path) != body_at(b, path))
+  files + ["x", "y", "z"].sum(line => (count_line(a, line) - count_line(b, line)).abs())
 }
 
-fn Project.count(self, line: Str) -> Int {
-  @files().flat_map(file => file.text_lines()).count(other => other == line)
+fn body_at(files: [ModelFile], path: Str) -> Body? {
+  files.first_where(file => file.path == path)?.body
+}
+
+fn count_line(files: [ModelFile], line: Str) -> Int {
+  files.flat_map(file => file.text_lines()).count(other => other == line)
+}
+
+pub table ModelPattern | text: Str {
+  everything           | "*"
+  readme               | "/READ??"
+  sources              | "src/"
+  nothing              | "a.c/"
+  keep_c               | "!*.c"
 }
 
 pub data ModelUpload { id: Text, is_release: Bool, project: Project }
 pub data ModelClearance { id: Text, folder: Text, file: ModelFile }
-pub data Model { uploads: List<ModelUpload> = [], cleared: List<ModelClearance> = [] }
+
+pub data Model {
+  uploads: List<ModelUpload> = [],
+  cleared: List<ModelClearance> = [],
+  patterns: List<Text> = [],
+}
+
+fn Model.is_ignored(self, file: ModelFile) -> Bool {
+  patterns_model.is_ignored(@patterns, file.path)
+}
+
+pub fn Model.kept(self, project: Project) -> List<ModelFile> {
+  project.files().filter(file => not @is_ignored(file))
+}
+
+// Each pattern, with the number of files that it decides.
+pub fn Model.decided(self) -> List<(Text, Int)> {
+  all = @files(is_release: true) + @files(is_release: false)
+  List.filled_by(@patterns.size, at => {
+    (@patterns[at], all.count(file => patterns_model.decider(@patterns, file.path) == at))
+  })
+}
 
 pub fn Model.remove(edit self, id: Str) {
   @uploads.retain(upload => upload.id != id)
@@ -69,27 +104,28 @@ pub fn Model.unreleased_lines(self, file: ModelFile) -> List<Text> {
 }
 
 // Each is "path: unreleased lines in so many folders".
-pub fn Model.unreleased_files(self) -> List<Text> {
-  all = @files(is_release: false)
+pub fn Model.unreleased_files(self, ignored: Bool) -> List<Text> {
+  all = @files(is_release: false).filter(file => @is_ignored(file) == ignored)
   Set.of(all).keys().filter(file => not @is_released(file)).map(file => {
     "{file.path}: {@unreleased_lines(file).size} in {all.count(other => other == file)}"
   })
 }
 
-pub fn Model.projects(self) -> List<Project> {
-  Set.of(@uploads.map(upload => upload.project)).keys()
+// The kept files of each place.
+pub fn Model.places(self) -> List<List<ModelFile>> {
+  Set.of(@uploads.map(upload => @kept(upload.project))).keys()
 }
 
 // Joins the nearest two groups until there's only one.
 pub fn Model.least_total_change(self) -> Int {
-  var groups = Map.of(@projects(), project => (project, project)), total = 0
-  pairs = @projects().flat_map(a => @projects().map(b => (a, b)))
+  var groups = Map.of(@places(), place => (place, place)), total = 0
+  pairs = @places().flat_map(a => @places().map(b => (a, b)))
   for (a, b) in pairs.sorted_by(((a, b)) => distance(a, b)) {
     (kept, merged) = (copy groups[a], copy groups[b])
     if kept == merged { continue }
     total += distance(a, b)
-    for project in @projects() {
-      if groups[project] == merged { groups[project] = kept }
+    for place in @places() {
+      if groups[place] == merged { groups[place] = kept }
     }
   }
 

@@ -137,7 +137,7 @@ fn expect_true_changes(state: State, projects: [Project; 4]) {
     for to in 1..4 {
       change = state.change("{from}", "{to}")
       expect change == profile.change(state.profile("{from}"), state.profile("{to}"))
-      expect change.total() == model.distance(projects[from], projects[to])
+      expect change.total() == model.distance(projects[from].files(), projects[to].files())
     }
   }
 }
