@@ -1028,6 +1028,107 @@ test "a release's ignored files still count as released" with scenarios {
   })
 }
 
+// Each place's fingerprint, counts, parent and change. They leave out the uploads' random ids.
+fn shape(client: TestClient) -> List<Text> {
+  tree = json.parse(client.get("/tree").body)
+  fields: [Str] = [
+    "fingerprint", "files", "lines", "unreleased_files", "unreleased_lines", "parent", "change",
+  ]
+  tree.at("places").items().map(place => fields.map(name => "{place.at(name).json()}").join(" "))
+}
+
+// The clutter would choose another root and other links, and all of the kept files' links tie.
+test "ignored files leave the tree as it is without them, even its root and ties" with scenarios {
+  with_server(() => {
+    lead = log_in("lead")
+    var ids = List<Text>()
+    for at in 0..5 {
+      ids.push(upload(lead, "release", "{at}", [("src/a.c", "{at}")]).text_at("id"))
+    }
+
+    without_clutter = shape(lead)
+    for id in ids { _ = lead.delete("/uploads/{id}") }
+
+    is_growing = each(false, true)
+    for at in 0..5 {
+      log = "made\n".repeat(if is_growing { at } else { 5 - at })
+      _ = upload(lead, "release", "{at}", [("src/a.c", "{at}"), ("log", log)])
+    }
+
+    _ = ignore(lead, ["log"])
+    expect shape(lead) == without_clutter
+  })
+}
+
+test "the tree follows the list that's left, when lists, uploads and trees all come at once"
+    with scenarios {
+  set_time_limit(5m)
+  lists: List<List<Text>> = [["*.o", "build/"], each([], ["*"], ["a.c"])]
+  with_server(() => {
+    lead = log_in("lead")
+    stray = upload(lead, "release", "stray", [("a.c", "z\n"), ("z.o", "")]).text_at("id")
+    _ = ignore(lead, ["z.*"])
+    simulate(only: [], () => {
+      _ = tasks.map_index(6, turn => match turn {
+        0 | 1 => for _ in 0..2 { expect ignore(lead, lists[turn]).status() == 204 }
+        2 => { _ = upload_clutter(lead) }
+        3 => { expect lead.delete("/uploads/{stray}").status() == 204 }
+        else => for _ in 0..3 { expect lead.get("/tree").status() == 200 }
+      })
+    })
+
+    // Another list in between has everything worked out afresh.
+    (left, raced) = (decided(lead).map(it => it.0), lead.get("/tree").body)
+    expect lists.has(left)
+    for texts in [["other"], left] { _ = ignore(lead, texts) }
+    expect lead.get("/tree").body == raced
+    if left == lists[0] {
+      expect lead.get("/tree/drawing").body == tree_without_clutter
+    }
+  })
+}
+
+test "whatever fails as the list is replaced and the tree is redone, the two agree" with scenarios {
+  set_time_limit(5m)
+  with_server(() => {
+    lead = log_in("lead")
+    _ = upload_clutter(lead)
+    _ = ignore(lead, ["a.c"])
+    earlier = lead.get("/tree/drawing").body
+    reply = simulate(() => {
+      replaced = ignore(lead, ["*.o", "build/"])
+      _ = lead.get("/tree")
+      replaced
+    })
+
+    is_replaced = decided(lead) == [("*.o", 1), ("build/", 3)]
+    if reply.end is :status(204) { expect is_replaced }
+    expect lead.get("/tree/drawing").body
+      == if is_replaced { tree_without_clutter } else { earlier }
+  })
+}
+
+test "a volunteer learns nothing of the patterns, even from a right guess" with scenarios {
+  set_time_limit(5m)
+  files = [("tail.c", "new"), ("will.txt", "all to Jo")]
+  other: List<Text> = each([], ["*"], ["diary", "!tail.c"])
+  two_worlds.run(with_server, worlds => {
+    lead = log_in("lead")
+    val = joined(lead, "val", "volunteer")
+    _ = clear(lead, upload(lead, "folder", "attic", files).text_at("id"), ["tail.c"])
+    _ = worlds.secretly_either(
+      owner: lead,
+      outsiders: [val, anonymous()],
+      () => ignore(lead, ["will.txt"]),
+      () => ignore(lead, other),
+    )
+
+    _ = upload(val, "release", "guess", files)
+    _ = ignore(val, ["will.txt"])
+    _ = val.delete("/people/{lead.get("/people").text_at("people.0.id")}")
+  })
+}
+
 // Everyone works on the same estate, so a "customer" is just an executor and a volunteer.
 fn set_up_team(name: Str) -> Customer {
   executor = joined(log_in("lead"), "{name}-executor", "executor")
