@@ -69,14 +69,25 @@ pub fn Patterns.ignores(self, path: Str) -> Bool {
 // Whether it matches a file, or a folder that the file is under. `path` ends with the file's name.
 fn Pattern.matches(self, path: [Str]) -> Bool {
   names = if @is_for_folders { path[..path.size - 1] } else { path }
-  if not @is_from_top {
-    return names.any(name => glob.matches_wildcard(@names[0], name))
-  }
+  if not @is_from_top { return names.any(name => is_spelled_by(name, @names[0])) }
 
   if @names.size > names.size { return false }
   for at, wanted in @names {
-    if not glob.matches_wildcard(wanted, names[at]) { return false }
+    if not is_spelled_by(names[at], wanted) { return false }
   }
 
   true
+}
+
+// An upload may have millions of names, and most fail at their first or last byte.
+fn is_spelled_by(name: Str, wanted: Str) -> Bool {
+  if wanted.bytes.last() is some(last) and last is not '*' | '?' and name.bytes.last() != last {
+    return false
+  }
+
+  if wanted.get(0) is some(first) and first is not '*' | '?' and name.get(0) != first {
+    return false
+  }
+
+  glob.matches_wildcard(wanted, name)
 }

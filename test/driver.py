@@ -55,5 +55,9 @@ def packed(name, files):
     return archive.getvalue()
 
 
+def ignore(patterns):
+    call("PUT", "/ignored", {"patterns": patterns}, status=204)
+
+
 def upload(kind, name, files, status=201):
     return call("POST", f"/{kind}s?name={name}", packed(name, files), status)

@@ -3,11 +3,12 @@
 import tarfile
 import time
 
-from driver import call, log_in, start, upload
+from driver import call, ignore, log_in, start, upload
 
 MAX_BYTES = 64 << 20
 MAX_FILES = 20_000
 MAX_LINES = 4_000_000
+MAX_PATTERNS = 100
 MAX_RELEASE_LINES = 32_000_000
 MAX_UPLOADS_OF_A_KIND = 200
 
@@ -64,7 +65,17 @@ try:
 
     place = next(place for place in call("GET", "/tree")["places"] if place["uploads"][0]["id"] == many)
     assert place["change"]["lines_added"] == place["unreleased_lines"] == MAX_FILES
-    for folder in (many, large, long):
+
+    # As many patterns as are allowed, which leave nearly all of the largest uploads to be read again.
+    ignore([f"*.{number}" for number in range(MAX_PATTERNS - 2)] + ["0000?.c", "*.img"])
+    assert [pattern["files"] for pattern in call("GET", "/ignored")["patterns"][-3:]] == [0, 20, 1]
+    assert len(call("GET", "/unreleased?ignored=true")["files"]) == 11
+    twin = upload("folder", "twin", project(2) | {"src/00000.c": b""})["id"]
+    place = next(place for place in call("GET", "/tree")["places"] if place["uploads"][0]["id"] == many)
+    assert len(place["uploads"]) == 2 and place["ignored_files"] == 20
+    assert place["change"]["lines_added"] == place["unreleased_lines"] == MAX_FILES - 10
+    ignore([])
+    for folder in (many, large, long, twin):
         call("DELETE", f"/uploads/{folder}", status=204)
     call("DELETE", f"/uploads/{release}", status=204)
     assert call("GET", "/cleared")["files"] == []
@@ -74,6 +85,15 @@ try:
     linked = call("POST", "/releases?name=linked", repeated_links(65_000), status=201)["id"]
     assert time.monotonic() - began < 30
     call("DELETE", f"/uploads/{linked}", status=204)
+
+    # Trying every length for each star would never end.
+    starred = upload("folder", "starred", {"a" * 4_000: b""})["id"]
+    ignore(["*a" * 30 + "*b"])
+    began = time.monotonic()
+    assert call("GET", "/ignored")["patterns"][0]["files"] == 0
+    assert time.monotonic() - began < 1
+    ignore([])
+    call("DELETE", f"/uploads/{starred}", status=204)
 
     # As many lines as the releases may have, all different, still leave room for a report.
     lines = b"".join(b"@%d\n" % line for line in range(MAX_LINES))
@@ -93,6 +113,10 @@ try:
     assert "too_many_uploads" in str(upload("release", "over", {"kite.c": b""}, status=409))
     assert call("GET", "/tree")["total_change"] == 2 * (2 * MAX_UPLOADS_OF_A_KIND - 1)
     assert call("GET", "/tree/drawing").count(b"\n") == 2 * MAX_UPLOADS_OF_A_KIND
+
+    # A new list drops the saved change of every pair, in one write.
+    ignore(["*.c"])
+    assert [place["ignored_files"] for place in call("GET", "/tree")["places"]] == [2 * MAX_UPLOADS_OF_A_KIND]
 
     server.terminate()
     assert server.wait(30) == 0, "the server didn't stop cleanly"

@@ -3,7 +3,7 @@
 import time
 from concurrent.futures import ThreadPoolExecutor
 
-from driver import call, log_in, packed, start, upload
+from driver import call, ignore, log_in, packed, start, upload
 
 
 def least_time(request, before_each=lambda: None):
@@ -30,19 +30,21 @@ def restart():
     server = start()
 
 
-def tree_time(kinds, at_once, route="/tree"):
+def tree_time(kinds, at_once, route="/tree", patterns=()):
     """How long the tree takes once it has been seen, even if the server was restarted since."""
     lines = b"".join(b"%d\n" % line for line in range(50_000))
-    archives = [packed("kite", {"kite.c": lines, "version": b"%d" % at}) for at in range(100)]
+    archives = [packed("kite", {"kite.c": lines, "kite.o": b"", "version": b"%d" % at}) for at in range(100)]
 
     def send(at):
         call("POST", f"/{kinds[at % len(kinds)]}s?name=copy", archives[at], status=201)
 
     with ThreadPoolExecutor(at_once) as pool:
         list(pool.map(send, range(len(archives))))
+    ignore(patterns)
     call("GET", route)
     seconds = least_time(lambda: call("GET", route), before_each=restart)
     remove_all()
+    ignore([])
     return seconds
 
 
@@ -53,6 +55,7 @@ def check_tree_however_uploads_arrived():
         (["release"], 100),
         (["release"], 1),
         (["folder", "release"], 16, "/tree/drawing"),
+        (["folder", "release"], 16, "/tree", ["*.o"]),
     ]:
         seconds = tree_time(*case)
         assert seconds < 10 * usual, (case, seconds, usual)
