@@ -17,14 +17,15 @@ pub fn Executor.uploads_of(self, state: State, kind: Kind) -> List<(Text, Upload
 }
 
 pub fn Executor.patterns(self, state: State) -> Patterns {
+  claim state.has_patterns(result)
+
   stored = state.pattern_list.get(0) else return Patterns()
   stored.read(@reader) else panic("the patterns aren't the estate's")
 }
 
 // Returns the change from each of the uploads to each other one. A pair is only measured once.
 pub fn Executor.changes_among(self, state: State, ids: [Text]) -> List<List<Change>> {
-  spec is_sound =
-    state.is_valid() and state.has_true_changes() and ids.all(id => state.upload(id) is not none)
+  spec is_sound = state.is_sound() and ids.all(id => state.sifted(id) is not none)
   claim result.size == ids.size and result.all(row => row.size == ids.size)
   claim every a in 0..ids.size, b in 0..ids.size { result[a][b].total() == result[b][a].total() }
   claim every a in 0..ids.size, b in 0..ids.size {
@@ -103,6 +104,8 @@ pub fn Executor.file(self, state: State, upload: Str, path: Str) -> List<u8> {
 }
 
 pub fn Executor.contents(self, state: State, upload: Str, entry: Entry) -> List<u8> {
+  claim state.bytes(upload, entry.sha256) == result
+
   read_contents(state.contents, @reader, upload, entry)
 }
 

@@ -61,12 +61,13 @@ pub fn sample_ids(state: State, executor: Executor) -> List<Text> {
 pub data Descent { parent: Size, change: Change }
 pub data Branch { place: Place, descent: Descent? }
 
-// Returns the tree of the sifted uploads. `root` is the id of one, and it fails with 404 if
+// Returns the tree of all the stored uploads. `root` is the id of one, and it fails with 404 if
 // there's no such upload.
 pub fn of(state: State, executor: Executor, root: Text?) -> List<Branch> {
-  claim succeeds == (root is not some(id) or state.sifted(id) is not none)
+  proved require state.is_all_sifted()
+  claim succeeds == (root is not some(id) or state.upload(id) is not none)
   claim if succeeds { places_every_upload(result, state) }
-  claim if succeeds and state.is_valid() and state.has_true_changes() {
+  claim if succeeds and state.is_sound() {
     has_true_descents(result, state) and is_cheapest(result, state)
   }
 
@@ -84,7 +85,7 @@ pub fn of(state: State, executor: Executor, root: Text?) -> List<Branch> {
 
   changes = executor.changes_among(state, all.map(place => place.sample_id()))
   prove every place in all { is_stored(place, state) }
-  prove if state.is_valid() and state.has_true_changes() { are_true(changes, all, state) }
+  prove if state.is_sound() { are_true(changes, all, state) }
   arrange(all, root_at, changes)
 }
 
@@ -129,12 +130,13 @@ fn arrange(all: [Place], root: Size, changes: [List<Change>]) -> List<Branch> {
   branches
 }
 
-// Each stored upload is at the one branch that has its fingerprint, and nothing else is in the
-// tree.
+// Each stored upload is at the one branch that has its kept files' fingerprint, and nothing else is
+// in the tree.
 pub spec fn places_every_upload(branches: [Branch], state: State) -> Bool {
   (every id: Text {
-    if state.sifted(id) is some(upload) {
-      any branch in branches { branch.place.uploads.has((id, upload)) }
+    if state.upload(id) is not none {
+      state.sifted(id) is some(upload)
+        and any branch in branches { branch.place.uploads.has((id, upload)) }
     }
   })
     and (every branch in branches { is_stored(branch.place, state) })

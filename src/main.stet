@@ -74,6 +74,13 @@ claim never uses store.OnDisk.get except [
 // measured.
 claim never uses state.Executor.save_measures except [uploads.add_folder, tree.save_missing_changes]
 
+// The same goes for a stale sifting.
+claim never uses state.Executor.save_sifting except [
+  uploads.add_folder,
+  tree.save_missing_siftings,
+  state.Executor.all_sifted,
+]
+
 // The routes that aren't just for executors. privacy.stet has a proof for each of the first four,
 // and the rest don't read the uploads. Give a new one a proof too.
 const open_routes: [Str] = [

@@ -63,6 +63,8 @@ pub fn Patterns.decider(self, path: Str) -> Size? {
 }
 
 pub fn Patterns.ignores(self, path: Str) -> Bool {
+  claim if @is_empty() { not result }
+
   @decider(path) is some(at) and not @list[at].keeps
 }
 

@@ -4,7 +4,8 @@
 import error
 import server/saved_state { Tx }
 import ./clearing { WhichPage }
-import ./state { Arrival, Executor, Measures, State, UploadName, releases_agree }
+import ./patterns { Patterns }
+import ./state { Arrival, Executor, Measures, Sifting, State, UploadName, releases_agree }
 import ./uploads
 
 type Outcome<T> = replied(T) | refused(error.Error)
@@ -86,5 +87,27 @@ pub fn measures_are_hidden(
   claim result
 
   executor.save_measures(edit state, measures)
+  proof_only(state.looks_like(old state))
+}
+
+// Nor that the patterns have been replaced. `looks_like` says nothing of them, so the proofs above
+// cover two states whose patterns differ in any way.
+pub fn patterns_are_hidden(edit state: State, executor: Executor, new: Patterns) -> ProofOnly<Bool>
+    fails nothing {
+  claim result
+
+  executor.set_patterns(edit state, new)
+  proof_only(state.looks_like(old state))
+}
+
+// Nor that an upload has been sifted.
+pub fn siftings_are_hidden(
+  edit state: State,
+  executor: Executor,
+  sifting: Sifting,
+) -> ProofOnly<Bool> fails nothing {
+  claim result
+
+  executor.save_sifting(edit state, sifting)
   proof_only(state.looks_like(old state))
 }

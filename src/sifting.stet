@@ -18,10 +18,14 @@ fn Upload.whole(self) -> Kept {
 
 // With no patterns, an upload needs no sifting.
 fn State.is_sifted(self, id: Str) -> Bool {
+  claim result == (@sifted(id) is not none)
+
   @uploads.has(id) and (not @pattern_list.has(0) or @siftings.has(id))
 }
 
 fn State.kept_profile(self, upload: Str) -> Profile {
+  claim if @sifted(upload) is not none { @kept_profile_row(upload) == result }
+
   is_part = @pattern_list.has(0) and @siftings.get(upload) is some(kept) and kept.ignored_files > 0
   if not is_part { return @profile(upload) }
   @kept_profiles.get(upload) else panic("a sifted upload has no profile")
@@ -33,6 +37,11 @@ pub fn Executor.kept_profile(self, state: State, upload: Str) -> Profile {
 
 // Returns the uploads that are sifted, with their ids. The releases come first.
 pub fn Executor.sifted_uploads(self, state: State) -> List<(Text, Sifted)> {
+  claim every (id, sifted) in result { state.sifted(id) == sifted }
+  claim every id: Text {
+    if state.sifted(id) is some(sifted) { result.has((id, sifted)) }
+  }
+
   (state.uploads_of(:release) + state.uploads_of(:folder)).filter_map(((id, upload)) => {
     kept = if state.pattern_list.has(0) { try state.siftings.get(id) } else { upload.whole() }
     (id, Sifted { upload, kept })
@@ -46,7 +55,10 @@ pub fn Executor.unsifted_ids(self, state: State) -> List<Text> {
 // What's kept of an upload that has ignored files.
 type Part { kept: Kept, profile: Profile }
 
-fn Part.of(files: [File], ignored_files: Size) -> Part {
+fn Part.of(files: List<File>, ignored_files: Size) -> Part {
+  claim describe_files(result.kept, result.profile, files)
+  claim result.kept.ignored_files == ignored_files
+
   own = Profile.of(files)
   kept = Kept {
     fingerprint: snapshot.fingerprint(files),
@@ -59,10 +71,33 @@ fn Part.of(files: [File], ignored_files: Size) -> Part {
 }
 
 fn Specimen.kept_part(self, current: Patterns) -> Part? {
-  files = @unpacked.files
-  if not files.any(file => current.ignores(file.path)) { return none }
-  kept = files.filter(file => not current.ignores(file.path))
-  Part.of(kept, files.size - kept.size)
+  claim match result {
+    some(part) => part.kept.ignored_files > 0
+      and is_kept_of(part.kept, part.profile, Private(estate, @manifest), current)
+    none => every entry in @manifest.entries { not current.ignores(entry.path) }
+  }
+
+  kept = kept_positions(@manifest.entries, current)
+  if kept.size == @manifest.entries.size { return none }
+  files = kept.map(at => @unpacked.files[at])
+  prove are_kept_files(files, @manifest.entries, current)
+  Part.of(files, @manifest.entries.size - kept.size)
+}
+
+// Returns the positions of the files that aren't ignored, in order.
+fn kept_positions(entries: [Entry], current: Patterns) -> List<Size> {
+  claim are_kept_positions(result, entries, current)
+  claim result.size <= entries.size
+  claim if result.size == entries.size {
+    every entry in entries { not current.ignores(entry.path) }
+  }
+
+  var kept = List<Size>()
+  for at, entry in entries {
+    if not current.ignores(entry.path) { kept.push(at) }
+  }
+
+  kept
 }
 
 // One upload's sifting, done outside the write that saves it. It has no part if all is kept.
@@ -70,24 +105,76 @@ pub type Sifting { id: Text, patterns: Patterns, part: Part? }
 
 // Returns none if the upload has been sifted, or removed.
 pub fn Executor.sift(self, state: State, id: Str) -> Sifting? {
+  claim if succeeds {
+    (result is none) == (state.upload(id) is none or state.sifted(id) is not none)
+  }
+
+  claim if succeeds and result is some(sifting) {
+    sifting.id == id
+      and state.has_patterns(sifting.patterns)
+      and if state.is_valid() { sifting.is_current(state) }
+  }
+
   if not state.uploads.has(id) or state.is_sifted(id) { return none }
   (current, entries) = (@patterns(state), @entries(state, id))
-  kept = entries.filter(entry => not current.ignores(entry.path))
-  if kept.size == entries.size { return Sifting { id, patterns: current, part: none } }
+  kept = kept_positions(entries, current)
+  if kept.size == entries.size {
+    proof stored_whole_is_kept(state, id, current)
+    return Sifting { id, patterns: current, part: none }
+  }
 
-  files = kept.map(entry => {
-    File { path: entry.path, sha256: entry.sha256, contents: @contents(state, id, entry) }
-  })
+  var files = List<File>()
+  for done, at in kept {
+    invariant files.size == done and every i in 0..done {
+      if state.is_valid() { is_listed_as(files[i], entries[kept[i]]) }
+    }
 
+    entry = entries[at]
+    files.push(File {
+      path: entry.path,
+      sha256: entry.sha256,
+      contents: @contents(state, id, entry),
+    })
+  }
+
+  prove if state.is_valid() { are_kept_files(files, entries, current) }
   Sifting { id, patterns: current, part: Part.of(files, entries.size - kept.size) }
 }
 
 // Returns a copy of the state in which every upload is sifted. That's for the siftings which aren't
 // saved, as when the disk is full or a release has only just come.
 pub fn Executor.all_sifted(self, state: State) -> State {
+  claim if succeeds { result.is_all_sifted() and result.has_same_files(state) }
+  claim if succeeds and state.is_sound() {
+    result.is_sound() and every id: Text, current: Patterns {
+      if state.upload(id) is not none and state.has_patterns(current) {
+        result.shows_kept_files(id, current)
+      }
+    }
+  }
+
   var sifted = copy state
-  for id in @unsifted_ids(state) {
+  ids = @unsifted_ids(state)
+  for done, id in ids {
+    invariant sifted.has_same_files(state) and identical(sifted.pattern_list, state.pattern_list)
+    invariant if state.is_sound() { sifted.is_sound() }
+    invariant every other: Text {
+      if state.sifted(other) is not none { sifted.sifted(other) is not none }
+    }
+
+    invariant every at in 0..done {
+      state.upload(ids[at]) is none or sifted.sifted(ids[at]) is not none
+    }
+
     if @sift(sifted, id) is some(sifting) { @save_sifting(edit sifted, sifting) }
+  }
+
+  prove every id: Text, current: Patterns {
+    if state.is_sound() and state.upload(id) is not none and state.has_patterns(current) {
+      sifted.shows_kept_files(id, current)
+    }
+  } by {
+    sifted_shows_kept_files(sifted, id, current)
   }
 
   sifted

@@ -1,7 +1,7 @@
 // The stored data, and the rules that every change to it follows. Only this module can reach the
 // uploads' tables. access.stet and sifting.stet have the ways to read them, and saving.stet the
 // ways to change them.
-part access, saving, sifting, validity
+part access, saving, sifting, sifting_proof, validity
 
 import error
 import json { Json }
@@ -94,8 +94,9 @@ pub type State {
   // The pairs of uploads whose kept files have been measured, in one direction or the other.
   changes: store.Table<(Text, Text), Change> = store.Table(),
 
-  // Whether the latest measures were out of date when they were saved, under the key 0. Only proofs
-  // know that, and a State can only keep such a value in a table that isn't saved.
+  // Whether the latest measures, under the key 0, and the latest sifting, under 1, were out of date
+  // when they were saved. Only proofs know that, and a State can only keep such a value in a table
+  // that isn't saved.
   staleness: store.Table<Int, ProofOnly<Bool>, store.Unsaved> = store.Table(),
 
   // By `Entry.id`, so that no other contents under the same path are cleared with it.
@@ -129,10 +130,7 @@ fn State.profile(self, upload: Str) -> Profile {
 // A pair whose change isn't saved yet is measured here.
 fn State.change(self, from: Str, to: Str) -> Change {
   // The answer is the same whether it was saved or not.
-  claim if @is_valid()
-      and @has_true_changes()
-      and @uploads.row(from) is not none
-      and @uploads.row(to) is not none {
+  claim if @is_sound() and @sifted(from) is not none and @sifted(to) is not none {
     @is_change(result, from, to)
   }
 
@@ -207,6 +205,10 @@ pub State is saved_state.Stored {
 
     if not tx.skips_proof {
       proved require if before.is_valid() { after.is_valid() }
+      proved require if before.has_true_siftings() and not after.saved_stale_sifting() {
+        after.has_true_siftings()
+      }
+
       proved require if before.has_true_changes() and not after.saved_stale_measures() {
         after.has_true_changes()
       }

@@ -8,8 +8,14 @@ pub spec fn State.is_valid(self) -> Bool {
     and @has_true_clearances()
 }
 
+// The saved work that the tree relies on is true as well.
+pub spec fn State.is_sound(self) -> Bool {
+  @is_valid() and @has_true_siftings() and @has_true_changes()
+}
+
 pub proof fn new_state_is_valid() {
-  claim State {}.is_valid() and State {}.has_true_changes() and not State {}.saved_stale_measures()
+  claim State {}.is_sound()
+  claim not State {}.saved_stale_measures() and not State {}.saved_stale_sifting()
 }
 
 // Each upload has a manifest and a profile, and all three are those of one copy.
@@ -51,9 +57,9 @@ spec fn State.has_true_clearances(self) -> Bool {
   }
 }
 
-// Each saved change is the one between its two uploads' profiles. This isn't part of `is_valid`,
-// since a change is measured before the write that saves it, and a proof can't know that no random
-// id was removed and drawn again in between. See `Measures.are_current`.
+// Each saved change is the one between its two uploads' kept profiles. This isn't part of
+// `is_valid`, since a change is measured before the write that saves it, and a proof can't know
+// that no random id was removed and drawn again in between. See `Measures.are_current`.
 pub spec fn State.has_true_changes(self) -> Bool {
   every from: Text, to: Text {
     if @changes.row((from, to)) is some(change) { @is_change(change, from, to) }
@@ -61,25 +67,26 @@ pub spec fn State.has_true_changes(self) -> Bool {
 }
 
 pub spec fn State.is_change(self, change: Change, from: Text, to: Text) -> Bool {
-  @uploads.row(from) is not none
-    and @uploads.row(to) is not none
-    and @profiles.row(from) is some(before)
-    and @profiles.row(to) is some(after)
+  @kept_profile_row(from) is some(before)
+    and @kept_profile_row(to) is some(after)
     and change.leads(before, after)
 }
 
 pub spec fn State.distance(self, from: Text, to: Text) -> Int {
-  before = @profiles.row(from) else return 0
-  after = @profiles.row(to) else return 0
+  before = @kept_profile_row(from) else return 0
+  after = @kept_profile_row(to) else return 0
   profile.distance(before, after)
 }
 
 pub spec fn State.upload(self, id: Text) -> Upload? { @uploads.row(id) }
 
-pub spec fn State.sifted(self, id: Text) -> Sifted? {
-  upload = try @uploads.row(id)
-  kept = if @pattern_list.row(0) is none { upload.whole() } else { try @siftings.row(id) }
-  Sifted { upload, kept }
+// Whether the two have the same uploads, files and clearances.
+pub spec fn State.has_same_files(self, other: State) -> Bool {
+  identical(@uploads, other.uploads)
+    and identical(@manifests, other.manifests)
+    and identical(@contents, other.contents)
+    and identical(@profiles, other.profiles)
+    and identical(@cleared, other.cleared)
 }
 
 spec fn State.bytes(self, id: Text, sha256: Digest) -> List<u8>? {
@@ -116,6 +123,8 @@ spec fn State.saved_stale_measures(self) -> Bool {
   @staleness.row(0) is some(is_stale) and is_stale
 }
 
+spec fn State.saved_stale_sifting(self) -> Bool { @staleness.row(1) is some(is_stale) and is_stale }
+
 spec fn is_id_of(id: Text, entry: Entry) -> Bool {
   if entry.id() returns own { id == own }
 }
@@ -151,6 +160,12 @@ spec fn describe(
 // lines.
 spec fn is_file_of(contents: Private<Contents>, sha256: Digest, stored: Profile) -> Bool {
   opaque
+
+  claim if result {
+    contents.read(private_rows.read_as(estate)) is some(file)
+      and snapshot.digest(file.bytes) == sha256
+  }
+
   contents.read(private_rows.read_as(estate)) is some(file)
     and snapshot.digest(file.bytes) == sha256
     and stored.has_lines_of(file.bytes)
