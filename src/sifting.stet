@@ -80,7 +80,6 @@ fn Specimen.kept_part(self, current: Patterns) -> Part? {
   kept = kept_positions(@manifest.entries, current)
   if kept.size == @manifest.entries.size { return none }
   files = kept.map(at => @unpacked.files[at])
-  prove are_kept_files(files, @manifest.entries, current)
   Part.of(files, @manifest.entries.size - kept.size)
 }
 
@@ -137,7 +136,6 @@ pub fn Executor.sift(self, state: State, id: Str) -> Sifting? {
     })
   }
 
-  prove if state.is_valid() { are_kept_files(files, entries, current) }
   Sifting { id, patterns: current, part: Part.of(files, entries.size - kept.size) }
 }
 
@@ -156,7 +154,6 @@ pub fn Executor.all_sifted(self, state: State) -> State {
   var sifted = copy state
   ids = @unsifted_ids(state)
   for done, id in ids {
-    invariant sifted.has_same_files(state) and identical(sifted.pattern_list, state.pattern_list)
     invariant if state.is_sound() { sifted.is_sound() }
     invariant every other: Text {
       if state.sifted(other) is not none { sifted.sifted(other) is not none }

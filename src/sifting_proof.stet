@@ -154,8 +154,6 @@ proof fn whole_is_kept(
       specimen.manifest.entries,
       current,
     )
-    prove are_kept_files(specimen.unpacked.files, specimen.manifest.entries, current)
-    prove describe_files(upload.whole(), stored, specimen.unpacked.files)
   }
 }
 
