@@ -6,16 +6,22 @@
 //   library refuses that, and `accounts.permission_over` only lets off an open invitation.
 // - A stolen lead's account can't be put out. `accounts.appoint_lead` demotes every earlier lead.
 // - A volunteer sees an uncleared file's name or content. Those are `Private`, and a claim below
-//   lists the ways to them. What's worked out from them can only be read through access.stet, and
-//   privacy.stet claims that no reply to a volunteer depends on any of it. A volunteer's request
-//   does no work on it either, which they could time. The claims on disk reads stop that.
+//   lists the ways to them. What's worked out from them can only be read through access.stet and
+//   sifting.stet, and privacy.stet claims that no reply to a volunteer depends on any of it. A
+//   volunteer's request does no work on it either, which they could time. The claims on disk reads
+//   stop that.
+// - A volunteer learns of the patterns, or changes them. They're `Private` too, privacy.stet covers
+//   them, and `State.rules` lets only executors change them.
 // - Someone other than an executor clears a file. `State.rules` refuses that.
 // - A file is cleared that wasn't chosen. `Executor.clear` and validity.stet claim otherwise.
 // - An upload is altered. It's saved in one change, and `State.rules` refuses any edit to it.
 // - Part of an upload is missing, or describes other files. validity.stet claims otherwise.
 // - Identical copies are apart in the tree, or another tree has less change. `family.of` claims
 //   otherwise.
-// - A write makes a saved change false. `State.rules` has it proved that none does.
+// - Ignoring loses a file. `Executor.set_patterns` claims otherwise.
+// - The tree shows an ignored file, or follows an earlier list. `Executor.all_sifted` claims
+//   otherwise.
+// - A write makes a saved change or sifting false. `State.rules` has it proved that none does.
 // - A Mac's metadata changes a copy's paths or place. `snapshot.unpack` leaves it out.
 // - A name passes for part of the drawing. `tree.drawn_name` quotes it.
 // - A released line is called unreleased. `findings.unreleased_lines` claims otherwise.
