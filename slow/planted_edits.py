@@ -21,9 +21,11 @@ for other in STATE.uploads.all().keys() {
   _ = STATE.contents.get((other, files[0].sha256)) is none
 }"""
 BLANK = "for pair in STATE.changes.all().keys() { STATE.changes.put(pair, profile.no_change) }"
+KEEP_ALL = "for (other, upload) in state.uploads.all().to_list() { state.siftings.put(other, upload.whole()) }"
 FORGE = """\
 for (from, to) in state.changes.all().keys() {
-  @save_measures(edit state, Measures { from, changes: [(to, profile.no_change)] })
+  changes: List<(Text, Change)> = [(to, profile.no_change)]
+  @save_measures(edit state, Measures { patterns: @patterns(state), from, changes })
 }"""
 
 # These let other modules make the edits, though the tables are private.
@@ -48,6 +50,7 @@ READS = [
     ("read in add_upload", "saving", "  @uploads.insert(", filled(COMPARE, lines=NEW_LINES)),
     ("read by a walk", "saving", "  @uploads.insert(", filled(WALK, lines=NEW_LINES)),
     ("read of contents", "saving", "  @uploads.insert(", filled(LOOK_UP)),
+    ("read of kept hashes", "saving", "  @uploads.insert(", filled(COMPARE).replace("profiles", "kept_profiles")),
     ("read in releases", "access", "  @summaries(:release).map(", filled(COMPARE)),
     ("read in cleared_file", "access", "  Clearance { folder, entry } =", filled(COMPARE, "state")),
     ("read in rules", "state", "    is_executor =", filled(COMPARE, "after")),
@@ -63,6 +66,7 @@ BLANKS = [
     ("blank in join", "accounts", "      state.inviters.remove(member.id)", "state.blank()"),
     ("blank beside save_measures", "uploads", "    executor.save_measures(", "state.blank()"),
 ]
+UNSIFTING = ("keep all in withdraw", "saving", "  state.cleared.remove(id)", KEEP_ALL)
 FORGERY = ("blank through save_measures", "saving", "  state.cleared.remove(id)", FORGE)
 
 
@@ -94,6 +98,7 @@ with tempfile.TemporaryDirectory() as folder:
 
     trials = [(planted, "check", "claim never uses") for planted in READS + [FORGERY]]
     trials += [(planted, "prove", "has_true_changes") for planted in BLANKS]
+    trials += [(UNSIFTING, "prove", "has_true_siftings")]
     wanted = "".join(sys.argv[1:])
     results = [is_refused(project, *trial) for trial in trials if wanted in trial[0][0]]
     sys.exit(not results or not all(results))
