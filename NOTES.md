@@ -19,6 +19,8 @@ None.
 9. Ignoring loses nothing. Each unreleased version is in exactly one of the two lists, and emptying the
    patterns brings back every answer.
 10. Volunteers learn nothing of the patterns, and their requests do no work on them.
+11. `same_as` never lists an upload whose kept files differ from the new one's.
+12. Asking for the tree, or not asking, never changes what `same_as` says.
 
 ## Other rules
 - Two uploads are identical if they have the same paths with the same bytes. Dates, modes, empty
@@ -42,6 +44,8 @@ None.
 - The root is the release whose kept files are smallest, even if it has none, or the smallest folder if
   there's no release. Executors can name another root, which changes no link.
 - Volunteers don't see the tree, since its distances could confirm a guess at an uncleared file.
+- So a volunteer's `same_as` is always `[]`, even if their release matches another release, one of
+  their own or a folder whose files are all cleared. A match would confirm a guess, or show a pattern.
 - In the drawing, a name of only ASCII letters, digits, `.`, `-` and `_` is bare. Any other is in double
   quotes, with `\` before each `"` or `\` of its own. An unprintable character is written like `\u{a}`.
 - Lines are the same if their bytes are, apart from their ending (LF, CR LF or CR). So indentation
