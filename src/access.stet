@@ -1,6 +1,6 @@
-// With sifting.stet, the only ways to read what's stored about uploads. All but the last two need
-// an Executor, since even a fingerprint, a count or a distance could confirm a guess at an
-// uncleared file.
+// With sifting.stet and matching.stet, the only ways to read what's stored about uploads. All but
+// the last two need an Executor, since even a fingerprint, a count or a distance could confirm a
+// guess at an uncleared file.
 part of state
 
 // The right to see every file.

@@ -101,8 +101,10 @@ pub fn Snapshot.fingerprint(self) -> Digest { fingerprint(@files) }
 
 // The files have to be in the order of their paths.
 pub fn fingerprint(files: [File]) -> Digest {
-  digest(files.map(file => version_id(file.path, file.sha256)).join(""))
+  fingerprint_of_versions(files.map(file => version_id(file.path, file.sha256)))
 }
+
+pub fn fingerprint_of_versions(ids: [Digest]) -> Digest { digest(ids.join("")) }
 
 // Names one version of one file, in whichever uploads have it.
 pub fn version_id(path: Str, contents: Digest) -> Digest { digest("{contents} {path}") }

@@ -188,3 +188,51 @@ test "nothing is saved that was worked out under other patterns" {
   executor().save_measures(edit state, arrival.2)
   expect state.changes.size() == 0
 }
+
+fn same_ids(state: State, comparison: Comparison) -> List<Text>? {
+  (try executor().same_as(state, comparison)).map(view => view.id)
+}
+
+test "the same uploads match, whichever of them are sifted" (
+  stored: [(Project, Bool); 4],
+  new: Project,
+) {
+  plain = model.Model { patterns: each([], ["src/"], ["README"], ["*"], ["other"]) }
+  var state = State {}, expected = List<Text>()
+  ignore(edit state, plain.patterns)
+  for at, (project, is_sifted) in stored {
+    (arrival, sifting, _) = examined(state, "{at}", project)
+    _ = state.add_upload(arrival, :folder, "copy", "ann")
+    if is_sifted { executor().save_sifting(edit state, sifting) }
+    if plain.kept(project) == plain.kept(new) { expected.push("{at}") }
+  }
+
+  expect same_ids(state, executor().compare(state, examined(state, "new", new).0, none)) == expected
+}
+
+test "a comparison that's out of date gives no answer, until it has caught up" {
+  project = Project { readme: :short, source: :windows }
+  var state = State {}
+  arrival = examined(state, "new", project).0
+  add_folder(edit state, examined(state, "0", Project { ..project, source: none }))
+  var comparison = executor().compare(state, arrival, none)
+
+  // An upload that's sifted needs no more work.
+  add_folder(edit state, examined(state, "1", project))
+  expect same_ids(state, comparison) == ["1"]
+
+  ignore(edit state, ["src/"])
+  expect same_ids(state, comparison) is none
+  comparison = executor().compare(state, arrival, comparison)
+  expect same_ids(state, comparison) == ["0", "1"]
+
+  _ = state.add_upload(examined(state, "2", project).0, :release, "copy", "val")
+  expect same_ids(state, comparison) is none
+  comparison = executor().compare(state, arrival, comparison)
+  executor().remove_upload(edit state, "1")
+  expect same_ids(state, comparison) == ["2", "0"]
+
+  ignore(edit state, ["other"])
+  expect same_ids(state, comparison) is none
+  expect same_ids(state, executor().compare(state, arrival, comparison)) == ["2"]
+}
