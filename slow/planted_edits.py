@@ -55,7 +55,7 @@ READS = [
     ("read in cleared_file", "access", "  Clearance { folder, entry } =", filled(COMPARE, "state")),
     ("read in rules", "state", "    is_executor =", filled(COMPARE, "after")),
     ("read in comes_or_goes", "state", "  before.uploads.has(upload)", filled(COMPARE, "after")),
-    ("read in save", "uploads", "  Created(state.add_upload(", "state.compare()"),
+    ("read in save", "uploads", "  view = state.add_upload(", "state.compare()"),
     ("read in examine", "uploads", "  request.compute(", "database.read(request, it => it.compare())"),
     ("read in cleared_list", "clearing", "  by_path =", "state.compare()"),
     ("read in join", "accounts", "      state.inviters.remove(member.id)", "state.compare()"),
@@ -64,7 +64,7 @@ BLANKS = [
     ("blank in withdraw", "saving", "  state.cleared.remove(id)", filled(BLANK, "state")),
     ("blank in clear", "saving", "  entry_at =", filled(BLANK, "state")),
     ("blank in join", "accounts", "      state.inviters.remove(member.id)", "state.blank()"),
-    ("blank beside save_measures", "uploads", "    executor.save_measures(", "state.blank()"),
+    ("blank beside save_measures", "uploads", "        executor.save_measures(", "state.blank()"),
 ]
 UNSIFTING = ("keep all in withdraw", "saving", "  state.cleared.remove(id)", KEEP_ALL)
 FORGERY = ("blank through save_measures", "saving", "  state.cleared.remove(id)", FORGE)

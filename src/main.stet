@@ -78,11 +78,14 @@ claim never uses store.OnDisk.get except [
 
 // `State.rules` excuses a write that saves stale measures. These two save what they've just
 // measured.
-claim never uses state.Executor.save_measures except [uploads.add_folder, tree.save_missing_changes]
+claim never uses state.Executor.save_measures except [
+  uploads.add_for_executor,
+  tree.save_missing_changes,
+]
 
 // The same goes for a stale sifting.
 claim never uses state.Executor.save_sifting except [
-  uploads.add_folder,
+  uploads.add_for_executor,
   tree.save_missing_siftings,
   state.Executor.all_sifted,
 ]

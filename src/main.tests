@@ -1355,3 +1355,124 @@ test "releases whose hashes collide can't stop the tree from being shown" with s
     expect lead.get("/tree").int_at("total_change") == 2
   })
 }
+
+const one_file: [(Str, Str)] = [("a.c", "one\n")]
+
+fn same_names(uploaded: Reply) -> List<Text> {
+  expect uploaded.status() == 201
+  json.parse(uploaded.body).at("same_as").items().map(other => other.at("name").text())
+}
+
+test "an upload's reply lists the others at its place, and no other reply does" with scenarios {
+  with_server(() => {
+    lead = log_in("lead")
+    release = upload(lead, "release", "1.0", one_file)
+    fields =
+      "\"id\":\"{release.text_at("id")}\"," + `"kind":"release","name":"1.0","uploader":"lead"`
+    expect release.body == "\{{fields},\"same_as\":[]}"
+
+    wrapped = archive([entry("kite/", '5'), entry("kite/a.c", '0', "one\n")])
+    expect lead.call_with_bytes("POST", "/folders?name=desk", wrapped).json_at("same_as")
+      == "[\{{fields}}]"
+    expect same_names(upload(lead, "folder", "attic", one_file)) == ["1.0", "desk"]
+    expect same_names(upload(lead, "release", "1.0b", one_file)) == ["1.0", "attic", "desk"]
+    for route in ["/folders", "/releases", "/tree"] {
+      expect not lead.get(route).contains("same_as")
+    }
+  })
+}
+
+test "another line ending, another name or an extra empty file is no match" with scenarios {
+  with_server(() => {
+    lead = log_in("lead")
+    _ = ignore(lead, each([], ["*.o"]))
+    _ = upload(lead, "release", "1.0", one_file)
+    kind = each("folder", "release")
+    expect same_names(upload(lead, kind, "dos", [("a.c", "one\r\n")])).is_empty()
+    expect same_names(upload(lead, kind, "renamed", [("b.c", "one\n")])).is_empty()
+    expect same_names(upload(lead, kind, "more", one_file + [("b.c", "")])).is_empty()
+    expect same_names(upload(lead, kind, "less", [("b.c", "")])).is_empty()
+  })
+}
+
+test "matches go by the current patterns, whether or not the tree was asked for" with scenarios {
+  with_server(() => {
+    lead = log_in("lead")
+    built = one_file + [("a.o", "\u{0}")]
+    _ = upload(lead, "release", "1.0", one_file)
+    expect same_names(upload(lead, "folder", "desk", built)).is_empty()
+
+    _ = ignore(lead, ["*.o"])
+    if each(false, true) { _ = lead.get("/tree") }
+    expect same_names(upload(lead, "folder", "attic", one_file + [("b.o", "x")])) == ["1.0", "desk"]
+
+    _ = ignore(lead, each([], ["other"]))
+    if each(false, true) { _ = lead.get("/tree") }
+    expect same_names(upload(lead, "folder", "shed", built)) == ["desk"]
+  })
+}
+
+test "empty copies match each other" with scenarios {
+  with_server(() => {
+    lead = log_in("lead")
+    _ = ignore(lead, ["*.o"])
+    expect same_names(upload(lead, "folder", "desk", [("a.o", "\u{0}")])).is_empty()
+    expect same_names(upload(lead, "release", "1.0", one_file + [("c.o", "y")])).is_empty()
+    expect same_names(upload(lead, "folder", "attic", [("b.o", "x")])) == ["desk"]
+    expect same_names(upload(lead, "folder", "shed", one_file)) == ["1.0"]
+  })
+}
+
+test "a removed upload is no match, and a stored one still is after a restart" with scenarios {
+  with_server(() => {
+    lead = log_in("lead")
+    desk = upload(lead, "folder", "desk", one_file).text_at("id")
+    _ = upload(lead, "folder", "attic", one_file)
+    _ = lead.delete("/uploads/{desk}")
+    kill()
+    start([])
+    expect same_names(upload(lead, "folder", "shed", one_file)) == ["attic"]
+  })
+}
+
+test "a repeated upload gets the matches that it had at first" with scenarios {
+  with_server(() => {
+    lead = log_in("lead")
+    kind = each("folder", "release")
+    keyed = lead.with_header("idempotency-key", "desk-key")
+    first = upload(keyed, kind, "desk", one_file)
+    _ = upload(lead, kind, "attic", one_file)
+    _ = ignore(lead, each([], ["*.o"]))
+
+    again = upload(keyed, kind, "desk", one_file)
+    expect again.body == first.body and same_names(again).is_empty()
+    expect lead.get("/{kind}s").int_at("uploads.size") == 2
+  })
+}
+
+test "of two folders that come at the same moment, one lists the other" with scenarios {
+  names: [Str] = ["desk", "attic"]
+  with_server(() => {
+    lead = log_in("lead")
+    listed = simulate(only: [], () => tasks.map_index(2, at => {
+      same_names(upload(lead, "folder", names[at], one_file)).join(" ")
+    }))
+
+    expect listed == ["", "desk"] or listed == ["attic", ""]
+  })
+}
+
+test "a volunteer is told of no match, even with their own release" with scenarios {
+  with_server(() => {
+    lead = log_in("lead")
+    (val, eve) = (joined(lead, "val", "volunteer"), joined(lead, "eve", "executor"))
+    _ = ignore(lead, each([], ["*"]))
+    _ = upload(lead, "folder", "desk", one_file)
+    _ = upload(lead, "release", "1.0", one_file)
+    for name in ["guess", "again"] {
+      expect same_names(upload(val, "release", name, one_file)).is_empty()
+    }
+
+    expect same_names(upload(eve, "release", "1.0b", one_file)) == ["1.0", "again", "guess", "desk"]
+  })
+}

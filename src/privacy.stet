@@ -5,7 +5,9 @@ import error
 import server/saved_state { Tx }
 import ./clearing { WhichPage }
 import ./patterns { Patterns }
-import ./state { Arrival, Executor, Measures, Sifting, State, UploadName, releases_agree }
+import ./state {
+  Arrival, Executor, Measures, Sifting, State, UploadName, UploadView, releases_agree,
+}
 import ./uploads
 
 type Outcome<T> = replied(T) | refused(error.Error)
@@ -57,8 +59,8 @@ pub fn upload_hides(
   claim result
 
   proof releases_agree(a, b)
-  first = outcome(() => uploads.save(edit a, tx, arrival, :release, name))
-  second = outcome(() => uploads.save(edit b, tx, arrival, :release, name))
+  first = outcome(() => uploads.save_for_volunteer(edit a, tx, arrival, name))
+  second = outcome(() => uploads.save_for_volunteer(edit b, tx, arrival, name))
   prove identical(first, second)
   prove first is :refused(_) or a.looks_like(b)
   proof_only(identical(first, second) and (first is :refused(_) or a.looks_like(b)))
@@ -70,11 +72,12 @@ pub fn new_folder_is_hidden(
   tx: Tx,
   arrival: Arrival,
   name: UploadName,
+  same_as: List<UploadView>,
 ) -> ProofOnly<Bool> fails nothing {
   proved require state.is_valid()
   claim result
 
-  saved = outcome(() => uploads.save(edit state, tx, arrival, :folder, name))
+  saved = outcome(() => uploads.save(edit state, tx, arrival, :folder, name, same_as))
   proof_only(saved is :refused(_) or state.looks_like(old state))
 }
 

@@ -1,8 +1,9 @@
 // The routes that take in and remove folders and releases, and give executors their files back.
 import codec
 import error
+import format
 import json { Json }
-import server/http { Created, Reply, Request, Response, SignedIn, Staff }
+import server/http { Created, MaybeStaff, Reply, Request, Response, SignedIn, Staff }
 import server/saved_state { Tx }
 import server/store
 import server/verbs { Verbs }
@@ -30,38 +31,75 @@ pub fn add_routes(edit router: http.Router<Text>) {
 data Naming is http.Query { name: UploadName }
 
 fn add_folder(caller: Staff<Text>, request: Request, naming: Naming, body: http.Body) -> Response {
-  (executor, arrival) = (as_executor(caller), examine(request, body.bytes))
-  (sifting, measures) = database.read(request, state => executor.measure_arrival(state, arrival))
-  database.write(request, caller, (state, tx) => {
-    reply = save(edit state, tx, arrival, :folder, naming.name)
-    executor.save_sifting(edit state, sifting)
-    executor.save_measures(edit state, measures)
-    reply
-  })
+  add_for_executor(caller, request, examine(request, body.bytes), :folder, naming.name)
 }
 
-// A release isn't sifted or measured until an executor asks for the tree.
 fn add_release(
-  caller: SignedIn<Text>,
+  sender: MaybeStaff<Text>,
   request: Request,
   naming: Naming,
   body: http.Body,
 ) -> Response {
-  // It adds its own rows, and reads no other upload's names, contents or hashes.
+  // For a volunteer it adds its own rows, and reads no other upload's names, contents or hashes.
   claim never uses store.DiskReads except [
     saved_state.Database.write,
     store.OnDisk.has,
     store.OnDisk.put,
     state.keeps_stored_files,
+    add_for_executor,
   ]
 
   arrival = examine(request, body.bytes)
+  if sender.staff is some(caller) {
+    return add_for_executor(caller, request, arrival, :release, naming.name)
+  }
+
   database.write(
     request,
-    caller,
-    (state, tx) => save(edit state, tx, arrival, :release, naming.name),
+    sender.caller,
+    (state, tx) => save_for_volunteer(edit state, tx, arrival, naming.name),
   )
 }
+
+// `same_as` has to be right at the moment of the write. So if the patterns change or an unsifted
+// upload comes after the comparison, the write is given up and the comparison catches up.
+fn add_for_executor(
+  caller: Staff<Text>,
+  request: Request,
+  arrival: Frozen<Arrival>,
+  kind: Kind,
+  name: UploadName,
+) -> Response {
+  executor = as_executor(caller)
+  measured = match kind {
+    :folder => some(database.read(request, state => executor.measure_arrival(state, arrival)))
+    :release => none  // It isn't sifted or measured until an executor asks for the tree.
+  }
+
+  var comparison = database.read(request, state => executor.compare(state, arrival, none))
+  loop {
+    response = database.write(request, caller, (state, tx) => {
+      same_as = executor.same_as(state, comparison) else {
+        tx.rollback()
+        return http.empty(out_of_date)
+      }
+
+      reply = save(edit state, tx, arrival, kind, name, same_as)
+      if measured is some((sifting, measures)) {
+        executor.save_sifting(edit state, sifting)
+        executor.save_measures(edit state, measures)
+      }
+
+      reply
+    })
+
+    if response.status != out_of_date { return response }
+    comparison = database.read(request, state => executor.compare(state, arrival, comparison))
+  }
+}
+
+// The status of a write that was given up. It's never sent.
+const out_of_date = 412
 
 fn examine(request: Request, archive: [u8]) -> Frozen<Arrival> {
   // Ids from the store count up, and would tell volunteers how much the executors have done.
@@ -103,9 +141,30 @@ fn refusal_error(why: snapshot.Refusal) -> error.Error {
   }
 }
 
-pub fn save(edit state: State, tx: Tx, arrival: Arrival, kind: Kind, name: UploadName) -> Response {
+// Volunteers see nothing of the tree. A match would confirm a guess at uncleared files, even a
+// release's, or show what the patterns ignore.
+pub fn save_for_volunteer(
+  edit state: State,
+  tx: Tx,
+  arrival: Arrival,
+  name: UploadName,
+) -> Response {
+  save(edit state, tx, arrival, :release, name, same_as: [])
+}
+
+data Receipt is Json { upload: format.Flat<UploadView>, same_as: List<UploadView> }
+
+pub fn save(
+  edit state: State,
+  tx: Tx,
+  arrival: Arrival,
+  kind: Kind,
+  name: UploadName,
+  same_as: List<UploadView>,
+) -> Response {
   member = tx.members.get(tx.user_id) else panic("a signed-in caller isn't a member")
-  Created(state.add_upload(arrival, kind, name, member.name)).respond()
+  view = state.add_upload(arrival, kind, name, member.name)
+  Created(Receipt { upload: format.Flat { value: view }, same_as }).respond()
 }
 
 // This is also how executors undo a false release, which would hide unreleased work.

@@ -14,7 +14,7 @@ api() {
   shift
   curl -fsS -H "Authorization: Bearer $token" "$URL$route" "$@"
 }
-upload() { api "/$1s?name=$2" --data-binary @- -o /dev/null; }
+upload() { api "/$1s?name=$2" --data-binary @- -o "$2.json"; }
 
 # The path is too long for a tar header's name field, so each format has to use its own extension.
 deep=src/$(printf 'd%.0s' $(seq 90))/$(printf 'e%.0s' $(seq 40))
@@ -35,6 +35,11 @@ git --git-dir=history archive --format=tar.gz --prefix=kite-1.0/ "$(git --git-di
 
 printf 'loop the loop\n' >> "laptop/kite/$deep/café.c"
 tar -c -C laptop/kite . | upload folder last
+
+same_as() { sed 's/.*"same_as"//' "$1.json" | grep -o '"name":"[^"]*' | cut -d '"' -f 4 | paste -s -d ' '; }
+[ "$(same_as ustar)" = 'gnu pax' ]
+[ "$(same_as 1.0)" = 'gnu pax ustar' ]
+[ "$(same_as last)" = '' ]
 
 api /tree/drawing > drawn
 diff - drawn << 'END'
