@@ -1207,6 +1207,7 @@ test "a name is drawn in quotes unless it's plain" with scenarios {
 type Action =
   | add_folder(Project)
   | add_release(Project)
+  | add_own_release(Project)
   | remove(upload: u8)
   | clear(upload: u8, file: u8)
   | withdraw(clearance: u8)
@@ -1243,13 +1244,30 @@ test "the server agrees with a plain model" (
   })
 }
 
+test "matches agree with the plain model when nobody asks for the tree" (
+  first: ModelPatterns,
+  actions: [Action; 16],
+) with scenarios {
+  set_time_limit(5m)
+  with_server(() => {
+    lead = log_in("lead")
+    val = joined(lead, "val", "volunteer")
+    var plain = Model {}
+    act(edit plain, :ignore(first), lead, val)
+    for action in actions { act(edit plain, action, lead, val) }
+  })
+}
+
 fn act(edit plain: Model, action: Action, lead: TestClient, val: TestClient) {
   match action {
-    :add_folder(project) | :add_release(project) => {
-      is_release = action is :add_release(_)
-      (client, kind) = if is_release { (val, "release") } else { (lead, "folder") }
+    :add_folder(project) | :add_release(project) | :add_own_release(project) => {
+      (is_release, is_volunteer) = (action is not :add_folder(_), action is :add_release(_))
+      client = if is_volunteer { val } else { lead }
+      kind = if is_release { "release" } else { "folder" }
       files = project.files()
       reply = upload(client, kind, "copy", files.map(file => (file.path[..], file.body.text)))
+      same_ids = json.parse(reply.body).at("same_as").items().map(other => other.at("id").text())
+      expect same_ids == plain.same_as(project, sees_tree: not is_volunteer)
       plain.uploads.push(ModelUpload { id: reply.text_at("id"), is_release, project })
     }
     :remove(at) => if pick(plain.uploads, at) is some(stored) {
@@ -1474,5 +1492,95 @@ test "a volunteer is told of no match, even with their own release" with scenari
     }
 
     expect same_names(upload(eve, "release", "1.0b", one_file)) == ["1.0", "again", "guess", "desk"]
+  })
+}
+
+test "an executor who comes back as a volunteer can't have their matches repeated" with scenarios {
+  with_server(() => {
+    lead = log_in("lead")
+    _ = upload(lead, "folder", "desk", one_file)
+    eve = joined(lead, "eve", "executor").with_header("idempotency-key", "release-key")
+    expect same_names(upload(eve, "release", "1.0", one_file)) == ["desk"]
+
+    expect remove_person(lead, "eve") == 204
+    expect upload(eve, "release", "1.0", one_file).status() == 401
+    demoted = joined(lead, "eve", "volunteer").with_header("idempotency-key", "release-key")
+    expect same_names(upload(demoted, "release", "1.0", one_file)).is_empty()
+  })
+}
+
+test "matches that share a name come in the tree's order" with scenarios {
+  with_server(() => {
+    lead = log_in("lead")
+    for at in 0..6 {
+      _ = upload(lead, if at % 2 == 0 { "folder" } else { "release" }, "copy", one_file)
+    }
+
+    place = lead.get("/tree").json_at("places.0.uploads")
+    expect upload(lead, "folder", "copy", one_file).json_at("same_as") == place
+  })
+}
+
+// Each has an object file of its own, and the even ones are releases.
+fn upload_build(client: TestClient, at: Int) -> Reply {
+  keyed = client.with_header("idempotency-key", "key-{at}")
+  kind = if at % 2 == 0 { "release" } else { "folder" }
+  object = "{at}"
+  upload(keyed, kind, "{at}", [("a.c", "one\n"), ("a.o", object)])
+}
+
+// Expects that there's an order in which each build lists just those before it. Any number at the
+// start may list none, as they would before the patterns were put. Returns that number.
+fn expect_in_turn(listed: [List<Text>]) -> Int {
+  var earlier = List<Text>()
+  for at in List.filled_by(listed.size, at => at).sorted_by(at => listed[at].size) {
+    expect listed[at].is_empty() or listed[at].sorted() == earlier.sorted()
+    earlier.push("{at}")
+  }
+
+  listed.count(names => names.is_empty())
+}
+
+test "under patterns, uploads that come at once each list all that were stored first"
+    with scenarios {
+  with_server(() => {
+    lead = log_in("lead")
+    _ = ignore(lead, ["*.o"])
+    listed = simulate(only: [], () => tasks.map_index(5, at => same_names(upload_build(lead, at))))
+    expect expect_in_turn(listed) == 1
+    expect List.filled_by(5, at => same_names(upload_build(lead, at))) == listed
+    expect links(lead.get("/tree")) == ["0 2 4 1 3 < nothing"]
+  })
+}
+
+test "matches are right when uploads, patterns and trees all come at once" with scenarios {
+  with_server(() => {
+    lead = log_in("lead")
+    _ = ignore(lead, each([], ["other"]))
+    first = upload_build(lead, 0)
+    replies = simulate(only: [], () => tasks.map_index(6, turn => match turn {
+      0 => ignore(lead, ["*.o"])
+      5 => lead.get("/tree")
+      else => upload_build(lead, turn)
+    }))
+
+    _ = expect_in_turn([same_names(first)] + replies[1..5].map(same_names))
+    expect links(lead.get("/tree")) == ["0 2 4 1 3 < nothing"]
+  })
+}
+
+test "whatever fails, an upload lists just the ones that were stored before it" with scenarios {
+  set_time_limit(5m)
+  with_server(() => {
+    lead = log_in("lead")
+    _ = ignore(lead, ["*.o"])
+    replies = simulate(() => tasks.map_index(2, at => upload_build(lead, at)))
+    retries = List.filled_by(2, at => upload_build(lead, at))
+    for at, reply in replies {
+      if reply.end is :status(201) { expect retries[at].body == reply.body }
+    }
+
+    expect expect_in_turn(retries.map(same_names)) == 1
+    expect links(lead.get("/tree")) == ["0 1 < nothing"]
   })
 }

@@ -64,6 +64,14 @@ pub fn Model.kept(self, project: Project) -> List<ModelFile> {
   project.files().filter(file => not @is_ignored(file))
 }
 
+// The ids that a new upload's sender is told of. The model's uploads all have one name.
+pub fn Model.same_as(self, project: Project, sees_tree: Bool) -> List<Text> {
+  @uploads
+    .filter(upload => sees_tree and @kept(upload.project) == @kept(project))
+    .sorted_by(upload => (not upload.is_release, upload.id[..]))
+    .map(upload => upload.id)
+}
+
 // Each pattern, with the number of files that it decides.
 pub fn Model.decided(self) -> List<(Text, Int)> {
   all = @files(is_release: true) + @files(is_release: false)
