@@ -24,8 +24,10 @@ def log_in():
     token = call("POST", "/login", {"name": "lead", "password": PASSWORD})["token"]
 
 
-def call(method, path, body=None, status=200):
+def call(method, path, body=None, status=200, key=None):
     headers = {"Authorization": f"Bearer {token}"} if token else {}
+    if key:
+        headers["Idempotency-Key"] = key
     if isinstance(body, dict):
         body, headers["Content-Type"] = json.dumps(body).encode(), "application/json"
     request = urllib.request.Request(os.environ["URL"] + path, body, headers, method=method)
@@ -59,5 +61,5 @@ def ignore(patterns):
     call("PUT", "/ignored", {"patterns": patterns}, status=204)
 
 
-def upload(kind, name, files, status=201):
-    return call("POST", f"/{kind}s?name={name}", packed(name, files), status)
+def upload(kind, name, files, status=201, key=None):
+    return call("POST", f"/{kind}s?name={name}", packed(name, files), status, key)

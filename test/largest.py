@@ -70,12 +70,13 @@ try:
     ignore([f"*.{number}" for number in range(MAX_PATTERNS - 2)] + ["0000?.c", "*.img"])
     assert [pattern["files"] for pattern in call("GET", "/ignored")["patterns"][-3:]] == [0, 20, 1]
     assert len(call("GET", "/unreleased?ignored=true")["files"]) == 11
-    twin = upload("folder", "twin", project(2) | {"src/00000.c": b""})["id"]
+    twin = upload("folder", "twin", project(2) | {"src/00000.c": b""})
+    assert [other["id"] for other in twin["same_as"]] == [many]
     place = next(place for place in call("GET", "/tree")["places"] if place["uploads"][0]["id"] == many)
     assert len(place["uploads"]) == 2 and place["ignored_files"] == 20
     assert place["change"]["lines_added"] == place["unreleased_lines"] == MAX_FILES - 10
     ignore([])
-    for folder in (many, large, long, twin):
+    for folder in (many, large, long, twin["id"]):
         call("DELETE", f"/uploads/{folder}", status=204)
     call("DELETE", f"/uploads/{release}", status=204)
     assert call("GET", "/cleared")["files"] == []
