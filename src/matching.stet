@@ -5,42 +5,39 @@ part of state
 // The slow part of that search, which is done outside the write that saves the new upload. A
 // verdict lasts as long as the patterns do, since an upload doesn't change while it's stored.
 pub type Comparison {
+  arrival: Frozen<Arrival>,
   patterns: Patterns,
 
   // These two are of the new upload's kept files.
-  kept: List<Entry>,
+  kept: Frozen<List<Entry>>,
   fingerprint: Digest,
 
   // Whether an upload keeps just those, by its id. One that's sifted needs no verdict.
   verdicts: Map<Text, Bool> = Map(),
 }
 
-fn Comparison.of(specimen: Specimen, current: Patterns) -> Comparison {
+pub fn Executor.start_comparison(self, state: State, arrival: Frozen<Arrival>) -> Comparison {
+  specimen = arrival.specimen
+  current = @patterns(state)
   kept = specimen.manifest.entries.filter(entry => not current.ignores(entry.path))
   is_whole = kept.size == specimen.manifest.entries.size
   fingerprint = if is_whole { specimen.fingerprint } else { fingerprint_of(kept) }
-  Comparison { patterns: current, kept, fingerprint }
+  Comparison { arrival, patterns: current, kept: Frozen.of(kept), fingerprint }
 }
 
 fn fingerprint_of(entries: [Entry]) -> Digest {
   snapshot.fingerprint_of_versions(entries.map(entry => entry.id()))
 }
 
-// Compares a new upload with the stored ones. It keeps what's still right of an earlier comparison
-// of the same upload, so that it can catch up with others that keep coming.
-pub fn Executor.compare(self, state: State, arrival: Arrival, earlier: Comparison?) -> Comparison {
-  current = @patterns(state)
-  var comparison = match earlier {
-    some(known) if known.patterns == current => copy known
-    else => Comparison.of(arrival.specimen, current)
-  }
-
-  for id in @unsifted_ids(state) {
-    if comparison.verdicts.has(id) { continue }
-    comparison.verdicts[id] = keeps_just(@entries(state, id), comparison.kept, current)
-  }
-
-  comparison
+// Adds one verdict, or starts again if the patterns have changed. Returns none if it's up to date.
+// Give each step its own read, since a long one fails if the store merges its files meanwhile.
+pub fn Executor.advance(self, state: State, comparison: Comparison) -> Comparison? {
+  if comparison.patterns != @patterns(state) { return @start_comparison(state, comparison.arrival) }
+  unsifted = @unsifted_ids(state)
+  id = try unsifted.first_where(id => not comparison.verdicts.has(id))
+  var further = copy comparison
+  further.verdicts[id] = keeps_just(@entries(state, id), comparison.kept, comparison.patterns)
+  further
 }
 
 // Matching paths is the slow part, so it's only done for an upload that has all the wanted files.

@@ -189,6 +189,16 @@ test "nothing is saved that was worked out under other patterns" {
   expect state.changes.size() == 0
 }
 
+fn compared(state: State, project: Project) -> Comparison {
+  arrival = Frozen.of(examined(state, "new", project).0)
+  caught_up(state, executor().start_comparison(state, arrival))
+}
+
+fn caught_up(state: State, take comparison: Comparison) -> Comparison {
+  while executor().advance(state, comparison) is some(further) { comparison = further }
+  comparison
+}
+
 fn same_ids(state: State, comparison: Comparison) -> List<Text>? {
   (try executor().same_as(state, comparison)).map(view => view.id)
 }
@@ -207,15 +217,14 @@ test "the same uploads match, whichever of them are sifted" (
     if plain.kept(project) == plain.kept(new) { expected.push("{at}") }
   }
 
-  expect same_ids(state, executor().compare(state, examined(state, "new", new).0, none)) == expected
+  expect same_ids(state, compared(state, new)) == expected
 }
 
 test "a comparison that's out of date gives no answer, until it has caught up" {
   project = Project { readme: :short, source: :windows }
   var state = State {}
-  arrival = examined(state, "new", project).0
   add_folder(edit state, examined(state, "0", Project { ..project, source: none }))
-  var comparison = executor().compare(state, arrival, none)
+  var comparison = compared(state, project)
 
   // An upload that's sifted needs no more work.
   add_folder(edit state, examined(state, "1", project))
@@ -223,16 +232,16 @@ test "a comparison that's out of date gives no answer, until it has caught up" {
 
   ignore(edit state, ["src/"])
   expect same_ids(state, comparison) is none
-  comparison = executor().compare(state, arrival, comparison)
+  comparison = caught_up(state, comparison)
   expect same_ids(state, comparison) == ["0", "1"]
 
   _ = state.add_upload(examined(state, "2", project).0, :release, "copy", "val")
   expect same_ids(state, comparison) is none
-  comparison = executor().compare(state, arrival, comparison)
+  comparison = caught_up(state, comparison)
   executor().remove_upload(edit state, "1")
   expect same_ids(state, comparison) == ["2", "0"]
 
   ignore(edit state, ["other"])
   expect same_ids(state, comparison) is none
-  expect same_ids(state, executor().compare(state, arrival, comparison)) == ["2"]
+  expect same_ids(state, caught_up(state, comparison)) == ["2"]
 }

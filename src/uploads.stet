@@ -76,8 +76,12 @@ fn add_for_executor(
     :release => none  // It isn't sifted or measured until an executor asks for the tree.
   }
 
-  var comparison = database.read(request, state => executor.compare(state, arrival, none))
+  var comparison = database.read(request, state => executor.start_comparison(state, arrival))
   loop {
+    while database.read(request, state => executor.advance(state, comparison)) is some(further) {
+      comparison = further
+    }
+
     response = database.write(request, caller, (state, tx) => {
       same_as = executor.same_as(state, comparison) else {
         tx.rollback()
@@ -94,7 +98,6 @@ fn add_for_executor(
     })
 
     if response.status != out_of_date { return response }
-    comparison = database.read(request, state => executor.compare(state, arrival, comparison))
   }
 }
 
