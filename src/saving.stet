@@ -3,6 +3,7 @@ part of state
 
 // A snapshot, with what's worked out from it.
 type Specimen { unpacked: Snapshot, fingerprint: Digest, profile: Profile, manifest: Manifest }
+  claim snapshot.fingerprint(@unpacked.files) returns _
   claim if @unpacked.fingerprint() returns fingerprint { @fingerprint == fingerprint }
   claim if Profile.of(@unpacked.files) returns own { @profile == own }
   claim @profile.is_well_formed()

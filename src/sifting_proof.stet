@@ -125,7 +125,8 @@ spec fn describe_files(kept: Kept, own: Profile, files: List<File>) -> Bool {
 
   claim if result { own.is_well_formed() and kept.file_count == files.size }
 
-  (if snapshot.fingerprint(files) returns fingerprint { kept.fingerprint == fingerprint })
+  snapshot.fingerprint(files) returns _
+    and (if snapshot.fingerprint(files) returns fingerprint { kept.fingerprint == fingerprint })
     and (if Profile.of(files) returns made { own == made })
     and own.is_well_formed()
     and kept.file_count == files.size

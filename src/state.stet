@@ -1,7 +1,7 @@
 // The stored data, and the rules that every change to it follows. Only this module can reach the
 // uploads' tables. access.stet, sifting.stet and matching.stet have the ways to read them, and
 // saving.stet the ways to change them.
-part access, matching, saving, sifting, sifting_proof, validity
+part access, matching, matching_proof, saving, sifting, sifting_proof, validity
 
 import error
 import json { Json }
