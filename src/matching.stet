@@ -22,7 +22,6 @@ pub fn Executor.start_comparison(self, state: State, arrival: Frozen<Arrival>) -
   claim identical(result.arrival, arrival) and result.verdicts.is_empty()
 
   specimen = arrival.specimen
-  proof fingerprints_agree(specimen.unpacked.files, specimen.manifest.entries)
   current = @patterns(state)
   kept = specimen.manifest.entries.filter(entry => not current.ignores(entry.path))
   is_whole = kept.size == specimen.manifest.entries.size
@@ -61,7 +60,6 @@ fn keeps_just(entries: [Entry], wanted: [Entry], current: Patterns) -> Bool {
   spec are_kept = wanted.all(entry => is_kept(entry.path, current))
   var found = 0, others = List<Str>()
   for done, entry in entries {
-    invariant 0 <= found <= wanted.size
     invariant if are_kept and others.all(path => not is_kept(path, current)) {
       kept_entries(entries[..done], current) == wanted[..found]
     }
@@ -70,7 +68,6 @@ fn keeps_just(entries: [Entry], wanted: [Entry], current: Patterns) -> Bool {
       others.all(path => not is_kept(path, current))
     }
 
-    proof filter_join(entries[..done], entries[done..], it => is_kept(it.path, current))
     if wanted.get(found) == entry { found += 1 } else { others.push(entry.path) }
   }
 

@@ -125,7 +125,6 @@ proof fn kept_are_at_positions(kept: [Size], entries: [Entry], current: Patterns
   if entries.size > 0 {
     last = entries.size - 1
     if kept.has(last) {
-      prove kept[kept.size - 1] == last
       kept_are_at_positions(kept[..kept.size - 1], entries[..last], current)
     } else {
       kept_are_at_positions(kept, entries[..last], current)
