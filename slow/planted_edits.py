@@ -27,6 +27,9 @@ for (from, to) in state.changes.all().keys() {
   changes: List<(Text, Change)> = [(to, profile.no_change)]
   @save_measures(edit state, Measures { patterns: @patterns(state), from, changes })
 }"""
+TELL = """\
+twins = state.twins(arrival)
+if not twins.is_empty() { return save(edit state, tx, arrival, :release, name, twins) }"""
 
 # These let other modules make the edits, though the tables are private.
 HELPERS = f"""
@@ -36,6 +39,12 @@ pub fn State.compare(self) {{
 
 pub fn State.blank(edit self) {{
   {BLANK}
+}}
+
+pub fn State.twins(self, arrival: Arrival) -> List<UploadView> {{
+  @uploads_of(:release)
+    .filter(((_, upload)) => upload.fingerprint == arrival.specimen.fingerprint)
+    .map(((id, upload)) => upload.view(id))
 }}
 """
 
@@ -68,6 +77,7 @@ BLANKS = [
 ]
 UNSIFTING = ("keep all in withdraw", "saving", "  state.cleared.remove(id)", KEEP_ALL)
 FORGERY = ("blank through save_measures", "saving", "  state.cleared.remove(id)", FORGE)
+LEAK = ("tell a volunteer of matches", "uploads", "  save(edit state, tx, arrival, :release,", TELL)
 
 
 def is_refused(project, planted, command, reason):
@@ -99,6 +109,7 @@ with tempfile.TemporaryDirectory() as folder:
     trials = [(planted, "check", "claim never uses") for planted in READS + [FORGERY]]
     trials += [(planted, "prove", "has_true_changes") for planted in BLANKS]
     trials += [(UNSIFTING, "prove", "has_true_siftings")]
+    trials += [(LEAK, "prove", "couldn't prove `identical(first, second)`")]
     wanted = "".join(sys.argv[1:])
     results = [is_refused(project, *trial) for trial in trials if wanted in trial[0][0]]
     sys.exit(not results or not all(results))

@@ -24,8 +24,14 @@ def log_in():
     token = call("POST", "/login", {"name": "lead", "password": PASSWORD})["token"]
 
 
-def call(method, path, body=None, status=200, key=None):
-    headers = {"Authorization": f"Bearer {token}"} if token else {}
+def volunteer_session():
+    code = call("POST", "/invitations", {"name": "val", "role": "volunteer"}, status=201)["code"]
+    call("POST", "/join", {"code": code, "password": PASSWORD})
+    return call("POST", "/login", {"name": "val", "password": PASSWORD})["token"]
+
+
+def call(method, path, body=None, status=200, key=None, session=None):
+    headers = {"Authorization": f"Bearer {session or token}"} if token else {}
     if key:
         headers["Idempotency-Key"] = key
     if isinstance(body, dict):

@@ -3,7 +3,7 @@
 import time
 from concurrent.futures import ThreadPoolExecutor
 
-from driver import call, ignore, log_in, packed, start, upload
+from driver import call, ignore, log_in, packed, start, upload, volunteer_session
 
 
 def least_time(request, before_each=lambda: None):
@@ -63,6 +63,7 @@ def check_tree_however_uploads_arrived():
 
 def check_guesses_take_equally_long():
     """A release has one line, as often as it may, and is compared with a folder's line by hash."""
+    volunteer = volunteer_session()
     for _ in range(200):
         upload("folder", "desk", {"password.txt": b"hunter42\n"})
 
@@ -71,7 +72,7 @@ def check_guesses_take_equally_long():
     for guess in (b"hunter42", b"hunter51", b"hunter69"):
         archive = packed("guess", {"guess": (guess + b"\n") * 2_000_000})
         seconds.append(least_time(
-            lambda: call("POST", "/releases?name=guess", archive, status=201),
+            lambda: call("POST", "/releases?name=guess", archive, status=201, session=volunteer),
             before_each=lambda: remove_all(["releases"]),
         ))
     assert max(seconds) < 3 * min(seconds), seconds
