@@ -453,6 +453,48 @@ test "a file is a Mac's metadata only if both its own name and its bytes say so"
   })
 }
 
+fn is_refused(reply: Reply, code: Str) -> Bool { reply.status() == 400 and reply.contains(code) }
+
+test "a link to a folder is refused, and the folder's own files are taken" with scenarios {
+  with_server(() => {
+    lead = log_in("lead")
+    val = joined(lead, "val", "volunteer")
+    link = archive([entry("kite", '2', target: "real")])
+    for (client, route) in [(lead, "/folders"), (lead, "/releases"), (val, "/releases")] {
+      refusal = client.call_with_bytes("POST", "{route}?name=one", link)
+      expect is_refused(refusal, "only_links") and refusal.contains("from inside the folder")
+      expect lead.get(route).int_at("uploads.size") == 0
+    }
+
+    for text in ["one\n", "two\n"] {
+      inside = upload(lead, "folder", "laptop", [("a.c", text)])
+      expect same_names(inside).is_empty() and stored_paths(lead, inside) == ["a.c"]
+    }
+  })
+}
+
+test "links are stored only beside an ordinary file" with scenarios {
+  route = each("/folders?name=links", "/releases?name=links")
+  with_server(() => {
+    lead = log_in("lead")
+    links: List<List<u8>> = [
+      entry("kite/", '5'),
+      entry("kite/a", '2', target: "x"),
+      entry("kite/b", '2', target: "y"),
+      entry("kite/c", '1', target: "kite/a"),
+      entry("kite/._a", '0', mac_metadata),
+    ]
+
+    expect is_refused(lead.call_with_bytes("POST", route, archive(links)), "only_links")
+    expect is_refused(lead.call_with_bytes("POST", route, archive(links[..1])), "no_files")
+    mixed = lead.call_with_bytes("POST", route, archive(links + [entry("kite/d", '0')]))
+    expect stored_paths(lead, mixed) == ["a", "b", "c", "d"]
+    expect lead.get("/uploads/{mixed.text_at("id")}/file?path=c").body == "x"
+    expect lead.call_with_bytes("POST", route, archive([entry("kite", '0', "real")])).status()
+      == 201
+  })
+}
+
 // This runs many times, each with a different crash, power loss, full disk or failed sync.
 test "whatever fails, an accepted upload is whole and a retry doesn't save it twice"
     with scenarios {

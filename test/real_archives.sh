@@ -46,3 +46,15 @@ diff - drawn << 'END'
 release 1.0 = folder gnu = folder pax = folder ustar
 └── folder last  (1 file, lines +1 -0)  * unreleased: 1 file, 1 line
 END
+
+# Where the project's folder is a symbolic link, tar packs the link alone unless it starts inside.
+for laptop in one two; do
+  mkdir -p "$laptop/real"
+  echo "$laptop" > "$laptop/real/a.c"
+  ln -s real "$laptop/kite"
+  tar -c -C "$laptop" kite |
+    curl -sS -H "Authorization: Bearer $token" "$URL/folders?name=$laptop" --data-binary @- |
+    grep -q only_links
+  tar -c -C "$laptop/kite" . | upload folder "$laptop"
+  [ "$(same_as "$laptop")" = '' ]
+done
