@@ -29,6 +29,7 @@ pub type Refusal =
   | bad_path
   | repeated_path
   | broken_link
+  | only_links
 
 // A file's bytes are hashed once, however many hard links name them.
 type Body { bytes: [u8], sha256: Digest }

@@ -164,3 +164,36 @@ test "metadata doesn't take a copy over the limit on lines, bytes or a path's le
   sent = archive([added, entry("name", 'L', long_name), entry("n", '0', "x")])
   expect unpack(sent).files.map(file => file.path) == [long_name]
 }
+
+// The number picks one of the files before it, if there are any.
+type Item = ordinary | symbolic_link | hard_link(u8) | metadata | folder | pipe
+
+test "an archive is taken just if some file in it is more than a link" (items: List<Item>) {
+  var entries: List<List<u8>> = [entry("./", '5')], files = List<(Text, Bool)>()
+  for at, item in items {
+    name = "{at}"
+    match item {
+      :ordinary => entries.push(entry(name, '0', "real"))
+      :symbolic_link => entries.push(entry(name, '2', target: "real"))
+      :hard_link(pick) => if not files.is_empty() {
+        (target, is_link) = copy files[pick % files.size]
+        entries.push(entry(name, '1', target: target))
+        files.push((name, is_link))
+      }
+      :metadata => entries.push(entry("._{name}", '0', mac_metadata))
+      :folder => entries.push(entry(name, '5'))
+      :pipe => entries.push(entry(name, '6'))
+    }
+
+    if item is :ordinary | :symbolic_link { files.push((name, item is :symbolic_link)) }
+  }
+
+  if files.is_empty() {
+    expect unpack(archive(entries)) fails :no_files
+  } else if files.all(((_, is_link)) => is_link) {
+    expect unpack(archive(entries)) fails :only_links
+  } else {
+    expect unpack(archive(entries)).files.map(file => (file.path, decode(file.contents)))
+      == files.map(((path, _)) => (path, decode("real"))).sorted()
+  }
+}

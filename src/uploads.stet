@@ -141,6 +141,10 @@ fn refusal_error(why: snapshot.Refusal) -> error.Error {
     )
     :repeated_path => error.bad_request("two different files have the same path", code: "{why}")
     :broken_link => error.bad_request("a hard link's file isn't in the archive", code: "{why}")
+    :only_links => error.bad_request(
+      "the archive has only symbolic links, so pack from inside the folder, as in tar -c -C FOLDER .",
+      code: "{why}",
+    )
   }
 }
 
