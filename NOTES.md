@@ -21,12 +21,15 @@ None.
 10. Volunteers learn nothing of the patterns, and their requests do no work on them.
 11. `same_as` never lists an upload whose kept files differ from the new one's.
 12. Asking for the tree, or not asking, never changes what `same_as` says.
+13. No upload is accepted that holds nothing but symbolic links.
 
 ## Other rules
 - Two uploads are identical if they have the same paths with the same bytes. Dates, modes, empty
   folders and the name of the project's own folder don't count. A release can share a folder's place.
-- Every file in an archive is stored, and counts toward the limits even if it's ignored. A symbolic
-  link is a file that holds its target. Devices, pipes and a Mac's metadata are left out.
+- Every file in an archive is stored, and counts toward the limits even if it's ignored. Devices, pipes
+  and a Mac's metadata are left out.
+- For `only_links`, a hard link to a symbolic link counts as one, and what's left out isn't a file. Any
+  other fault of the archive is reported first.
 - A Mac's metadata may share a path with another file, and its path may be two bytes over the limit,
   for its `._`. A hard link to it under an ordinary name is an ordinary file.
 - An archive is refused whole if it's damaged or cut short, or has no files, a sparse file, two

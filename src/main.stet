@@ -24,6 +24,7 @@
 // - A write makes a saved change or sifting false. `State.rules` has it proved that none does.
 // - `same_as` lists an upload with other kept files, or depends on what's saved for the tree.
 //   `Executor.same_as` claims otherwise.
+// - A link is stored in place of a folder's work. `snapshot.unpack` refuses an archive of links.
 // - A Mac's metadata changes a copy's paths or place. `snapshot.unpack` leaves it out.
 // - A name passes for part of the drawing. `tree.drawn_name` quotes it.
 // - A released line is called unreleased. `findings.unreleased_lines` claims otherwise.

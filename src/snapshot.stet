@@ -31,21 +31,27 @@ pub type Refusal =
   | broken_link
   | only_links
 
-// A file's bytes are hashed once, however many hard links name them.
-type Body { bytes: [u8], sha256: Digest }
+// A file's bytes are hashed once, however many hard links name them. A symbolic link counts as a
+// file that holds its target, as in git. It's never followed.
+type Body { bytes: [u8], sha256: Digest, is_symbolic_link: Bool }
   claim @sha256 == digest(@bytes)
 
 // Returns the archive's files in the order of their paths, which start inside the project's folder.
 pub fn unpack(archive: [u8]) -> Snapshot {
   var contents_at = Map<Text, Body>(), folders = List<Text>()
   var metadata_at = Map<Text, Body>()  // An ordinary file may be a hard link to one of these.
+  var has_only_links = true
   for member in tar.members(archive) {
     body = match member.kind {
       :folder => {
         folders.push(clean_path(member.name))
         continue
       }
-      :file(bytes) => Body { bytes, sha256: digest(bytes) }
+      :file(bytes) | :symbolic_link(bytes) => Body {
+        bytes,
+        sha256: digest(bytes),
+        is_symbolic_link: member.kind is :symbolic_link(_),
+      }
       :hard_link(target) => {
         linked = clean_path(target)
         contents_at.get(linked) else metadata_at.get(linked) else fail Refusal.broken_link
@@ -63,6 +69,7 @@ pub fn unpack(archive: [u8]) -> Snapshot {
       fail Refusal.repeated_path
     }
 
+    if not body.is_symbolic_link { has_only_links = false }
     contents_at[path] = body
   }
 
@@ -73,6 +80,7 @@ pub fn unpack(archive: [u8]) -> Snapshot {
   bodies = contents_at.values()
   if bodies.sum(body => body.bytes.size) > max_bytes { fail Refusal.too_large }
   if bodies.sum(body => lines.count(body.bytes)) > max_lines { fail Refusal.too_many_lines }
+  if has_only_links { fail Refusal.only_links }
 
   snapshot_of(contents_at, folders)
 }

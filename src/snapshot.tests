@@ -197,3 +197,19 @@ test "an archive is taken just if some file in it is more than a link" (items: L
       == files.map(((path, _)) => (path, decode("real"))).sorted()
   }
 }
+
+test "an archive of links that has another fault is refused for that" {
+  link = entry("a", '2', target: "x")
+  expect unpack(archive([link, entry("../b", '2', target: "x")])) fails :bad_path
+  expect unpack(archive([link, entry("a", '2', target: "y")])) fails :repeated_path
+  expect unpack(archive([link, entry("b", '1', target: "c")])) fails :broken_link
+
+  long_link = entry("target", 'K', "x".repeat(1 << 20)) + entry("a", '2')
+  copies = List.filled_by(64, i => entry("{i}", '1', target: "a"))
+  expect unpack(archive([long_link] + copies)) fails :too_large
+}
+
+test "an ordinary file counts, even if a link to what it holds has the same path" {
+  (file, link) = (entry("a", '0', "x"), entry("a", '2', target: "x"))
+  expect unpack(archive([each(file + link, link + file)])).files.size == 1
+}

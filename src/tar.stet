@@ -2,8 +2,7 @@
 
 const block_size = 512
 
-// A symbolic link counts as a file that holds its target, as in git. It's never followed.
-pub type Kind = folder | file([u8]) | hard_link(target: [u8])
+pub type Kind = folder | file([u8]) | symbolic_link(target: [u8]) | hard_link(target: [u8])
 
 pub data Member { name: List<u8>, kind: Kind }
 
@@ -71,7 +70,7 @@ fn member(header: [u8], overrides: Overrides, body: [u8]) -> Member? {
   kind: Kind = match header[156] {
     '0' | '7' | 0 => if is_folder_name(name) { :folder } else { :file(body) }
     '1' => :hard_link(target)
-    '2' => :file(target)
+    '2' => :symbolic_link(target)
     '3' | '4' | '6' | 'V' => return none
     '5' => :folder
     else => fail Unreadable.unsupported_member

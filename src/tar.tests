@@ -4,6 +4,7 @@ fn listing(bytes: [u8]) -> List<Text> {
   members(bytes).map(found => match found.kind {
     :folder => "folder {found.name.utf8_lossy()}"
     :file(contents) => "{found.name.utf8_lossy()}: {contents.utf8_lossy()}"
+    :symbolic_link(target) => "{found.name.utf8_lossy()} -> {target.utf8_lossy()}"
     :hard_link(target) => "{found.name.utf8_lossy()} is {target.utf8_lossy()}"
   })
 }
@@ -19,8 +20,13 @@ test "each kind of member is read" {
     entry("pipe", '6'),
   ]
 
-  expect listing(archive(entries))
-    == ["folder src/", "folder old/", "src/a.c: int a;", "b.c is src/a.c", "passwords: /etc/passwd"]
+  expect listing(archive(entries)) == [
+    "folder src/",
+    "folder old/",
+    "src/a.c: int a;",
+    "b.c is src/a.c",
+    "passwords -> /etc/passwd",
+  ]
 }
 
 test "a long name or target applies to the next member only" {
@@ -33,7 +39,7 @@ test "a long name or target applies to the next member only" {
     entry("plain", '0'),
   ]
 
-  expect listing(archive(entries)) == ["gnu name is gnu target", "pax name: a=b", "plain: "]
+  expect listing(archive(entries)) == ["gnu name is gnu target", "pax name -> a=b", "plain: "]
 }
 
 test "the size in a folder's header doesn't swallow the files after it" {
