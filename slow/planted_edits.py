@@ -99,7 +99,8 @@ def is_refused(project, planted, command, reason):
 
 with tempfile.TemporaryDirectory() as folder:
     project = Path(folder)
-    shutil.copy("package.stet", project)
+    for file in ("package.stet", "README.md"):
+        shutil.copy(file, project)
     for part in ("src", "proofs", "saved"):
         shutil.copytree(part, project / part)
     with open(project / "src" / "access.stet", "a") as access:

@@ -699,6 +699,38 @@ test "a volunteer can download a file only while it's cleared" with scenarios {
   })
 }
 
+const readme: Str = embed "../README.md"
+
+// Whether README.md's steps for a stolen password tell the new lead to call this route.
+fn is_recovery_step(route: Str) -> Bool {
+  from_heading = readme.cut_text("### If the lead's password is lost or stolen").1
+    else panic("README.md has no such section")
+  from_heading.cut_text("\n#").0.contains("`{route}`")
+}
+
+test "a new lead who follows README.md takes back what a thief cleared" with scenarios {
+  with_server(() => {
+    thief = log_in("lead")
+    val = joined(thief, "val", "volunteer")
+    attic = upload(thief, "folder", "attic", [("private.txt", "secret")]).text_at("id")
+    id = clear(thief, attic, ["private.txt"]).text_at("files.0.id")
+
+    restart_with_lead("bea")
+    bea = log_in("bea")
+    former = json.decode<List<ListedPerson>>(bea.get("/people").json_at("people"))
+        .first_where(person => person.name == "lead")?.id
+      else panic("the old lead isn't listed")
+    expect bea.delete("/people/{former}").status() == 204
+    expect val.get("/cleared/{id}").body == "secret"
+
+    if is_recovery_step("GET /cleared") and is_recovery_step("DELETE /cleared/:id") {
+      expect bea.delete("/cleared/{bea.get("/cleared").text_at("files.0.id")}").status() == 204
+    }
+
+    expect val.get("/cleared/{id}").status() == 404
+  })
+}
+
 test "clearing a file and withdrawing it leave the tree as it was" with scenarios {
   with_server(() => {
     lead = log_in("lead")
