@@ -731,6 +731,28 @@ test "a new lead who follows README.md takes back what a thief cleared" with sce
   })
 }
 
+// Where the new lead sees what a thief left by this route. It's none if there's nothing to see.
+table review_of(write: Str) -> Str? {
+  "POST /login" or "POST /logout"          => none
+  "POST /invitations" or "POST /join" or "DELETE /people/:id" => "GET /people"
+  "POST /cleared" or "DELETE /cleared/:id" => "GET /cleared"
+  "POST /releases"                         => "GET /releases"
+  "POST /folders" or "DELETE /uploads/:id" => "GET /folders"
+  "PUT /ignored"                           => "GET /ignored"
+  else                                     => "a route that isn't listed here"
+}
+
+test "README.md's steps for a stolen password look at all that a thief can change" with scenarios {
+  with_server(() => {
+    writes = scenarios.served_routes()
+      .filter(((method, _)) => method is not "GET" | "HEAD")
+      .map(((method, path)) => "{method} {path}")
+    expect writes.has("POST /cleared")
+    expect writes.filter(write => review_of(write) is some(route) and not is_recovery_step(route))
+      == []
+  })
+}
+
 test "clearing a file and withdrawing it leave the tree as it was" with scenarios {
   with_server(() => {
     lead = log_in("lead")
