@@ -920,6 +920,63 @@ test "removing a folder withdraws its files, even as they're cleared and downloa
   })
 }
 
+const new_file: [(Str, Str)] = [("n.c", "new\n")]
+
+fn remove_upload(client: TestClient, id: Str) {
+  expect client.delete("/uploads/{id}").status() == 204
+}
+
+// Each file that a volunteer can download, as "path: contents".
+fn downloads(volunteer: TestClient) -> List<Text> {
+  listed = json.parse(volunteer.get("/cleared").body)
+  listed.at("files").items().map(file => {
+    "{file.at("path").text()}: {volunteer.get("/cleared/{file.at("id").text()}").body}"
+  })
+}
+
+test "a file stays cleared until the last folder that has it is removed" with scenarios {
+  with_server(() => {
+    lead = log_in("lead")
+    val = joined(lead, "val", "volunteer")
+    desk = upload(lead, "folder", "desk", new_file).text_at("id")
+    attic = upload(lead, "folder", "attic", new_file).text_at("id")
+    id = clear(lead, desk, ["n.c"]).text_at("files.0.id")
+    _ = clear(lead, attic, ["n.c"])
+    remove_upload(lead, attic)
+    kill()
+    start([])
+    expect downloads(val) == ["n.c: new\n"] and val.get("/cleared").text_at("files.0.id") == id
+
+    remove_upload(lead, desk)
+    expect downloads(val).is_empty() and val.get("/cleared/{id}").status() == 404
+    _ = upload(lead, "folder", "desk", new_file)
+    expect downloads(val).is_empty()
+  })
+}
+
+test "only a folder with that path and those contents keeps a file cleared" with scenarios {
+  is_at_once = each(false, true)
+  with_server(() => {
+    lead = log_in("lead")
+    val = joined(lead, "val", "volunteer")
+    desk = upload(lead, "folder", "desk", new_file).text_at("id")
+    _ = clear(lead, desk, ["n.c"])
+    _ = upload(lead, "release", "1.0", new_file)
+    _ = upload(lead, "folder", "shed", [("m.c", "new\n"), ("n.c", "newer\n")])
+    attic = upload(lead, "folder", "attic", new_file + [("x.c", "x\n")]).text_at("id")
+    _ = ignore(lead, ["n.c"])
+    if is_at_once {
+      simulate(only: [], () => { _ = tasks.map([desk, attic], id => remove_upload(lead, id)) })
+    } else {
+      remove_upload(lead, desk)
+      expect downloads(val) == ["n.c: new\n"]
+      remove_upload(lead, attic)
+    }
+
+    expect downloads(val).is_empty()
+  })
+}
+
 fn ignore(client: TestClient, texts: List<Text>) -> Reply {
   client.put("/ignored", json.object().put("patterns", texts).finish())
 }
