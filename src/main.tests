@@ -1411,6 +1411,25 @@ test "matches agree with the plain model when nobody asks for the tree" (
   })
 }
 
+// The uploads overlap, all their files are cleared, and then they come and go.
+test "clearances agree with the plain model" (folders: [Project; 4], actions: [(u8, Action); 4])
+    with scenarios {
+  set_time_limit(5m)
+  with_server(() => {
+    lead = log_in("lead")
+    val = joined(lead, "val", "volunteer")
+    var plain = Model {}
+    for project in folders { act(edit plain, :add_folder(project), lead, val) }
+    for at in 0..8 { act(edit plain, :clear(u8(at / 2), u8(at)), lead, val) }
+    for (removed, other) in actions {
+      for action in [other, Action.remove(removed)] {
+        act(edit plain, action, lead, val)
+        expect_same_cleared(plain, val)
+      }
+    }
+  })
+}
+
 fn act(edit plain: Model, action: Action, lead: TestClient, val: TestClient) {
   match action {
     :add_folder(project) | :add_release(project) | :add_own_release(project) => {
@@ -1432,7 +1451,7 @@ fn act(edit plain: Model, action: Action, lead: TestClient, val: TestClient) {
       reply = clear(lead, stored.id, [file.path])
       expect reply.status() == if stored.is_release { 404 } else { 200 }
       if stored.is_release { return }
-      plain.clear(ModelClearance { id: reply.text_at("files.0.id"), folder: stored.id, file })
+      plain.clear(ModelClearance { id: reply.text_at("files.0.id"), file })
     }
     :withdraw(at) => if pick(plain.cleared, at) is some(clearance) {
       expect lead.delete("/cleared/{clearance.id}").status() == 204

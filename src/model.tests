@@ -48,7 +48,7 @@ pub table ModelPattern | text: Str {
 }
 
 pub data ModelUpload { id: Text, is_release: Bool, project: Project }
-pub data ModelClearance { id: Text, folder: Text, file: ModelFile }
+pub data ModelClearance { id: Text, file: ModelFile }
 
 pub data Model {
   uploads: List<ModelUpload> = [],
@@ -82,7 +82,8 @@ pub fn Model.decided(self) -> List<(Text, Int)> {
 
 pub fn Model.remove(edit self, id: Str) {
   @uploads.retain(upload => upload.id != id)
-  @cleared.retain(clearance => clearance.folder != id)
+  in_folders = @files(is_release: false)
+  @cleared.retain(clearance => in_folders.has(clearance.file))
 }
 
 pub fn Model.clear(edit self, clearance: ModelClearance) {

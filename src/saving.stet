@@ -268,6 +268,15 @@ pub fn Executor.remove_upload(self, edit state: State, id: Str) {
     state.uploads.row(other) == if other == id { none } else { (old state).uploads.row(other) }
   }
 
+  // A file stays cleared just if some folder still has it, and no other becomes cleared.
+  claim if succeeds and (old state).is_valid() {
+    every file: Text {
+      was = (old state).cleared.row(file)?.entry
+      state.cleared.row(file)?.entry
+        == if was is some(entry) and state.is_in_a_folder(entry) { was } else { none }
+    }
+  }
+
   // A new table won't compile until it's listed here.
   State {
     inviters: _,

@@ -57,6 +57,14 @@ spec fn State.has_true_clearances(self) -> Bool {
   }
 }
 
+spec fn State.is_in_a_folder(self, entry: Entry) -> Bool {
+  any id: Text {
+    @uploads.row(id)?.kind is some(:folder)
+      and @manifests.row(id) is some(manifest)
+      and lists(manifest, entry)
+  }
+}
+
 // Each saved change is the one between its two uploads' kept profiles. This isn't part of
 // `is_valid`, since a change is measured before the write that saves it, and a proof can't know
 // that no random id was removed and drawn again in between. See `Measures.are_current`.
