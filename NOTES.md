@@ -22,6 +22,8 @@ None.
 11. `same_as` never lists an upload whose kept files differ from the new one's.
 12. Asking for the tree, or not asking, never changes what `same_as` says.
 13. No upload is accepted that holds nothing but symbolic links.
+14. A file stays cleared just as long as nobody withdraws it and some stored folder has it. Nothing is
+    cleared that no executor chose.
 
 ## Other rules
 - Two uploads are identical if they have the same paths with the same bytes. Dates, modes, empty
@@ -58,7 +60,6 @@ None.
   have no unreleased lines, as when lines were only deleted or their endings changed.
 - Any file of a folder may be cleared, whether or not it's ignored or has unreleased work.
 - Clearing covers one path with one exact contents, and lasts even if a release later has the file.
-  It ends when it's withdrawn, or when the folder that it was last cleared from is removed.
 - Nobody checks a release, and all releases share one quota. Executors can remove a false one.
 - A release's files can't be cleared, so volunteers see only its name and who uploaded it.
 - Any executor can act alone. Nobody can remove the lead.

@@ -14,6 +14,8 @@
 //   them, and `State.rules` lets only executors change them.
 // - Someone other than an executor clears a file. `State.rules` refuses that.
 // - A file is cleared that wasn't chosen. `Executor.clear` and validity.stet claim otherwise.
+// - A removal ends the clearance of a file that another folder has, or keeps one that no folder
+//   has. `Executor.remove_upload` claims otherwise.
 // - An upload is altered. It's saved in one change, and `State.rules` refuses any edit to it.
 // - Part of an upload is missing, or describes other files. validity.stet claims otherwise.
 // - Identical copies are apart in the tree, or another tree has less change. `family.of` claims

@@ -977,6 +977,57 @@ test "only a folder with that path and those contents keeps a file cleared" with
   })
 }
 
+// Some folder has the file all along, so it's cleared at the end just if clearing it succeeded.
+test "a clearance outlasts removals, uploads and downloads that come at once" with scenarios {
+  is_cleared_first = each(false, true)
+  with_server(() => {
+    lead = log_in("lead")
+    val = joined(lead, "val", "volunteer")
+    ids = ["desk", "attic"].map(name => upload(lead, "folder", name, new_file).text_at("id"))
+    id = snapshot.version_id("n.c", snapshot.digest("new\n"))
+    if is_cleared_first { _ = clear(lead, ids[0], ["n.c"]) }
+    statuses = simulate(only: [], () => tasks.map_index(4, turn => match turn {
+      0 => lead.delete("/uploads/{ids[0]}").status()
+      1 => {
+        _ = upload(lead, "folder", "shed", new_file)
+        lead.delete("/uploads/{ids[1]}").status()
+      }
+      2 => clear(lead, ids[0], ["n.c"]).status()
+      else => val.get("/cleared/{id}").status()
+    }))
+
+    expect statuses[0] == 204 and statuses[1] == 204 and statuses[2] is 200 | 404
+    if is_cleared_first { expect statuses[3] == 200 }
+    expect downloads(val)
+      == if is_cleared_first or statuses[2] == 200 { ["n.c: new\n"] } else { [] }
+  })
+}
+
+test "a file that's withdrawn as its folder is removed stays withdrawn" with scenarios {
+  with_server(() => {
+    lead = log_in("lead")
+    ids = ["desk", "attic"].map(name => upload(lead, "folder", name, new_file).text_at("id"))
+    id = clear(lead, ids[0], ["n.c"]).text_at("files.0.id")
+    routes = ["/uploads/{ids[0]}", "/cleared/{id}"]
+    statuses = simulate(only: [], () => tasks.map_index(2, at => lead.delete(routes[at]).status()))
+    expect statuses == [204, 204] and downloads(lead).is_empty()
+  })
+}
+
+test "whatever fails as a repeat is removed, its file stays cleared" with scenarios {
+  set_time_limit(5m)
+  with_server(() => {
+    lead = log_in("lead")
+    ids = ["desk", "attic"].map(name => upload(lead, "folder", name, new_file).text_at("id"))
+    _ = clear(lead, ids[0], ["n.c"])
+    keyed = lead.with_header("idempotency-key", "removal-key")
+    _ = simulate(() => keyed.delete("/uploads/{ids[0]}"))
+    expect downloads(lead) == ["n.c: new\n"]
+    remove_upload(keyed, ids[0])
+    expect downloads(lead) == ["n.c: new\n"] and lead.get("/folders").int_at("uploads.size") == 1
+  })
+}
+
 fn ignore(client: TestClient, texts: List<Text>) -> Reply {
   client.put("/ignored", json.object().put("patterns", texts).finish())
 }

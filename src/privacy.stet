@@ -114,3 +114,16 @@ pub fn siftings_are_hidden(
   executor.save_sifting(edit state, sifting)
   proof_only(state.looks_like(old state))
 }
+
+// Nor that two folders have been compared, as they are before one is removed.
+pub fn overlaps_are_hidden(
+  edit state: State,
+  executor: Executor,
+  id: Str,
+  other: Str,
+) -> ProofOnly<Bool> fails nothing {
+  claim result
+
+  _ = outcome(() => executor.compare_folders(edit state, id, other))
+  proof_only(state.looks_like(old state))
+}

@@ -257,8 +257,10 @@ fn check_quotas(same_kind: [Summary], kind: Kind, new_lines: Int) {
   }
 }
 
-// Removes an upload and all that came from it, including the clearances that were given from it.
+// Removes an upload and all that came from it, but for the clearances of files that another folder
+// has.
 pub fn Executor.remove_upload(self, edit state: State, id: Str) {
+  proved require state.is_ready_to_remove(id)
   claim if (old state).is_valid() { state.is_valid() }
   claim if (old state).has_true_siftings() { state.has_true_siftings() }
   claim if (old state).has_true_changes() { state.has_true_changes() }
@@ -288,11 +290,13 @@ pub fn Executor.remove_upload(self, edit state: State, id: Str) {
     siftings: _,
     kept_profiles: _,
     changes: _,
+    overlaps: _,
     staleness: _,
     cleared: _,
   } = state
 
   if not state.uploads.has(id) { fail error.not_found() }
+  heirs = @heirs(state, id)
   state.uploads.remove(id)
   state.manifests.remove(id)
   _ = state.contents.remove_range(:under(id))
@@ -301,9 +305,8 @@ pub fn Executor.remove_upload(self, edit state: State, id: Str) {
   state.kept_profiles.remove(id)
   _ = state.changes.remove_range(:under(id))
   for other in state.uploads.all().keys() { state.changes.remove((other, id)) }
-  for file in state.cleared.all_with_key(it => it.folder, id).keys() { state.cleared.remove(file) }
-  prove every file: Text { state.cleared.row(file)?.folder != id }
-  prove state.cleared.rows_with(it => it.folder, id).size() == 0
+  forget_overlaps(edit state.overlaps, id)
+  pass_on(edit state.cleared, id, heirs)
 }
 
 pub fn Executor.set_patterns(self, edit state: State, new: Patterns) {

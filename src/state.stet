@@ -1,7 +1,7 @@
 // The stored data, and the rules that every change to it follows. Only this module can reach the
 // uploads' tables. access.stet, sifting.stet and matching.stet have the ways to read them, and
-// saving.stet the ways to change them.
-part access, matching, matching_proof, saving, sifting, sifting_proof, validity
+// saving.stet and overlaps.stet the ways to change them.
+part access, matching, matching_proof, overlaps, saving, sifting, sifting_proof, validity
 
 import error
 import json { Json }
@@ -59,7 +59,8 @@ pub data Manifest { entries: List<Entry> }
 
 pub data Contents { bytes: List<u8> }
 
-// The executors' permission for volunteers to have one version of one file.
+// The executors' permission for volunteers to have one version of one file. `folder` is any one
+// that has it, and is where it's downloaded from.
 pub data Clearance { folder: Text, entry: Entry }
 
 pub data ClearanceIndexes { path: store.Index<Text>, folder: store.Index<Text> }
@@ -71,6 +72,8 @@ pub ClearanceIndexes is store.Indexes<Text, Clearance> {
     @folder.add(clearance.folder)
   }
 }
+
+pub type Clearances = store.Table<Text, Clearance, store.InMemory, ClearanceIndexes>
 
 pub type State {
   // Who sent each invitation that's still open, by the invited member's id.
@@ -94,14 +97,16 @@ pub type State {
   // The pairs of uploads whose kept files have been measured, in one direction or the other.
   changes: store.Table<(Text, Text), Change> = store.Table(),
 
+  // What a folder that's being removed has in common with each of the others.
+  overlaps: Overlaps = store.Table(),
+
   // Whether the latest measures, under the key 0, and the latest sifting, under 1, were out of date
   // when they were saved. Only proofs know that, and a State can only keep such a value in a table
   // that isn't saved.
   staleness: store.Table<Int, ProofOnly<Bool>, store.Unsaved> = store.Table(),
 
   // By `Entry.id`, so that no other contents under the same path are cleared with it.
-  pub readonly cleared: store.Table<Text, Clearance, store.InMemory, ClearanceIndexes> =
-    store.Table(),
+  pub readonly cleared: Clearances = store.Table(),
 }
 
 pub State is store.Tables
@@ -154,6 +159,7 @@ pub State is saved_state.Stored {
       siftings: _,
       kept_profiles: _,
       changes: _,
+      overlaps: _,
       staleness: _,
       cleared,
     } = after

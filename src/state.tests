@@ -79,6 +79,7 @@ test "a removed upload leaves no rows, and takes none of another's" {
   var state = sample_state()
   for pair in [("attic", "1.0"), ("1.0", "attic")] {
     state.changes.put(pair, state.change(pair.0, pair.1))
+    executor().compare_folders(edit state, pair.0, pair.1)
   }
 
   for id in ["attic", "1.0"] {
@@ -90,7 +91,7 @@ test "a removed upload leaves no rows, and takes none of another's" {
   expect state.siftings.all().keys() == ["1.0"] and state.kept_profiles.size() == 1
   expect state.uploads.all().keys() == ["1.0"]
   expect state.manifests.size() == 1 and state.profiles.size() == 1 and state.contents.size() == 1
-  expect state.changes.size() == 0 and state.cleared.size() == 0
+  expect state.changes.size() == 0 and state.overlaps.size() == 0 and state.cleared.size() == 0
 }
 
 fn examined(state: State, id: Str, project: Project) -> (Arrival, Sifting, Measures) {

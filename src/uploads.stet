@@ -176,10 +176,29 @@ pub fn save(
 
 // This is also how executors undo a false release, which would hide unreleased work.
 fn remove(caller: Staff<Text>, request: Request, id: Str) -> Response {
-  database.write(request, caller, (state, _) => {
-    as_executor(caller).remove_upload(edit state, id)
-    http.empty(204)
-  })
+  executor = as_executor(caller)
+  loop {
+    while database.read(request, state => executor.next_to_compare(state, id)) is some(other) {
+      database.change(caller, (state, tx) => {
+        tx.allow_when_full()
+        executor.compare_folders(edit state, id, other)
+      })
+    }
+
+    response = database.write(request, caller, (state, tx) => {
+      // A folder or a clearance may have come since then.
+      if executor.next_to_compare(state, id) is not none {
+        tx.rollback()
+        return http.empty(out_of_date)
+      }
+
+      tx.allow_when_full()
+      executor.remove_upload(edit state, id)
+      http.empty(204)
+    })
+
+    if response.status != out_of_date { return response }
+  }
 }
 
 pub data Uploads is Json { uploads: List<UploadView> }

@@ -6,6 +6,7 @@ pub spec fn State.is_valid(self) -> Bool {
     and @has_listed_contents()
     and @has_true_contents()
     and @has_true_clearances()
+    and @has_true_overlaps()
 }
 
 // The saved work that the tree relies on is true as well.
@@ -57,12 +58,31 @@ spec fn State.has_true_clearances(self) -> Bool {
   }
 }
 
+spec fn State.is_folder(self, id: Text) -> Bool { @uploads.row(id)?.kind is some(:folder) }
+
+spec fn State.folder_has(self, id: Text, entry: Entry) -> Bool {
+  @is_folder(id) and @manifests.row(id) is some(manifest) and lists(manifest, entry)
+}
+
 spec fn State.is_in_a_folder(self, entry: Entry) -> Bool {
-  any id: Text {
-    @uploads.row(id)?.kind is some(:folder)
-      and @manifests.row(id) is some(manifest)
-      and lists(manifest, entry)
+  any id: Text { @folder_has(id, entry) }
+}
+
+spec fn State.has_true_overlaps(self) -> Bool {
+  every id: Text, other: Text {
+    if @overlaps.row((id, other)) is some(overlap) {
+      @manifests.row(id) is some(own)
+        and @manifests.row(other) is some(theirs)
+        and is_overlap(overlap, own, theirs)
+    }
   }
+}
+
+spec fn is_overlap(overlap: Overlap, own: Private<Manifest>, theirs: Private<Manifest>) -> Bool {
+  opaque
+  own.read(private_rows.read_as(estate)) is some(known)
+    and overlap.is_shared.size == known.entries.size
+    and every at, entry in known.entries { overlap.is_shared[at] == lists(theirs, entry) }
 }
 
 // Each saved change is the one between its two uploads' kept profiles. This isn't part of

@@ -2,6 +2,7 @@
 """Sends the largest and the most uploads that the limits allow through the built server."""
 import tarfile
 import time
+from urllib.parse import quote
 
 from driver import call, ignore, log_in, start, upload
 
@@ -32,6 +33,14 @@ def repeated_links(count):
     contents = b"x" * (16 << 20)
     links = member("c", target="a") + member("c", target="b")
     return member("a", contents) + member("b", contents) + links * (count // 2) + bytes(1024)
+
+
+def cleared_paths():
+    paths, cursor = [], ""
+    while cursor is not None:
+        page = call("GET", f"/cleared?limit=10000&from={quote(cursor)}")
+        paths, cursor = paths + [file["path"] for file in page["files"]], page["next"]
+    return paths
 
 
 server = start()
@@ -76,7 +85,14 @@ try:
     assert len(place["uploads"]) == 2 and place["ignored_files"] == 20
     assert place["change"]["lines_added"] == place["unreleased_lines"] == MAX_FILES - 10
     ignore([])
-    for folder in (many, large, long, twin["id"]):
+
+    # Every file of a largest folder is cleared, and its twin has all but one of them.
+    paths = list(project(2))
+    for first in range(0, MAX_FILES, 4_000):
+        call("POST", "/cleared", {"folder": many, "paths": paths[first:first + 4_000]})
+    call("DELETE", f"/uploads/{many}", status=204)
+    assert cleared_paths() == ["disk.img"] + paths[1:]
+    for folder in (large, long, twin["id"]):
         call("DELETE", f"/uploads/{folder}", status=204)
     call("DELETE", f"/uploads/{release}", status=204)
     assert call("GET", "/cleared")["files"] == []
