@@ -453,6 +453,47 @@ test "a file is a Mac's metadata only if both its own name and its bytes say so"
   })
 }
 
+const composed = "caf\u{e9}.c"
+const decomposed = "cafe\u{301}.c"
+
+test "a folder has one place, however its accents are spelled" with scenarios {
+  with_server(() => {
+    lead = log_in("lead")
+    _ = upload(lead, "folder", "linux", [(composed, "x\n")])
+    mac = upload(lead, "folder", "mac", [(decomposed, "x\n")])
+    expect same_names(mac) == ["linux"] and stored_paths(lead, mac) == [composed]
+    expect lead.get("/tree/drawing").body
+      == "folder linux = folder mac  * unreleased: 1 file, 1 line\n"
+
+    latin1 = archive([entry(['c', 'a', 'f', 0xe9, '.', 'c'], '0', "x\n")])
+    expect same_names(lead.call_with_bytes("POST", "/folders?name=old", latin1)) == ["linux", "mac"]
+    expect same_names(upload(lead, "folder", "plain", [("cafe.c", "x\n")])).is_empty()
+  })
+}
+
+test "two spellings of a path are one file, and all else stays exact" with scenarios {
+  with_server(() => {
+    lead = log_in("lead")
+    differing = upload(lead, "folder", "both", [(composed, "x\n"), (decomposed, "y\n")])
+    expect is_refused(differing, "repeated_path")
+
+    both = lead.call_with_bytes("POST", "/folders?name={decomposed.percent_encode()}", archive([
+      entry(composed, '0', "e\u{301}\n"),
+      entry(decomposed, '0', "e\u{301}\n"),
+      entry("link", '2', target: decomposed),
+    ]))
+
+    expect stored_paths(lead, both) == [composed, "link"] and both.text_at("name") == decomposed
+    route = "/uploads/{both.text_at("id")}/file"
+    expect lead.get("{route}?path={composed.percent_encode()}").body == "e\u{301}\n"
+    expect lead.get("{route}?path=link").body == decomposed
+    expect lead.get("{route}?path={decomposed.percent_encode()}").status() == 404
+    expect clear(lead, both.text_at("id"), [decomposed]).status() == 404
+    _ = ignore(lead, [composed, decomposed])
+    expect decided(lead).map(it => it.1) == [1, 0]
+  })
+}
+
 fn is_refused(reply: Reply, code: Str) -> Bool { reply.status() == 400 and reply.contains(code) }
 
 test "a link to a folder is refused, and the folder's own files are taken" with scenarios {

@@ -213,3 +213,39 @@ test "an ordinary file counts, even if a link to what it holds has the same path
   (file, link) = (entry("a", '0', "x"), entry("a", '2', target: "x"))
   expect unpack(archive([each(file + link, link + file)])).files.size == 1
 }
+
+// Each row has spellings that Unicode counts as the same. The first is the composed one.
+table Letter | spellings: List<Text> {
+  plain      | ["e"]
+  acute      | ["\u{e9}", "e\u{301}"]
+  ring       | ["\u{c5}", "A\u{30a}", "\u{212b}"]
+  two_marks  | ["\u{1ec7}", "e\u{323}\u{302}", "e\u{302}\u{323}", "\u{ea}\u{323}"]
+  korean     | ["\u{d55c}", "\u{1112}\u{1161}\u{11ab}"]
+  ligature   | ["\u{fb01}"]
+}
+
+type Word = List<Letter> where 1 <= it.size <= 3
+
+fn spelled(word: Word, way: u8) -> Text {
+  word.map(letter => letter.spellings[way % letter.spellings.size]).join("")
+}
+
+test "how accents are spelled changes no path, wherever the archive has them" (
+  top: Word,
+  folder: Word,
+  name: Word,
+  ways: [u8; 8],
+) {
+  sent = archive([
+    entry("{spelled(top, ways[0])}/", '5'),
+    entry("{spelled(top, ways[1])}/{spelled(folder, ways[2])}/{spelled(name, ways[3])}", '0', "x"),
+    entry(
+      "{spelled(top, ways[4])}/{spelled(folder, ways[5])}/link",
+      '1',
+      target: "{spelled(top, ways[6])}/{spelled(folder, ways[7])}/{spelled(name, 0)}",
+    ),
+  ])
+
+  expected = ["link", spelled(name, 0)].map(own => "{spelled(folder, 0)}/{own}")
+  expect unpack(sent).files.map(file => file.path) == expected.sorted()
+}
