@@ -24,6 +24,7 @@ None.
 13. No upload is accepted that holds nothing but symbolic links.
 14. A file stays cleared just as long as nobody withdraws it and some stored folder has it. Nothing is
     cleared that no executor chose.
+15. How a name's accents are spelled changes neither a new upload's paths nor its place in the tree.
 
 ## Other rules
 - Two uploads are identical if they have the same paths with the same bytes. Dates, modes, empty
@@ -37,8 +38,9 @@ None.
 - An archive is refused whole if it's damaged or cut short, or has no files, a sparse file, two
   different files at one path, or a path that has `..` or is over 4,096 bytes.
 - A name or a line that isn't UTF-8 is shown as Latin-1. Downloads are the exact bytes.
-- A Latin-1 name is the same name in UTF-8. An archive that has both is refused if their contents
-  differ, and otherwise they count as one file.
+- A path is the same in Latin-1, in UTF-8 and with its accents apart. An archive that has two spellings
+  is refused if their contents differ, and otherwise they count as one file. The limit on a path counts
+  the archive's bytes, so a stored path can be up to three times as long.
 - A pattern's characters are Unicode code points, and its `!` and slashes count toward its 200. Only
   the first `!` means keep. A list that's too long and has a bad pattern is refused for the bad one.
 - Kept files stay under their stored paths, even if all that's left is in one folder. An upload with no

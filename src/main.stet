@@ -28,6 +28,7 @@
 //   `Executor.same_as` claims otherwise.
 // - A link is stored in place of a folder's work. `snapshot.unpack` refuses an archive of links.
 // - A Mac's metadata changes a copy's paths or place. `snapshot.unpack` leaves it out.
+// - The spelling of an accent does either. `snapshot.clean_path` composes every path.
 // - A name passes for part of the drawing. `tree.drawn_name` quotes it.
 // - A released line is called unreleased. `findings.unreleased_lines` claims otherwise.
 
@@ -126,6 +127,9 @@ fn main() {
   port = settings.port("PORT") else 8080
   http_config = http.Config {
     max_body: 65_536,
+
+    // NFC can triple a path's size, and a URL triples that. The rest is for the headers.
+    max_header_bytes: 9 * snapshot.max_path_bytes + 8_192,
     staff_role: Role.executor.rank,
     logged_params: ["id"],
   }

@@ -827,9 +827,11 @@ test "clearing covers neither other contents at that path nor another name for t
   })
 }
 
-// Each of these bytes takes a different amount of room as text, in a URL or in the store.
+// Each of these takes a different amount of room as text, in a URL or in the store. NFC makes the
+// last three times as long.
 test "every route works for files with the longest paths" with scenarios {
-  start_of_name = List.filled(snapshot.max_path_bytes - 1, each(u8('a'), u8('%'), u8(1), u8(0xe9)))
+  piece: List<u8> = each(['a'], ['%'], [1], [0xe9], copy "\u{1d160}".bytes)
+  start_of_name = List.filled((snapshot.max_path_bytes - 1) / piece.size, piece).flatten()
   with_server(() => {
     lead = log_in("lead")
     sent = archive(["1", "2"].map(end => {

@@ -1,7 +1,9 @@
 // One copy of the project: its files' paths and contents, and nothing else. Dates, owners, modes,
-// a Mac's metadata, the folder's own name and the order in which it was packed make no difference.
+// a Mac's metadata, how accents are spelled, the folder's own name and the order in which it was
+// packed make no difference.
 import codec
 import sha256
+import unicode
 import ./lines
 import ./tar
 
@@ -130,11 +132,12 @@ fn is_mac_metadata(name: [u8], contents: [u8]) -> Bool {
   own_name.starts_with(metadata_prefix) and contents.starts_with(apple_double_magic)
 }
 
+// The limit counts the archive's bytes. The path is in NFC, which can make it three times as long.
 fn clean_path(name: [u8], max_size: Size = max_path_bytes) -> Text {
   if name.size > max_size or name.has(0) { fail Refusal.bad_path }
   parts = name.split('/').filter(part => not part.is_empty() and part != ".".bytes)
   if parts.any(part => part == "..".bytes) { fail Refusal.bad_path }
-  parts.map(part => decode(part)).join("/")
+  unicode.nfc(parts.map(part => decode(part)).join("/"))
 }
 
 // Old machines wrote names and files in Latin-1, which any bytes can be read as.

@@ -249,3 +249,10 @@ test "how accents are spelled changes no path, wherever the archive has them" (
   expected = ["link", spelled(name, 0)].map(own => "{spelled(folder, 0)}/{own}")
   expect unpack(sent).files.map(file => file.path) == expected.sorted()
 }
+
+test "the limit on a path counts the archive's bytes, and not the composed ones" {
+  (shrinking, growing) = ("e\u{301}".repeat(1_366), "\u{1d160}".repeat(1_024))
+  expect unpack(archive([entry("name", 'L', shrinking), entry("n", '0')])) fails :bad_path
+  expect unpack(archive([entry("name", 'L', growing), entry("n", '0')])).files[0].path.size
+    == 3 * max_path_bytes
+}

@@ -246,3 +246,13 @@ test "a comparison that's out of date gives no answer, until it has caught up" {
   expect same_ids(state, comparison) is none
   expect same_ids(state, caught_up(state, comparison)) == ["2"]
 }
+
+test "a path that was stored with a separate accent is found and cleared by that spelling" {
+  stored = Entry { ..entry, path: "cafe\u{301}.c" }
+  var state = State {}
+  add_upload(edit state, "mac", :folder)
+  state.manifests.put("mac", Private(estate, Manifest { entries: [stored] }))
+  expect executor().file(state, "mac", stored.path) == ['1']
+  expect executor().clear(edit state, "mac", [stored.path]) == [stored]
+  expect cleared_file(state, stored.id())?.path == stored.path
+}
