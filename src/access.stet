@@ -17,12 +17,16 @@ pub fn Executor.uploads_of(self, state: State, kind: Kind) -> List<(Text, Upload
   state.uploads_of(kind)
 }
 
+pub fn Executor.has_upload(self, state: State, id: Str) -> Bool { state.uploads.has(id) }
+
 pub fn Executor.patterns(self, state: State) -> Patterns {
   claim state.has_patterns(result)
 
   stored = state.pattern_list.get(0) else return Patterns()
   stored.read(@reader) else panic("the patterns aren't the estate's")
 }
+
+pub fn Executor.profile(self, state: State, upload: Str) -> Profile { state.profile(upload) }
 
 // Returns the change from each of the uploads to each other one. A pair is only measured once.
 pub fn Executor.changes_among(self, state: State, ids: [Text]) -> List<List<Change>> {

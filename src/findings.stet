@@ -3,8 +3,10 @@ import codec
 import error
 import json { Json }
 import server/http { Request, Staff }
+import server/store
 import server/verbs { Verbs }
 import ./lines
+import ./reading
 import ./released { Released }
 import ./snapshot
 import ./state { as_executor, database, Entry, Executor, State, released_line_seems_so }
@@ -41,6 +43,12 @@ data FilesPage { files: List<FileView>, next: Text? }
 FilesPage is Json { writes_null = true }
 
 fn list_files(caller: Staff<Text>, request: Request, which: WhichFiles) -> FilesPage {
+  claim never uses store.DiskReads except [
+    reading.Report.profile,
+    reading.Report.entries,
+    reading.Report.contents,
+  ]
+
   database.read(request, state => {
     executor = as_executor(caller)
     released = executor.released(state)

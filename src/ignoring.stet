@@ -2,8 +2,10 @@
 import error
 import json { Json }
 import server/http { Request, Response, Staff }
+import server/store
 import server/verbs { Verbs }
 import ./patterns { max_pattern_chars, max_patterns }
+import ./reading
 import ./state { as_executor, database, Executor, State }
 import ./uploads
 
@@ -45,6 +47,8 @@ data PatternView { pattern: Text, files: Int }
 data PatternList is Json { patterns: List<PatternView> }
 
 fn list(caller: Staff<Text>, request: Request) -> PatternList {
+  claim never uses store.DiskReads except [reading.Report.entries]
+
   database.read(request, state => pattern_list(state, as_executor(caller)))
 }
 

@@ -29,6 +29,8 @@
 // - A link is stored in place of a folder's work. `snapshot.unpack` refuses an archive of links.
 // - A Mac's metadata changes a copy's paths or place. `snapshot.unpack` leaves it out.
 // - The spelling of an accent does either. `snapshot.clean_path` composes every path.
+// - A long report fails as uploads come in, or mixes two moments. Its handler claims to read the
+//   disk only through a `reading.Report`.
 // - A name passes for part of the drawing. `tree.drawn_name` quotes it.
 // - A released line is called unreleased. `findings.unreleased_lines` claims otherwise.
 
@@ -61,7 +63,11 @@ claim never uses private_rows.read_as except [state.as_executor, state.cleared_f
 
 // An upload's hashes are only read for an executor. Work on them takes a time that depends on
 // what's in the files, so it tells a volunteer something even if its result never reaches them.
-claim never uses state.State.profile except [state.State.kept_profile, state.Executor.released]
+claim never uses state.State.profile except [
+  state.State.kept_profile,
+  state.Executor.profile,
+  state.Executor.released,
+]
 
 claim never uses state.State.kept_profile except [
   state.Executor.kept_profile,

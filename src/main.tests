@@ -7,6 +7,8 @@ import server/scenarios {
   Reply, TestClient, anonymous, as_user, day, kill, set_disk_fault, start, wait,
 }
 import server/two_worlds
+import server/verbs { Verbs }
+import ./reading
 import ./model { Model, ModelClearance, ModelFile, ModelPattern, ModelUpload, Project }
 import ./packing { archive, entry, mac_metadata, packed }
 import ./people_model { ModelPerson, People }
@@ -1335,6 +1337,44 @@ test "the tree follows the list that's left, when lists, uploads and trees all c
   })
 }
 
+// The list of patterns and both lists of unreleased files, as they're sent.
+fn reports(client: TestClient) -> List<Text> {
+  ["/ignored", "/unreleased", "/unreleased?ignored=true"].map(route => client.get(route).body)
+}
+
+test "each report is right for one moment, whatever changes as it's made" (
+  first: [Project; 3],
+  actions: [Action; 4],
+) with scenarios {
+  set_time_limit(5m)
+  with_server(() => {
+    lead = log_in("lead")
+    val = joined(lead, "val", "volunteer")
+    var plain = Model {}
+    act(edit plain, :ignore([:sources, :readme]), lead, val)
+    for project in first { act(edit plain, :add_folder(project), lead, val) }
+    (moments, raced) = simulate(
+      only: [],
+      () => tasks.all(
+        () => {
+          var changed = copy plain, seen: List<List<Text>> = [reports(lead)]
+          for action in actions.filter(action => action is not :crash) {
+            act(edit changed, action, lead, val)
+            seen.push(reports(lead))
+          }
+
+          seen
+        },
+        () => List.filled_by(6, _ => reports(lead)),
+      ),
+    )
+
+    for replies in raced {
+      for at, reply in replies { expect moments.any(moment => moment[at] == reply) }
+    }
+  })
+}
+
 test "whatever fails as the list is replaced and the tree is redone, the two agree" with scenarios {
   set_time_limit(5m)
   with_server(() => {
@@ -1848,5 +1888,74 @@ test "whatever fails, an upload lists just the ones that were stored before it" 
 
     expect expect_in_turn(retries.map(same_names)) == 1
     expect links(lead.get("/tree")) == ["0 1 < nothing"]
+  })
+}
+
+// A scene's work takes no time, so this report sleeps, for long enough that the store ends its
+// state. It lists each folder's first path.
+fn slow_report(caller: http.Staff<Text>) -> List<Text> {
+  executor = state.as_executor(caller)
+  reading.report(executor, report => {
+    folders = executor.uploads_of(report.start, :folder)
+    folders.map(((id, _)) => {
+      entries = report.entries(id)
+      _ = Timer.sleep(70s)
+      entries[0].path
+    })
+  })
+}
+
+fn add_slow_routes(edit router: http.Router<Text>) {
+  add_routes(edit router)
+  router.with(uploads.heavy, group => {
+    group.read("GET /slow", slow_report)
+    group.write("POST /compact", (_: http.Staff<Text>) => database.erase_removed_data())
+  })
+}
+
+fn serve_slow_report() {
+  with saved_state.Store = saved_state_disk.open(database) {
+    accounts.appoint_lead()
+    http_config = http.Config { staff_role: Role.executor.rank }
+    http.serve(
+      "127.0.0.1",
+      scenarios.port,
+      http_config,
+      sign_in,
+      http.coded_errors,
+      add_slow_routes,
+      store: database.upkeep(),
+    )
+  }
+}
+
+fn main_with_slow_report() -> u8 {
+  serve_slow_report() catch e { panic("the server failed: {e}") }
+  0
+}
+
+test "a report outlasts the state that it started from" with scenarios {
+  // If the folder that it hasn't reached is gone by then, it has to be for a later moment.
+  (removed, expected) = each((0, `["a","b"]`), (1, `["a","c"]`))
+  given: [Str] = ["LEAD_NAME=lead", "LEAD_PASSWORD=lead password"]
+  scenarios.run(main_with_slow_report, settings: given, () => {
+    lead = log_in("lead").with_timeout(5m)
+    ids = ["a", "b"].map(name => upload(lead, "folder", name, [(name, "")]).text_at("id"))
+    expect lead.post("/compact", "").status() == 204
+    kill()
+    start([])
+
+    since = scenarios.checkpoint()
+    (reply, _) = tasks.all(
+      () => lead.get("/slow"),
+      () => {
+        wait(1s)
+        _ = upload(lead, "folder", "c", [("c", "")])
+        remove_upload(lead, ids[removed])
+        expect lead.post("/compact", "").status() == 204
+      },
+    )
+
+    expect since.was_logged("a read failed with a 503") and reply.body == expected
   })
 }
