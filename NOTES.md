@@ -25,6 +25,8 @@ None.
 14. A file stays cleared just as long as nobody withdraws it and some stored folder has it. Nothing is
     cleared that no executor chose.
 15. How a name's accents are spelled changes neither a new upload's paths nor its place in the tree.
+16. Uploads that come in meanwhile don't make `GET /ignored` or `GET /unreleased` fail, and each answer
+    is right for the estate as it was at one moment.
 
 ## Other rules
 - Two uploads are identical if they have the same paths with the same bytes. Dates, modes, empty

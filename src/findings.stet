@@ -6,6 +6,7 @@ import server/http { Request, Staff }
 import server/store
 import server/verbs { Verbs }
 import ./lines
+import ./patterns { Patterns }
 import ./reading
 import ./released { Released }
 import ./snapshot
@@ -49,61 +50,70 @@ fn list_files(caller: Staff<Text>, request: Request, which: WhichFiles) -> Files
     reading.Report.contents,
   ]
 
-  database.read(request, state => {
-    executor = as_executor(caller)
-    released = executor.released(state)
-    found = unreleased_versions(state, executor, released, which)
-    files = found.first_items(which.limit).map(version => {
-      entry = version.entry
-      contents = executor.contents(state, version.folders[0], entry)
-      id = entry.id()
+  executor = as_executor(caller)
+  reading.report(executor, report => {
+    var folders = executor.uploads_of(report.start, :folder).map(folder => folder.0)
+    if which.folder is some(id) {
+      folders = [error.found(folders.first_where(other => other == id))]
+    }
+
+    var released = Released()
+    for (id, _) in executor.uploads_of(report.start, :release) { released.add(report.profile(id)) }
+
+    patterns = executor.patterns(report.start)
+    var found = Map<Text, Version>()
+    for at, folder in folders {
+      entries = report.entries(folder)
+      found = request.compute(() => with_folder(found, at, entries, released, patterns, which))
+    }
+
+    cursors = found.keys().sorted()
+    files = cursors.first_items(which.limit).map(key => {
+      version = found[key]
+      (entry, id) = (version.entry, version.entry.id())
+      contents = report.contents(folders[version.folders[0]], entry)
       FileView {
         id,
         path: entry.path,
         size: entry.size,
         is_binary: lines.is_binary(contents),
         unreleased_lines: released.missing_from(text_lines(contents)).size,
-        folders: version.folders,
-        is_cleared: state.cleared.has(id),
+        folders: version.folders.map(at => folders[at]),
+        is_cleared: report.start.cleared.has(id),
       }
     })
 
-    FilesPage { files, next: found.get(which.limit).map(version => cursor(version.entry)) }
+    FilesPage { files, next: cursors.get(which.limit) }
   })
 }
 
-// One version of a file, and the ids of the folders that have it.
-type Version { entry: Entry, folders: List<Text> }
+// One version of a file, and the positions of the folders that have it.
+type Version { entry: Entry, folders: List<Size> }
 
-// Returns a page of versions in the order of their paths, and the one after it if there is one.
-fn unreleased_versions(
-  state: State,
-  executor: Executor,
+// Adds a folder's unreleased versions to those found so far, which are by their cursors. It keeps
+// just a page of them and the one after it, so that memory doesn't grow with the number of folders.
+fn with_folder(
+  take found: Map<Text, Version>,
+  folder: Size,
+  entries: [Entry],
   released: Released,
+  patterns: Patterns,
   which: WhichFiles,
-) -> List<Version> {
-  var folders = executor.uploads_of(state, :folder).map(folder => folder.0)
-  if which.folder is some(id) {
-    folders = [error.found(folders.first_where(other => other == id))]
+) -> Map<Text, Version> {
+  var added = 0
+  for entry in entries {
+    key = cursor(entry)
+    if key < which.from or released.has_file(entry.sha256) { continue }
+    if patterns.ignores(entry.path) != which.ignored { continue }
+    found.get_or_insert(key, Version { entry, folders: [] }).folders.push(folder)
+
+    // The entries are in order, so the rest are past the page.
+    added += 1
+    if added > which.limit { break }
   }
 
-  patterns = executor.patterns(state)
-  var found = Map<Text, Version>()
-  for folder in folders {
-    for entry in executor.entries(state, folder) {
-      key = cursor(entry)
-      if key < which.from or released.has_file(entry.sha256) { continue }
-      if patterns.ignores(entry.path) != which.ignored { continue }
-      found.get_or_insert(key, Version { entry, folders: [] }).folders.push(folder)
-    }
-
-    // Drop what's past the page as we go, so that memory doesn't grow with the number of folders.
-    if found.keys().sorted().get(which.limit) is some(last) {
-      found.retain((key, _) => key <= last)
-    }
-  }
-
-  found.values().sorted_by(version => cursor(version.entry))
+  if found.keys().sorted().get(which.limit) is some(last) { found.retain((key, _) => key <= last) }
+  found
 }
 
 // Cursors sort as their paths do, and can go in a URL as they are.
@@ -120,7 +130,7 @@ data LinesPage { lines: List<LineView>, next: Int? }
 LinesPage is Json { writes_null = true }
 
 fn list_lines(caller: Staff<Text>, request: Request, id: Str, which: WhichLines) -> LinesPage {
-  database.read(request, state => unreleased_lines(state, as_executor(caller), id, which))
+  reading.read(request, state => unreleased_lines(state, as_executor(caller), id, which))
 }
 
 fn unreleased_lines(state: State, executor: Executor, id: Str, which: WhichLines) -> LinesPage {

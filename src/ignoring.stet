@@ -4,9 +4,9 @@ import json { Json }
 import server/http { Request, Response, Staff }
 import server/store
 import server/verbs { Verbs }
-import ./patterns { max_pattern_chars, max_patterns }
-import ./reading
-import ./state { as_executor, database, Executor, State }
+import ./patterns { max_pattern_chars, max_patterns, Patterns }
+import ./reading { Report }
+import ./state { as_executor, Count, database }
 import ./uploads
 
 // JSON may spell each character of the longest list in 12 bytes.
@@ -14,7 +14,11 @@ const max_list_bytes = 256 << 10
 
 pub fn add_routes(edit router: http.Router<Text>) {
   router.with(uploads.heavy, group => {
-    group.read("GET /ignored", list)
+    // This saves what it counts, which is safe to repeat or to cut short.
+    group.with(http.Options { cancel_on_disconnect: true }, saving => {
+      saving.write("GET HEAD /ignored", list)
+    })
+
     group.with(http.Options { max_body: max_list_bytes }, large => {
       large.write("PUT /ignored", replace_list)
     })
@@ -47,21 +51,63 @@ data PatternView { pattern: Text, files: Int }
 data PatternList is Json { patterns: List<PatternView> }
 
 fn list(caller: Staff<Text>, request: Request) -> PatternList {
-  claim never uses store.DiskReads except [reading.Report.entries]
+  claim never uses store.DiskReads except [reading.Report.entries, save]
 
-  database.read(request, state => pattern_list(state, as_executor(caller)))
+  executor = as_executor(caller)
+  reading.report(executor, report => {
+    current = executor.patterns(report.start)
+    if current.is_empty() { return PatternList { patterns: [] } }
+
+    counts = count_all(caller, request, edit report, current)
+    var views = List<PatternView>()
+    for at, pattern in current.texts() {
+      views.push(PatternView { pattern, files: counts.sum(count => count.decided[at]) })
+    }
+
+    PatternList { patterns: views }
+  })
 }
 
-fn pattern_list(state: State, executor: Executor) -> PatternList {
-  current = executor.patterns(state)
-  if current.is_empty() { return PatternList { patterns: [] } }
-
-  var views = current.texts().map(pattern => PatternView { pattern, files: 0 })
-  for (id, _) in executor.uploads_of(state, :release) + executor.uploads_of(state, :folder) {
-    for entry in executor.entries(state, id) {
-      if current.decider(entry.path) is some(at) { views[at].files += 1 }
+// Counts what no earlier request did. It saves about once a second, so a request that runs out of
+// time still helps the next one.
+fn count_all(
+  caller: Staff<Text>,
+  request: Request,
+  edit report: Report,
+  current: Patterns,
+) -> List<Count> {
+  executor = as_executor(caller)
+  var counts = List<Count>(), unsaved = Map<Text, Count>(), saved_at = Clock.monotonic()
+  stored = executor.uploads_of(report.start, :release) + executor.uploads_of(report.start, :folder)
+  for (id, upload) in stored {
+    var count = executor.count(report.start, id, current)
+    if count.files < upload.file_count {
+      entries = report.entries(id)
+      while count.files < entries.size {
+        count = request.compute(() => count.advanced(entries, current))
+        unsaved[id] = count
+        if Clock.monotonic() - saved_at >= 1s {
+          save(caller, current, edit unsaved)
+          saved_at = Clock.monotonic()
+        }
+      }
     }
+
+    counts.push(count)
   }
 
-  PatternList { patterns: views }
+  save(caller, current, edit unsaved)
+  counts
+}
+
+fn save(caller: Staff<Text>, current: Patterns, edit unsaved: Map<Text, Count>) {
+  if unsaved.is_empty() { return }
+  database.change(
+    caller,
+    (state, _) => as_executor(caller).save_counts(edit state, current, unsaved),
+  ) catch e {
+    reading.pass_over(e)
+  }
+
+  unsaved.clear()
 }

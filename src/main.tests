@@ -6,6 +6,7 @@ import server/request_search
 import server/scenarios {
   Reply, TestClient, anonymous, as_user, day, kill, set_disk_fault, start, wait,
 }
+import server/scenarios_disk
 import server/two_worlds
 import server/verbs { Verbs }
 import ./reading
@@ -1113,6 +1114,19 @@ test "the list is stored, and each pattern counts the files that it decides" wit
     expect decided(lead) == [("*", 0), ("*", 7)]
     _ = ignore(lead, [])
     expect decided(lead).is_empty()
+  })
+}
+
+test "the counts are saved, but are shown even when the disk is full" with scenarios {
+  is_full = each(false, true)
+  with_server(() => {
+    lead = log_in("lead")
+    _ = upload_clutter(lead)
+    _ = ignore(lead, ["*.o", "build/"])
+    if is_full { set_disk_fault(:full) }
+    expect decided(lead) == [("*.o", 1), ("build/", 3)]
+    expect scenarios_disk.disk_store_rows("counts").size == if is_full { 0 } else { 3 }
+    expect lead.call("HEAD", "/ignored", "").status() == 200
   })
 }
 

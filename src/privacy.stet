@@ -6,7 +6,7 @@ import server/saved_state { Tx }
 import ./clearing { WhichPage }
 import ./patterns { Patterns }
 import ./state {
-  Arrival, Executor, Measures, Sifting, State, UploadName, UploadView, releases_agree,
+  Arrival, Count, Executor, Measures, Sifting, State, UploadName, UploadView, releases_agree,
 }
 import ./uploads
 
@@ -125,5 +125,18 @@ pub fn overlaps_are_hidden(
   claim result
 
   _ = outcome(() => executor.compare_folders(edit state, id, other))
+  proof_only(state.looks_like(old state))
+}
+
+// Nor that the files which each pattern decides have been counted.
+pub fn counts_are_hidden(
+  edit state: State,
+  executor: Executor,
+  counted: Patterns,
+  counts: Map<Text, Count>,
+) -> ProofOnly<Bool> fails nothing {
+  claim result
+
+  executor.save_counts(edit state, counted, counts)
   proof_only(state.looks_like(old state))
 }

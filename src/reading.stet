@@ -2,6 +2,8 @@
 // that has been replaced, after as little as a second away from the disk. In `database.read`, that
 // ends the whole request.
 import error
+import tasks
+import server/http { Request }
 import server/store
 import ./profile { Profile }
 import ./state { database, Entry, Executor, State }
@@ -16,6 +18,21 @@ fn retried<T: Owned>(attempt: fn() -> T fails error.Error) -> T {
   }
 
   attempt()
+}
+
+// For work that needs many rows of one state. If the store ends it, it starts again on the latest.
+pub fn read<T: Copy + Owned>(request: Request, f: fn(State) -> T fails error.Error) -> T {
+  retried(() => {
+    tasks.isolated(() => database.read(request, f)) catch tasks.StopReport(stop) {
+      fail error.new(status_for(stop.reason), "a read was stopped: {stop.reason}")
+    }
+  })
+}
+
+table status_for(reason: tasks.StopReason) -> u16 {
+  :canceled or :shutdown => 503
+  :memory                => 507
+  :panic or :cpu         => 500
 }
 
 // A report on the estate as it was at `start`, whose tables in memory can always be read. Its
@@ -61,4 +78,9 @@ fn Report.fetch<T: Copy + Owned>(
       fail e
     }
   })
+}
+
+// A report can be shown without saving anything, as it has to be when the disk is full.
+pub fn pass_over(unsaved: error.Error) {
+  if unsaved.status < 500 { fail unsaved }
 }

@@ -290,6 +290,7 @@ pub fn Executor.remove_upload(self, edit state: State, id: Str) {
     siftings: _,
     kept_profiles: _,
     changes: _,
+    counts: _,
     overlaps: _,
     staleness: _,
     cleared: _,
@@ -302,6 +303,7 @@ pub fn Executor.remove_upload(self, edit state: State, id: Str) {
   _ = state.contents.remove_range(:under(id))
   state.profiles.remove(id)
   state.siftings.remove(id)
+  state.counts.remove(id)
   state.kept_profiles.remove(id)
   _ = state.changes.remove_range(:under(id))
   for other in state.uploads.all().keys() { state.changes.remove((other, id)) }
@@ -322,6 +324,7 @@ pub fn Executor.set_patterns(self, edit state: State, new: Patterns) {
   // The kept profiles may take gigabytes, so each stays until its upload is sifted or removed.
   state.siftings.clear()
   state.changes.clear()
+  state.counts.clear()
   if new.is_empty() {
     state.pattern_list.remove(0)
   } else {

@@ -1,7 +1,7 @@
 // The stored data, and the rules that every change to it follows. Only this module can reach the
 // uploads' tables. access.stet, sifting.stet and matching.stet have the ways to read them, and
 // saving.stet and overlaps.stet the ways to change them.
-part access, matching, matching_proof, overlaps, saving, sifting, sifting_proof, validity
+part access, counting, matching, matching_proof, overlaps, saving, sifting, sifting_proof, validity
 
 import error
 import json { Json }
@@ -97,6 +97,9 @@ pub type State {
   // The pairs of uploads whose kept files have been measured, in one direction or the other.
   changes: store.Table<(Text, Text), Change> = store.Table(),
 
+  // How many of each upload's files each pattern of that list decides, as far as they're counted.
+  counts: store.Table<Text, Count> = store.Table(),
+
   // What a folder that's being removed has in common with each of the others.
   overlaps: Overlaps = store.Table(),
 
@@ -159,6 +162,7 @@ pub State is saved_state.Stored {
       siftings: _,
       kept_profiles: _,
       changes: _,
+      counts: _,
       overlaps: _,
       staleness: _,
       cleared,

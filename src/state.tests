@@ -85,11 +85,12 @@ test "a removed upload leaves no rows, and takes none of another's" {
   for id in ["attic", "1.0"] {
     state.siftings.put(id, Kept { fingerprint: "", file_count: 0, line_count: 0, ignored_files: 1 })
     state.kept_profiles.put(id, Profile.of([]))
+    state.counts.put(id, Count { files: 1, decided: [1] })
   }
 
   executor().remove_upload(edit state, "attic")
   expect state.siftings.all().keys() == ["1.0"] and state.kept_profiles.size() == 1
-  expect state.uploads.all().keys() == ["1.0"]
+  expect state.uploads.all().keys() == ["1.0"] and state.counts.all().keys() == ["1.0"]
   expect state.manifests.size() == 1 and state.profiles.size() == 1 and state.contents.size() == 1
   expect state.changes.size() == 0 and state.overlaps.size() == 0 and state.cleared.size() == 0
 }
@@ -255,4 +256,38 @@ test "a path that was stored with a separate accent is found and cleared by that
   expect executor().file(state, "mac", stored.path) == ['1']
   expect executor().clear(edit state, "mac", [stored.path]) == [stored]
   expect cleared_file(state, stored.id())?.path == stored.path
+}
+
+test "a count carries on from what was saved, even inside an upload" {
+  var state = sample_state()
+  ignore(edit state, ["*.c", "*.o"])
+  current = executor().patterns(state)
+  entries = List.filled_by(600, at => {
+    Entry { ..entry, path: "{"d".repeat(4_000)}/{at}.{if at % 3 == 0 { "o" } else { "c" }}" }
+  })
+
+  var steps = List<Count>()
+  while executor().count(state, "attic", current).files < entries.size {
+    further = executor().count(state, "attic", current).advanced(entries, current)
+    executor().save_counts(edit state, current, Map.of_pairs([("attic", further)]))
+    steps.push(further)
+  }
+
+  // A slower request doesn't undo it.
+  executor().save_counts(edit state, current, Map.of_pairs([("attic", steps[0])]))
+  expect steps.size > 1
+  expect executor().count(state, "attic", current) == Count { files: 600, decided: [400, 200] }
+}
+
+test "no count is kept for other patterns, or for an upload that's gone" {
+  var state = sample_state()
+  ignore(edit state, ["a"])
+  (counted, count) = (executor().patterns(state), Count { files: 1, decided: [1] })
+  counts: Map<Text, Count> = Map.of_pairs([("attic", count), ("removed", count)])
+  executor().save_counts(edit state, counted, counts)
+  expect state.counts.all().keys() == ["attic"]
+
+  ignore(edit state, each([], ["b"]))
+  executor().save_counts(edit state, counted, counts)
+  expect state.counts.size() == 0
 }

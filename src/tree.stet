@@ -6,6 +6,7 @@ import server/http { Request, Response, Staff }
 import server/verbs { Verbs }
 import ./family { Branch }
 import ./profile { Change }
+import ./reading
 import ./released { Tally }
 import ./state { as_executor, database, Executor, State, UploadView }
 import ./uploads
@@ -41,7 +42,7 @@ PlaceView is Json { writes_null = true }
 
 fn show(caller: Staff<Text>, request: Request, rooting: Rooting) -> TreeView {
   save_missing_work(caller, request)
-  database.read(request, state => tree_view(state, as_executor(caller), rooting))
+  reading.read(request, state => tree_view(state, as_executor(caller), rooting))
 }
 
 // Sifts and measures what no earlier request did. It saves as it goes, so a request that runs out
@@ -58,9 +59,9 @@ fn save_missing_work(caller: Staff<Text>, request: Request) {
 
 fn save_missing_siftings(caller: Staff<Text>, request: Request, executor: Executor) {
   for id in database.read(request, state => executor.unsifted_ids(state)) {
-    sifting = database.read(request, state => executor.sift(state, id)) else continue
+    sifting = reading.read(request, state => executor.sift(state, id)) else continue
     database.change(caller, (state, _) => executor.save_sifting(edit state, sifting)) catch e {
-      return pass_over(e)
+      return reading.pass_over(e)
     }
   }
 }
@@ -70,16 +71,11 @@ fn save_missing_siftings(caller: Staff<Text>, request: Request, executor: Execut
 fn save_missing_changes(caller: Staff<Text>, request: Request, executor: Executor) {
   ids = database.read(request, state => family.sample_ids(state, executor))
   for at, id in ids {
-    measures = database.read(request, state => executor.measure(state, id, ids[..at])) else continue
+    measures = reading.read(request, state => executor.measure(state, id, ids[..at])) else continue
     database.change(caller, (state, _) => executor.save_measures(edit state, measures)) catch e {
-      return pass_over(e)
+      return reading.pass_over(e)
     }
   }
-}
-
-// The tree can be shown without saving anything, as it has to be when the disk is full.
-fn pass_over(unsaved: error.Error) {
-  if unsaved.status < 500 { fail unsaved }
 }
 
 fn tree_view(stored: State, executor: Executor, rooting: Rooting) -> TreeView {

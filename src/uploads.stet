@@ -7,6 +7,7 @@ import server/http { Created, MaybeStaff, Reply, Request, Response, SignedIn, St
 import server/saved_state { Tx }
 import server/store
 import server/verbs { Verbs }
+import ./reading
 import ./snapshot { max_bytes, max_files, max_lines, max_path_bytes }
 import ./state { as_executor, database, Arrival, Kind, State, UploadName, UploadView }
 import ./tar
@@ -72,7 +73,7 @@ fn add_for_executor(
 ) -> Response {
   executor = as_executor(caller)
   measured = match kind {
-    :folder => some(database.read(request, state => executor.measure_arrival(state, arrival)))
+    :folder => some(reading.read(request, state => executor.measure_arrival(state, arrival)))
     :release => none  // It isn't sifted or measured until an executor asks for the tree.
   }
 
