@@ -76,7 +76,10 @@ def check_many_files(volunteer):
     def list_kept():
         assert len(call("GET", "/unreleased")["files"]) == 1_000
 
-    amid_uploads(volunteer, [count_ignored, list_kept])
+    def list_ignored():
+        assert call("GET", "/unreleased?ignored=true")["files"] == []
+
+    amid_uploads(volunteer, [count_ignored, list_kept, list_ignored])
 
 
 def check_deep_files(volunteer):

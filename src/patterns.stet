@@ -59,7 +59,7 @@ pub fn Patterns.texts(self) -> List<Text> { @list.map(pattern => pattern.text) }
 pub fn Patterns.decider(self, path: Str) -> Size? {
   if @is_empty() { return none }
   names = path.split('/').list()
-  @list.find_last_where(pattern => pattern.matches(names))
+  @list.find_last_where(pattern => pattern.matches(path, names))
 }
 
 pub fn Patterns.ignores(self, path: Str) -> Bool {
@@ -68,9 +68,14 @@ pub fn Patterns.ignores(self, path: Str) -> Bool {
   @decider(path) is some(at) and not @list[at].keeps
 }
 
-// Whether it matches a file, or a folder that the file is under. `path` ends with the file's name.
-fn Pattern.matches(self, path: [Str]) -> Bool {
-  names = if @is_for_folders { path[..path.size - 1] } else { path }
+// With more names than this, one search of the path is quicker than a test of each name.
+const few_names = 16
+
+// Whether it matches a file, or a folder that the file is under. `parts` are the path's names.
+fn Pattern.matches(self, path: Str, parts: [Str]) -> Bool {
+  if parts.size > few_names and not could_be_in(path, @names[0]) { return false }
+
+  names = if @is_for_folders { parts[..parts.size - 1] } else { parts }
   if not @is_from_top { return names.any(name => is_spelled_by(name, @names[0])) }
 
   if @names.size > names.size { return false }
@@ -81,8 +86,9 @@ fn Pattern.matches(self, path: [Str]) -> Bool {
   true
 }
 
-// An upload may have millions of names, and most fail at their first or last byte.
-fn is_spelled_by(name: Str, wanted: Str) -> Bool {
+// An upload may have millions of names, and most fail at their first or last byte. A call for each
+// would take longer than those tests, so this is inline.
+inline fn is_spelled_by(name: Str, wanted: Str) -> Bool {
   if wanted.bytes.last() is some(last) and last is not '*' | '?' and name.bytes.last() != last {
     return false
   }
@@ -91,5 +97,13 @@ fn is_spelled_by(name: Str, wanted: Str) -> Bool {
     return false
   }
 
-  glob.matches_wildcard(wanted, name)
+  could_be_in(name, wanted) and glob.matches_wildcard(wanted, name)
+}
+
+const wildcards = ascii_set("*?")
+
+// Whether the text has the first run of plain characters in `wanted`, as any match has to.
+fn could_be_in(text: Str, wanted: Str) -> Bool {
+  rest = wanted.bytes[wanted.bytes.skip(0, wildcards)..]
+  text.bytes.contains(rest[..rest.find_in(wildcards) else rest.size])
 }

@@ -99,6 +99,16 @@ test "a list agrees with a plain model" (sketches: [Sketch; 4], files: [Names; 1
   }
 }
 
+test "a list agrees with the plain model on deep paths too" (
+  sketches: [Sketch; 4],
+  outer: Names,
+  inner: Names,
+) {
+  texts = sketches.map(sketch => sketch.text())
+  path = "{spelled(outer)}/{"b/".repeat(few_names)}{spelled(inner)}"
+  expect parse(texts).decider(path) == patterns_model.decider(texts, path)
+}
+
 test "every short pattern matches the names that a plain model says" {
   var words: List<Text> = [""]
   for _ in 0..5 {
