@@ -6,7 +6,6 @@ import server/request_search
 import server/scenarios {
   Reply, TestClient, anonymous, as_user, day, kill, set_disk_fault, start, wait,
 }
-import server/scenarios_disk
 import server/two_worlds
 import server/verbs { Verbs }
 import ./reading
@@ -1121,11 +1120,15 @@ test "the counts are saved, but are shown even when the disk is full" with scena
   is_full = each(false, true)
   with_server(() => {
     lead = log_in("lead")
-    _ = upload_clutter(lead)
+    desk = upload_clutter(lead).desk
     _ = ignore(lead, ["*.o", "build/"])
     if is_full { set_disk_fault(:full) }
-    expect decided(lead) == [("*.o", 1), ("build/", 3)]
-    expect scenarios_disk.disk_store_rows("counts").size == if is_full { 0 } else { 3 }
+    writes = scenarios.count_writes_containing(desk)
+    for _ in 0..2 {
+      expect decided(lead) == [("*.o", 1), ("build/", 3)]
+      if not is_full { expect scenarios.count_writes_containing(desk) == writes + 1 }
+    }
+
     expect lead.call("HEAD", "/ignored", "").status() == 200
   })
 }
