@@ -34,7 +34,7 @@ None.
 - Every file in an archive is stored, and counts toward the limits even if it's ignored. Devices, pipes
   and a Mac's metadata are left out.
 - For `only_links`, a hard link to a symbolic link counts as one, and what's left out isn't a file. Any
-  other fault of the archive is reported first.
+  other fault of the archive is reported before it, and a full quota after it.
 - A Mac's metadata may share a path with another file, and its path may be two bytes over the limit,
   for its `._`. A hard link to it under an ordinary name is an ordinary file.
 - An archive is refused whole if it's damaged or cut short, or has no files, a sparse file, two
@@ -42,7 +42,8 @@ None.
 - A name or a line that isn't UTF-8 is shown as Latin-1. Downloads are the exact bytes.
 - A path is the same in Latin-1, in UTF-8 and with its accents apart. An archive that has two spellings
   is refused if their contents differ, and otherwise they count as one file. The limit on a path counts
-  the archive's bytes, so a stored path can be up to three times as long.
+  the archive's bytes, so a stored path can be up to three times as long. An upload whose stored
+  paths come to about 64 MiB in all gets 413.
 - A pattern's characters are Unicode code points, and its `!` and slashes count toward its 200. Only
   the first `!` means keep. A list that's too long and has a bad pattern is refused for the bad one.
 - Kept files stay under their stored paths, even if all that's left is in one folder. An upload with no

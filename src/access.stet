@@ -1,4 +1,4 @@
-// With sifting.stet and matching.stet, the only ways to read what's stored about uploads. All but
+// With this module's other parts, the only ways to read what's stored about uploads. All but
 // the last two need an Executor, since even a fingerprint, a count or a distance could confirm a
 // guess at an uncleared file.
 part of state

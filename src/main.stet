@@ -6,10 +6,10 @@
 //   library refuses that, and `accounts.permission_over` only lets off an open invitation.
 // - A stolen lead's account can't be put out. `accounts.appoint_lead` demotes every earlier lead.
 // - A volunteer sees an uncleared file's name or content. Those are `Private`, and a claim below
-//   lists the ways to them. What's worked out from them can only be read through access.stet,
-//   sifting.stet and matching.stet, and privacy.stet claims that no reply to a volunteer depends on
-//   any of it. A volunteer's request does no work on it either, which they could time. The claims
-//   on disk reads stop that.
+//   lists the ways to them. What's worked out from them can only be read through the parts of
+//   state.stet, and privacy.stet claims that no reply to a volunteer depends on any of it. A
+//   volunteer's request does no work on it either, which they could time. The claims on disk reads
+//   stop that.
 // - A volunteer learns of the patterns, or changes them. They're `Private` too, privacy.stet covers
 //   them, and `State.rules` lets only executors change them.
 // - Someone other than an executor clears a file. `State.rules` refuses that.

@@ -1,4 +1,4 @@
-// The only ways to change what's stored about uploads.
+// With counting.stet and overlaps.stet, the only ways to change what's stored about uploads.
 part of state
 
 // A snapshot, with what's worked out from it.

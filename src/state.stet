@@ -1,6 +1,7 @@
 // The stored data, and the rules that every change to it follows. Only this module can reach the
 // uploads' tables. access.stet, sifting.stet and matching.stet have the ways to read them, and
-// saving.stet and overlaps.stet the ways to change them.
+// saving.stet the ways to change them. counting.stet and overlaps.stet each keep a table of their
+// own.
 part access, counting, matching, matching_proof, overlaps, saving, sifting, sifting_proof, validity
 
 import error
