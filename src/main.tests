@@ -78,15 +78,22 @@ test "a code ends after a week, or when the person is invited again" with scenar
   })
 }
 
-fn remove_person(remover: TestClient, name: Str) -> Int {
-  people = json.parse(log_in("lead").get("/people").body)
-  for person in people.at("people").items() {
-    if person.at("name").text() == name {
-      return remover.delete("/people/{person.at("id").text()}").status()
-    }
-  }
+data ListedPerson is json.Json { id: Text, name: Text, role: Text, has_joined: Bool }
 
-  panic("nobody is called {name}")
+fn people(executor: TestClient) -> List<ListedPerson> {
+  json.decode<List<ListedPerson>>(executor.get("/people").json_at("people"))
+}
+
+// Each person as "name role", sorted.
+fn roles(executor: TestClient) -> List<Text> {
+  people(executor).map(person => "{person.name} {person.role}").sorted()
+}
+
+// The first lead looks them up, since the remover may not be allowed to.
+fn remove_person(remover: TestClient, name: Str) -> Int {
+  id = people(log_in("lead")).first_where(person => person.name == name)?.id
+    else panic("nobody is called {name}")
+  remover.delete("/people/{id}").status()
 }
 
 test "an executor can remove a volunteer, and only the lead can remove an executor" with scenarios {
@@ -188,12 +195,6 @@ test "an executor who joins just as their invitation is changed gets all or noth
 }
 
 fn restart_with_lead(name: Str) { start(["LEAD_NAME={name}", "LEAD_PASSWORD={name} password"]) }
-
-// Each person as "name role", sorted.
-fn roles(client: TestClient) -> List<Text> {
-  listed = json.parse(client.get("/people").body)
-  listed.at("people").items().map(it => "{it.at("name").text()} {it.at("role").text()}").sorted()
-}
 
 test "a new lead replaces the old one, and can put them out for good" with scenarios {
   with_server(() => {
@@ -344,12 +345,10 @@ fn act_on_people(edit plain: People, edit held: Held, action: PeopleAction) {
   }
 }
 
-data ListedPerson is json.Json { id: Text, name: Text, role: Text, has_joined: Bool }
-
 fn listed_people(plain: People, held: Held) -> List<ListedPerson> {
   lead = plain.joined_names().first_where(name => plain.by_name[name].role == "lead")
     else panic("there's no lead")
-  json.decode<List<ListedPerson>>(held.clients[lead].get("/people").json_at("people"))
+  people(held.clients[lead])
 }
 
 fn expect_same_people(plain: People, held: Held) {
@@ -404,9 +403,9 @@ test "a bad upload is refused with its reason, and nothing is saved" with scenar
   with_server(() => {
     lead = log_in("lead")
     cut = lead.call_with_bytes("POST", "/folders?name=cut", packed([("a", "1")])[..1536])
-    expect cut.status() == 400 and cut.contains("cut_short")
+    expect is_refused(cut, "cut_short")
     escaping = upload(lead, "folder", "up", [("../a", "1")])
-    expect escaping.status() == 400 and escaping.contains("bad_path")
+    expect is_refused(escaping, "bad_path")
     expect upload(lead, "folder", "", [("a", "1")]).status() == 400
     expect lead.get("/folders").int_at("uploads.size") == 0
   })
@@ -451,7 +450,7 @@ test "a file is a Mac's metadata only if both its own name and its bytes say so"
 
     only_metadata = archive([entry("._kite", '0', mac_metadata), entry("kite/", '5')])
     refusal = lead.call_with_bytes("POST", route, only_metadata)
-    expect refusal.status() == 400 and refusal.contains("no_files")
+    expect is_refused(refusal, "no_files")
   })
 }
 
@@ -538,29 +537,32 @@ test "links are stored only beside an ordinary file" with scenarios {
   })
 }
 
+// Uploads a copy that has an object file of its own, and is named and keyed by its number. The
+// builds take turns at the kinds.
+fn upload_build(client: TestClient, at: Int, kinds: [Str] = ["release", "folder"]) -> Reply {
+  keyed = client.with_header("idempotency-key", "key-{at}")
+  object = "{at}"
+  upload(keyed, kinds[at % kinds.size], "{at}", [("a.c", "one\n"), ("a.o", object)])
+}
+
 // This runs many times, each with a different crash, power loss, full disk or failed sync.
 test "whatever fails, an accepted upload is whole and a retry doesn't save it twice"
     with scenarios {
   with_server(() => {
     lead = log_in("lead")
-    replies = simulate(() => tasks.map_index(2, i => upload_once(lead, i)))
+    replies = simulate(() => tasks.map_index(2, i => upload_build(lead, i, ["folder"])))
     saved = lead.get("/folders")
     for reply in replies {
       if reply.end is :status(201) { expect saved.contains(reply.text_at("id")) }
     }
 
     for i in 0..2 {
-      id = upload_once(lead, i).text_at("id")
-      expect lead.get("/uploads/{id}/file?path=b").body == "copy {i}"
+      id = upload_build(lead, i, ["folder"]).text_at("id")
+      expect lead.get("/uploads/{id}/file?path=a.o").body == "{i}"
     }
 
     expect lead.get("/folders").int_at("uploads.size") == 2
   })
-}
-
-fn upload_once(client: TestClient, i: Int) -> Reply {
-  keyed = client.with_header("idempotency-key", "key-{i}")
-  upload(keyed, "folder", "copy{i}", [("a", "same"), ("b", "copy {i}")])
 }
 
 // Each place as "its uploads < its parent's first upload", sorted.
@@ -760,10 +762,7 @@ test "a new lead who follows README.md takes back what a thief cleared" with sce
 
     restart_with_lead("bea")
     bea = log_in("bea")
-    former = json.decode<List<ListedPerson>>(bea.get("/people").json_at("people"))
-        .first_where(person => person.name == "lead")?.id
-      else panic("the old lead isn't listed")
-    expect bea.delete("/people/{former}").status() == 204
+    expect remove_person(bea, "lead") == 204
     expect val.get("/cleared/{id}").body == "secret"
 
     if is_recovery_step("GET /cleared") and is_recovery_step("DELETE /cleared/:id") {
@@ -898,7 +897,7 @@ test "a volunteer learns nothing about an uncleared file, even from a right gues
 
     _ = clear(lead, attic.text_at("id"), ["tail.c"])
     _ = upload(val, "release", "guess", guess)
-    _ = val.delete("/people/{lead.get("/people").text_at("people.0.id")}")
+    _ = val.delete("/people/{people(lead)[0].id}")
     secret_id = snapshot.version_id("will.txt", snapshot.unpack(packed(guess)).files[1].sha256)
     worlds.also_get(["/cleared/{secret_id}", "/cleared?limit=1"])
   })
@@ -920,7 +919,7 @@ test "a volunteer can't tell that there's a folder, or that a file was once clea
     })
 
     _ = upload(val, "release", "guess", files)
-    _ = val.delete("/people/{lead.get("/people").text_at("people.0.id")}")
+    _ = val.delete("/people/{people(lead)[0].id}")
     worlds.also_get(["/cleared/{id}"])
   })
 }
@@ -1141,12 +1140,11 @@ test "a bad list is refused, and changes nothing" with scenarios {
     bad: List<Text> = ["", "!", "/", "a//b", "./build", "**/a", "*.[oa]", `a\b`, "a".repeat(201)]
     for text in bad {
       refusal = ignore(lead, ["a.c", text])
-      expect refusal.status() == 400 and refusal.contains("bad_pattern")
-      expect refusal.contains("patterns[1]")
+      expect is_refused(refusal, "bad_pattern") and refusal.contains("patterns[1]")
     }
 
     too_many = ignore(lead, List.filled(101, "a.c"))
-    expect too_many.status() == 400 and too_many.contains("bad_pattern")
+    expect is_refused(too_many, "bad_pattern")
     expect lead.put("/ignored", "\{}").status() == 400
     expect decided(lead) == [("*.o", 1)]
   })
@@ -1429,7 +1427,7 @@ test "a volunteer learns nothing of the patterns, even from a right guess" with 
 
     _ = upload(val, "release", "guess", files)
     _ = ignore(val, ["will.txt"])
-    _ = val.delete("/people/{lead.get("/people").text_at("people.0.id")}")
+    _ = val.delete("/people/{people(lead)[0].id}")
   })
 }
 
@@ -1842,14 +1840,6 @@ test "matches that share a name come in the tree's order" with scenarios {
     place = lead.get("/tree").json_at("places.0.uploads")
     expect upload(lead, "folder", "copy", one_file).json_at("same_as") == place
   })
-}
-
-// Each has an object file of its own, and the even ones are releases.
-fn upload_build(client: TestClient, at: Int) -> Reply {
-  keyed = client.with_header("idempotency-key", "key-{at}")
-  kind = if at % 2 == 0 { "release" } else { "folder" }
-  object = "{at}"
-  upload(keyed, kind, "{at}", [("a.c", "one\n"), ("a.o", object)])
 }
 
 // Expects that there's an order in which each build lists just those before it. Any number at the

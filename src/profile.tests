@@ -1,6 +1,8 @@
 import ./packing { packed }
 
-fn profile_of(files: [(Str, Str)]) -> Profile { Profile.of(snapshot.unpack(packed(files)).files) }
+pub fn profile_of(files: [(Str, Str)]) -> Profile {
+  Profile.of(snapshot.unpack(packed(files)).files)
+}
 
 // Files added, removed and edited, and then lines added and removed.
 fn counts(before: [(Str, Str)], after: [(Str, Str)]) -> List<Int> {

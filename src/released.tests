@@ -1,6 +1,4 @@
-import ./packing { packed }
-
-fn profile_of(files: [(Str, Str)]) -> Profile { Profile.of(snapshot.unpack(packed(files)).files) }
+import ./profile { profile_of }
 
 fn released_in(releases: [[(Str, Str)]]) -> Released {
   var released = Released()
