@@ -12,29 +12,14 @@ import ./reading
 import ./model { Model, ModelClearance, ModelFile, ModelPattern, ModelUpload, Project }
 import ./packing { archive, entry, mac_metadata, packed }
 import ./people_model { ModelPerson, People }
+import ./scenes/steps {
+  clear, decided, ignore, invite, is_refused, join, joined, links, ListedPerson, log_in, one_file,
+  people, pick, remove_person, remove_upload, restart_with_lead, same_names, stored_paths,
+  unreleased_files, upload, upload_build,
+}
 
-fn with_server(scenario: fn()) {
+pub fn with_server(scenario: fn()) {
   scenarios.run(main, settings: ["LEAD_NAME=lead", "LEAD_PASSWORD=lead password"], scenario)
-}
-
-fn log_in(name: Str) -> TestClient {
-  as_user(name)
-    .with_login(anonymous().post("/login", "name={name}&password={name}+password", :form))
-}
-
-fn invite(inviter: TestClient, name: Str, role: Str) -> Reply {
-  inviter.post("/invitations", json.object().put("name", name).put("role", role).finish())
-}
-
-fn join(invitation: Reply) -> Reply {
-  password = "{invitation.text_at("name")} password"
-  form = json.object().put("code", invitation.text_at("code")).put("password", password)
-  anonymous().post("/join", form.finish())
-}
-
-fn joined(inviter: TestClient, name: Str, role: Str) -> TestClient {
-  expect join(invite(inviter, name, role)).text_at("role") == role
-  log_in(name)
 }
 
 test "only executors invite, and nobody is invited as the lead" with scenarios {
@@ -78,22 +63,9 @@ test "a code ends after a week, or when the person is invited again" with scenar
   })
 }
 
-data ListedPerson is json.Json { id: Text, name: Text, role: Text, has_joined: Bool }
-
-fn people(executor: TestClient) -> List<ListedPerson> {
-  json.decode<List<ListedPerson>>(executor.get("/people").json_at("people"))
-}
-
 // Each person as "name role", sorted.
 fn roles(executor: TestClient) -> List<Text> {
   people(executor).map(person => "{person.name} {person.role}").sorted()
-}
-
-// The first lead looks them up, since the remover may not be allowed to.
-fn remove_person(remover: TestClient, name: Str) -> Int {
-  id = people(log_in("lead")).first_where(person => person.name == name)?.id
-    else panic("nobody is called {name}")
-  remover.delete("/people/{id}").status()
 }
 
 test "an executor can remove a volunteer, and only the lead can remove an executor" with scenarios {
@@ -193,8 +165,6 @@ test "an executor who joins just as their invitation is changed gets all or noth
     }
   })
 }
-
-fn restart_with_lead(name: Str) { start(["LEAD_NAME={name}", "LEAD_PASSWORD={name} password"]) }
 
 test "a new lead replaces the old one, and can put them out for good" with scenarios {
   with_server(() => {
@@ -356,10 +326,6 @@ fn expect_same_people(plain: People, held: Held) {
     == plain.by_name.map((name, it) => (name, it.role, it.sender is none)).sorted()
 }
 
-fn upload(client: TestClient, kind: Str, name: Str, files: [(Str, Str)]) -> Reply {
-  client.call_with_bytes("POST", "/{kind}s?name={name}", packed(files))
-}
-
 test "an executor gets an upload's files back exactly, even after a crash" with scenarios {
   with_server(() => {
     lead = log_in("lead")
@@ -409,11 +375,6 @@ test "a bad upload is refused with its reason, and nothing is saved" with scenar
     expect upload(lead, "folder", "", [("a", "1")]).status() == 400
     expect lead.get("/folders").int_at("uploads.size") == 0
   })
-}
-
-fn stored_paths(client: TestClient, uploaded: Reply) -> List<Text> {
-  listed = json.parse(client.get("/uploads/{uploaded.text_at("id")}/files").body)
-  listed.at("files").items().map(file => file.at("path").text())
 }
 
 test "a folder that was packed on a Mac shares a place with one that wasn't" with scenarios {
@@ -495,8 +456,6 @@ test "two spellings of a path are one file, and all else stays exact" with scena
   })
 }
 
-fn is_refused(reply: Reply, code: Str) -> Bool { reply.status() == 400 and reply.contains(code) }
-
 test "a link to a folder is refused, and the folder's own files are taken" with scenarios {
   with_server(() => {
     lead = log_in("lead")
@@ -537,14 +496,6 @@ test "links are stored only beside an ordinary file" with scenarios {
   })
 }
 
-// Uploads a copy that has an object file of its own, and is named and keyed by its number. The
-// builds take turns at the kinds.
-fn upload_build(client: TestClient, at: Int, kinds: [Str] = ["release", "folder"]) -> Reply {
-  keyed = client.with_header("idempotency-key", "key-{at}")
-  object = "{at}"
-  upload(keyed, kinds[at % kinds.size], "{at}", [("a.c", "one\n"), ("a.o", object)])
-}
-
 // This runs many times, each with a different crash, power loss, full disk or failed sync.
 test "whatever fails, an accepted upload is whole and a retry doesn't save it twice"
     with scenarios {
@@ -563,20 +514,6 @@ test "whatever fails, an accepted upload is whole and a retry doesn't save it tw
 
     expect lead.get("/folders").int_at("uploads.size") == 2
   })
-}
-
-// Each place as "its uploads < its parent's first upload", sorted.
-fn links(tree: Reply) -> List<Text> {
-  var first_names = Map<Text, Text>(), found = List<Text>()
-  parsed = json.parse(tree.body)
-  for place in parsed.at("places").items() {
-    names = place.at("uploads").items().map(item => item.at("name").text())
-    first_names[place.at("fingerprint").text()] = names[0]
-    parent = place.at("parent").opt_text().map(id => first_names.get(id) else panic("no parent"))
-    found.push("{names.join(" ")} < {parent else "nothing"}")
-  }
-
-  found.sorted()
 }
 
 // The kind, name and one file of each copy of a project.
@@ -658,20 +595,6 @@ test "the tree is shown when the disk is full" with scenarios {
   })
 }
 
-// Reads every page, and returns each file as "path: unreleased lines in so many folders".
-fn unreleased_files(client: TestClient, query: Str = "") -> List<Text> {
-  var found = List<Text>(), from = ""
-  loop {
-    page = json.parse(client.get("/unreleased?from={from}&{query}").body)
-    for file in page.at("files").items() {
-      (path, count) = (file.at("path").text(), file.at("unreleased_lines").int())
-      found.push("{path}: {count} in {file.at("folders").items().count()}")
-    }
-
-    from = page.at("next").opt_text() else return found
-  }
-}
-
 test "each unreleased version of a file is listed once, until a release has it" with scenarios {
   with_server(() => {
     lead = log_in("lead")
@@ -711,10 +634,6 @@ test "unreleased lines are shown with their numbers, a page at a time" with scen
     expect lead.get("{route}&from=3").body == `{"lines":[{"number":3,"text":"café"}],"next":null}`
     expect joined(lead, "val", "volunteer").get(route).status() == 403
   })
-}
-
-fn clear(client: TestClient, folder: Str, paths: List<Text>) -> Reply {
-  client.post("/cleared", json.object().put("folder", folder).put("paths", paths).finish())
 }
 
 test "a volunteer can download a file only while it's cleared" with scenarios {
@@ -966,10 +885,6 @@ test "removing a folder withdraws its files, even as they're cleared and downloa
 
 const new_file: [(Str, Str)] = [("n.c", "new\n")]
 
-fn remove_upload(client: TestClient, id: Str) {
-  expect client.delete("/uploads/{id}").status() == 204
-}
-
 // Each file that a volunteer can download, as "path: contents".
 fn downloads(volunteer: TestClient) -> List<Text> {
   listed = json.parse(volunteer.get("/cleared").body)
@@ -1070,16 +985,6 @@ test "whatever fails as a repeat is removed, its file stays cleared" with scenar
     remove_upload(keyed, ids[0])
     expect downloads(lead) == ["n.c: new\n"] and lead.get("/folders").int_at("uploads.size") == 1
   })
-}
-
-fn ignore(client: TestClient, texts: List<Text>) -> Reply {
-  client.put("/ignored", json.object().put("patterns", texts).finish())
-}
-
-// Each pattern, with the number of files that it decides.
-fn decided(client: TestClient) -> List<(Text, Int)> {
-  listed = json.parse(client.get("/ignored").body)
-  listed.at("patterns").items().map(it => (it.at("pattern").text(), it.at("files").int()))
 }
 
 data Cluttered { desk: Text, attic: Text }
@@ -1618,10 +1523,6 @@ fn act(edit plain: Model, action: Action, lead: TestClient, val: TestClient) {
   }
 }
 
-fn pick<T: Copy + Owned>(items: [T], at: u8) -> T? {
-  if items.is_empty() { none } else { items[at % items.size] }
-}
-
 fn expect_same_tree(plain: Model, lead: TestClient) {
   tree = json.parse(lead.get("/tree").body)
   var files_at = Map<Text, List<ModelFile>>(), total = 0
@@ -1693,13 +1594,6 @@ test "releases whose hashes collide can't stop the tree from being shown" with s
     expect statuses == [201, 201]
     expect lead.get("/tree").int_at("total_change") == 2
   })
-}
-
-const one_file: [(Str, Str)] = [("a.c", "one\n")]
-
-fn same_names(uploaded: Reply) -> List<Text> {
-  expect uploaded.status() == 201
-  json.parse(uploaded.body).at("same_as").items().map(other => other.at("name").text())
 }
 
 test "an upload's reply lists the others at its place, and no other reply does" with scenarios {
