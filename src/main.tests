@@ -3,219 +3,24 @@ import json
 import tasks
 import server/access_test { Customer }
 import server/request_search
-import server/scenarios {
-  Reply, TestClient, anonymous, as_user, day, kill, set_disk_fault, start, wait,
-}
+import server/scenarios { anonymous, kill, Reply, set_disk_fault, start, TestClient, wait }
 import server/two_worlds
 import server/verbs { Verbs }
 import ./reading
 import ./model { Model, ModelClearance, ModelFile, ModelPattern, ModelUpload, Project }
 import ./packing { archive, entry, mac_metadata, packed }
-import ./people_model { ModelPerson, People }
 import ./scenes/steps {
-  clear, decided, ignore, invite, is_refused, join, joined, links, ListedPerson, log_in, one_file,
-  people, pick, remove_person, remove_upload, restart_with_lead, same_names, stored_paths,
-  unreleased_files, upload, upload_build,
+  clear, decided, ignore, is_refused, joined, links, log_in, one_file, people, pick, remove_person,
+  remove_upload, same_names, stored_paths, unreleased_files, upload, upload_build,
 }
 
-pub fn with_server(scenario: fn()) {
-  scenarios.run(main, settings: ["LEAD_NAME=lead", "LEAD_PASSWORD=lead password"], scenario)
-}
+const first_lead: [Str] = ["LEAD_NAME=lead", "LEAD_PASSWORD=lead password"]
 
-test "only executors invite, and nobody is invited as the lead" with scenarios {
-  with_server(() => {
-    eve = joined(log_in("lead"), "eve", "executor")
-    val = joined(eve, "val", "volunteer")
-    expect invite(val, "mal", "volunteer").status() == 403
-    expect invite(anonymous(), "mal", "volunteer").status() == 401
-    expect invite(eve, "mal", "lead").status() == 400
-  })
-}
+pub fn with_server(scene: fn()) { scenarios.run(main, settings: first_lead, scene) }
 
-test "an invitation can't take over an account, or raise its role" with scenarios {
-  with_server(() => {
-    lead = log_in("lead")
-    val = joined(lead, "val", "volunteer")
-    expect invite(lead, "val", "executor").status() == 409
-    expect invite(val, "mal", "volunteer").status() == 403
-  })
-}
-
-test "a code works once, even if it's sent twice at the same time" with scenarios {
-  with_server(() => {
-    invitation = invite(log_in("lead"), "val", "volunteer")
-    statuses = simulate(only: [], () => tasks.map_index(2, _ => join(invitation).status()))
-    expect statuses.sorted() == [200, 403]
-  })
-}
-
-test "a code ends after a week, or when the person is invited again" with scenarios {
-  with_server(() => {
-    lead = log_in("lead")
-    late = invite(lead, "val", "volunteer")
-    wait(day * 8)
-    expect join(late).status() == 403
-
-    mistake = invite(lead, "val", "executor")
-    corrected = invite(lead, "val", "volunteer")
-    expect join(mistake).status() == 403
-    expect join(corrected).text_at("role") == "volunteer"
-  })
-}
-
-// Each person as "name role", sorted.
-fn roles(executor: TestClient) -> List<Text> {
-  people(executor).map(person => "{person.name} {person.role}").sorted()
-}
-
-test "an executor can remove a volunteer, and only the lead can remove an executor" with scenarios {
-  with_server(() => {
-    lead = log_in("lead")
-    (eve, ed) = (joined(lead, "eve", "executor"), joined(lead, "ed", "executor"))
-    val = joined(lead, "val", "volunteer")
-    expect val.get("/people").status() == 403
-    expect remove_person(val, "eve") == 403
-    expect remove_person(eve, "ed") == 403
-    expect remove_person(lead, "lead") == 403
-    expect lead.delete("/people/nobody").status() == 404
-
-    expect remove_person(eve, "val") == 204
-    expect val.post("/logout", "").status() == 401
-    expect remove_person(lead, "ed") == 204
-    expect ed.get("/people").status() == 401
-  })
-}
-
-test "a removed executor's open invitations end, and those who had joined stay" with scenarios {
-  with_server(() => {
-    lead = log_in("lead")
-    eve = joined(lead, "eve", "executor")
-    _ = joined(eve, "val", "volunteer")
-    (spare, other) = (invite(eve, "spare", "executor"), invite(lead, "vic", "volunteer"))
-    expect remove_person(lead, "eve") == 204
-    expect join(spare).status() == 403
-    expect join(other).status() == 200
-    expect lead.get("/people").int_at("people.size") == 3
-  })
-}
-
-test "a removed executor's invitations all end, even if that takes several changes" with scenarios {
-  set_time_limit(5m)
-  with_server(() => {
-    lead = log_in("lead")
-    eve = joined(lead, "eve", "executor")
-    sent =
-      List.filled_by(accounts.invitations_per_change + 1, i => invite(eve, "v{i}", "volunteer"))
-    expect remove_person(lead, "eve") == 204
-    expect roles(lead) == ["lead lead"]
-    expect join(sent[sent.size - 1]).status() == 403
-  })
-}
-
-test "an executor can renew or withdraw their own invitation of an executor" with scenarios {
-  with_server(() => {
-    lead = log_in("lead")
-    (eve, ed) = (joined(lead, "eve", "executor"), joined(lead, "ed", "executor"))
-    first = invite(eve, "zed", "executor")
-    expect remove_person(ed, "zed") == 403
-    for role in ["executor", "volunteer"] { expect invite(ed, "zed", role).status() == 403 }
-
-    second = invite(eve, each("zed", "Zed"), "executor")
-    expect second.status() == 201
-    expect join(first).status() == 403
-
-    expect remove_person(eve, "zed") == 204
-    expect join(second).status() == 403
-    expect not lead.get("/people").body.lower_ascii().contains(`"zed"`)
-  })
-}
-
-test "an executor has no say over one whom they invited, once that one has joined" with scenarios {
-  with_server(() => {
-    lead = log_in("lead")
-    eve = joined(lead, "eve", "executor")
-    _ = joined(eve, "zed", "executor")
-    expect remove_person(eve, "zed") == 403
-    for role in ["executor", "volunteer"] { expect invite(eve, "zed", role).status() == 409 }
-    expect log_in("zed").get("/people").status() == 200
-    expect remove_person(lead, "zed") == 204
-  })
-}
-
-test "an executor who joins just as their invitation is changed gets all or nothing"
-    with scenarios {
-  new_role = each(none, some("executor"), some("volunteer"))
-  with_server(() => {
-    eve = joined(log_in("lead"), "eve", "executor")
-    invitation = invite(eve, "zed", "executor")
-    replies = simulate(only: [], () => tasks.map_index(2, turn => match (turn, new_role) {
-      (0, _) => join(invitation)
-      (_, some(role)) => invite(eve, "zed", role)
-      (_, none) => eve.delete("/people/{invitation.text_at("id")}")
-    }))
-
-    (joining, change) = (replies[0].status(), replies[1].status())
-    login = anonymous().post("/login", "name=zed&password=zed+password", :form)
-    if joining == 200 {
-      expect change == if new_role is none { 403 } else { 409 }
-      expect login.text_at("role") == "executor"
-    } else {
-      expect change == if new_role is none { 204 } else { 201 }
-      expect joining == 403 and login.status() == 401
-    }
-  })
-}
-
-test "a new lead replaces the old one, and can put them out for good" with scenarios {
-  with_server(() => {
-    former = log_in("lead")
-    for name in ["bea", "lead"] {
-      restart_with_lead(name)
-      expect roles(former) == ["bea lead", "lead executor"]
-      expect remove_person(former, "bea") == 403
-    }
-
-    bea = log_in("bea")
-    expect remove_person(bea, "lead") == 204
-    if each(false, true) { restart_with_lead("lead") }
-    expect former.get("/people").status() == 401
-    expect anonymous().post("/login", "name=lead&password=lead+password", :form).status() == 401
-    expect roles(bea) == ["bea lead"]
-  })
-}
-
-test "a start that adds no lead changes nobody's role" with scenarios {
-  with_server(() => {
-    lead = log_in("lead")
-    _ = joined(lead, "eve", "executor")
-    _ = invite(lead, "val", "volunteer")
-    (name, password) = each(
-      ("bea", "short"),
-      ("bea", ""),
-      ("", "a long password"),
-      ("Lead", "a long password"),
-      ("eve", "a long password"),
-      ("val", "a long password"),
-    )
-
-    start(["LEAD_NAME={name}", "LEAD_PASSWORD={password}"])
-    expect roles(lead) == ["eve executor", "lead lead", "val volunteer"]
-
-    restart_with_lead("bea")
-    expect roles(lead) == ["bea lead", "eve executor", "lead executor", "val volunteer"]
-  })
-}
-
-// Otherwise removing that person would let the next routine restart demote the lead.
-test "a LEAD_NAME that was taken when it was given isn't new once it's free" with scenarios {
-  with_server(() => {
-    lead = log_in("lead")
-    _ = invite(lead, "kim", "executor")
-    restart_with_lead("kim")
-    expect remove_person(lead, "kim") == 204
-    restart_with_lead("kim")
-    expect roles(lead) == ["lead lead"]
-  })
+// Each start also adds the lead whom EXTRA_LEAD names.
+pub fn with_extra_lead(scene: fn()) {
+  scenarios.run(main_with_extra_lead, settings: first_lead, scene)
 }
 
 // Earlier versions added a lead like this, beside any others.
@@ -228,102 +33,6 @@ fn add_extra_lead() {
 fn main_with_extra_lead() -> u8 {
   add_extra_lead() catch e { panic("the extra lead wasn't added: {e}") }
   main()
-}
-
-test "data that has two leads keeps them, until a new one replaces both" with scenarios {
-  given: [Str] = ["LEAD_NAME=lead", "LEAD_PASSWORD=lead password"]
-  scenarios.run(main_with_extra_lead, settings: given, () => {
-    start(["EXTRA_LEAD=ann"])
-    expect roles(log_in("lead")) == ["ann lead", "lead lead"]
-    restart_with_lead("bea")
-    expect roles(log_in("bea")) == ["ann executor", "bea lead", "lead executor"]
-  })
-}
-
-test "whatever fails as a new lead is added, there's never a second lead" with scenarios {
-  with_server(() => {
-    former = log_in("lead")
-    simulate(() => restart_with_lead("bea"))
-    expect roles(former).count(it => it.ends_with(" lead")) == 1
-
-    restart_with_lead("bea")
-    expect roles(former) == ["bea lead", "lead executor"]
-  })
-}
-
-// A number picks one of those who have joined by then.
-type Invitee = eve | zed | kim
-
-type PeopleAction =
-  | invite_executor(actor: u8, name: Invitee)
-  | invite_volunteer(actor: u8, name: Invitee)
-  | remove(actor: u8, person: u8)
-  | join(Invitee)
-  | restart_with_lead(Invitee)
-
-test "the server agrees with a plain model of who may remove whom" (actions: [PeopleAction; 16])
-    with scenarios {
-  set_time_limit(5m)
-  with_server(() => {
-    var plain = People {}
-    expect plain.start("lead")
-    var held = Held { clients: Map.of_pairs([("lead", log_in("lead"))]) }
-    opening: List<PeopleAction> = [
-      :invite_executor(0, :eve),
-      :join(:eve),
-      :invite_executor(1, :zed),
-    ]
-    for action in opening + actions {
-      act_on_people(edit plain, edit held, action)
-      expect_same_people(plain, held)
-    }
-  })
-}
-
-// People's sessions and latest invitations, by name.
-data Held { clients: Map<Text, TestClient>, invitations: Map<Text, Reply> = Map() }
-
-fn act_on_people(edit plain: People, edit held: Held, action: PeopleAction) {
-  match action {
-    :invite_executor(at, invitee) | :invite_volunteer(at, invitee) => {
-      actor = pick(plain.joined_names(), at) else panic("nobody has joined")
-      role = if action is :invite_executor(_, _) { "executor" } else { "volunteer" }
-      reply = invite(held.clients[actor], invitee.name, role)
-      expect reply.status() == plain.invite(actor, invitee.name, role)
-      if reply.status() != 201 { return }
-      if held.invitations.get(invitee.name) is some(earlier) {
-        expect join(earlier).status() == 403
-      }
-
-      held.invitations[invitee.name] = reply
-    }
-    :remove(at, person_at) => {
-      actor = pick(plain.joined_names(), at) else panic("nobody has joined")
-      person = pick(listed_people(plain, held), person_at) else panic("nobody is listed")
-      expect held.clients[actor].delete("/people/{person.id}").status()
-        == plain.remove(actor, person.name)
-    }
-    :join(invitee) => if held.invitations.get(invitee.name) is some(invitation) {
-      status = join(invitation).status()
-      expect status == plain.join(invitee.name)
-      if status == 200 { held.clients[invitee.name] = log_in(invitee.name) }
-    }
-    :restart_with_lead(named) => {
-      restart_with_lead(named.name)
-      if plain.start(named.name) { held.clients[named.name] = log_in(named.name) }
-    }
-  }
-}
-
-fn listed_people(plain: People, held: Held) -> List<ListedPerson> {
-  lead = plain.joined_names().first_where(name => plain.by_name[name].role == "lead")
-    else panic("there's no lead")
-  people(held.clients[lead])
-}
-
-fn expect_same_people(plain: People, held: Held) {
-  expect listed_people(plain, held).map(it => (it.name, it.role, it.has_joined)).sorted()
-    == plain.by_name.map((name, it) => (name, it.role, it.sender is none)).sorted()
 }
 
 test "an executor gets an upload's files back exactly, even after a crash" with scenarios {
@@ -660,57 +369,6 @@ test "a volunteer can download a file only while it's cleared" with scenarios {
     expect lead.delete("/cleared/{id}").status() == 404
     expect val.get("/cleared/{id}").status() == 404
     expect val.get("/cleared").int_at("files.size") == 0
-  })
-}
-
-const readme: Str = embed "../README.md"
-
-// Whether README.md's steps for a stolen password tell the new lead to call this route.
-fn is_recovery_step(route: Str) -> Bool {
-  from_heading = readme.cut_text("### If the lead's password is lost or stolen").1
-    else panic("README.md has no such section")
-  from_heading.cut_text("\n#").0.contains("`{route}`")
-}
-
-test "a new lead who follows README.md takes back what a thief cleared" with scenarios {
-  with_server(() => {
-    thief = log_in("lead")
-    val = joined(thief, "val", "volunteer")
-    attic = upload(thief, "folder", "attic", [("private.txt", "secret")]).text_at("id")
-    id = clear(thief, attic, ["private.txt"]).text_at("files.0.id")
-
-    restart_with_lead("bea")
-    bea = log_in("bea")
-    expect remove_person(bea, "lead") == 204
-    expect val.get("/cleared/{id}").body == "secret"
-
-    if is_recovery_step("GET /cleared") and is_recovery_step("DELETE /cleared/:id") {
-      expect bea.delete("/cleared/{bea.get("/cleared").text_at("files.0.id")}").status() == 204
-    }
-
-    expect val.get("/cleared/{id}").status() == 404
-  })
-}
-
-// Where the new lead sees what a thief left by this route. It's none if there's nothing to see.
-table review_of(write: Str) -> Str? {
-  "POST /login" or "POST /logout"          => none
-  "POST /invitations" or "POST /join" or "DELETE /people/:id" => "GET /people"
-  "POST /cleared" or "DELETE /cleared/:id" => "GET /cleared"
-  "POST /releases"                         => "GET /releases"
-  "POST /folders" or "DELETE /uploads/:id" => "GET /folders"
-  "PUT /ignored"                           => "GET /ignored"
-  else                                     => "a route that isn't listed here"
-}
-
-test "README.md's steps for a stolen password look at all that a thief can change" with scenarios {
-  with_server(() => {
-    writes = scenarios.served_routes()
-      .filter(((method, _)) => method is not "GET" | "HEAD")
-      .map(((method, path)) => "{method} {path}")
-    expect writes.has("POST /cleared")
-    expect writes.filter(write => review_of(write) is some(route) and not is_recovery_step(route))
-      == []
   })
 }
 

@@ -1,5 +1,6 @@
 // A plain model of who may invite and remove whom, written from NOTES.md. It shares no code with
-// the server, and main.tests compares the two. Each request returns the status that it should get.
+// the server, and scenes/people.tests compares the two. Each request returns the status that it
+// should get.
 
 // `sender` is who last invited them, until they join.
 pub data ModelPerson { role: Text, sender: Text? = none }

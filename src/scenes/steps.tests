@@ -30,6 +30,11 @@ pub fn people(executor: TestClient) -> List<ListedPerson> {
   json.decode<List<ListedPerson>>(executor.get("/people").json_at("people"))
 }
 
+// Each person as "name role", sorted.
+pub fn roles(executor: TestClient) -> List<Text> {
+  people(executor).map(person => "{person.name} {person.role}").sorted()
+}
+
 // The first lead looks them up, since the remover may not be allowed to.
 pub fn remove_person(remover: TestClient, name: Str) -> Int {
   id = people(log_in("lead")).first_where(person => person.name == name)?.id
