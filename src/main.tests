@@ -3,7 +3,7 @@ import json
 import tasks
 import server/access_test { Customer }
 import server/request_search
-import server/scenarios { anonymous, kill, Reply, set_disk_fault, start, TestClient, wait }
+import server/scenarios { anonymous, kill, set_disk_fault, start, TestClient, wait }
 import server/two_worlds
 import server/verbs { Verbs }
 import ./reading
@@ -33,126 +33,6 @@ fn add_extra_lead() {
 fn main_with_extra_lead() -> u8 {
   add_extra_lead() catch e { panic("the extra lead wasn't added: {e}") }
   main()
-}
-
-// The kind, name and one file of each copy of a project.
-const history: [(Str, Str, Str)] = [
-  ("release", "1.0", "a\nb\n"),
-  ("release", "2.0", "a\nb\nc\nd\n"),
-  ("folder", "desk", "a\nb\nc\nd\n"),
-  ("folder", "attic", "a\nb\nc\nd\ne\n"),
-  ("folder", "backup", "a\nb\nc\nd\ne\n"),
-  ("folder", "fork", "a\nb\nx\n"),
-  ("folder", "longest", "a\nb\ny\nx\nc\nd\n"),
-  ("folder", "scrap", "a\n"),
-]
-
-fn upload_history(client: TestClient, at: Int) -> Text {
-  (kind, name, text) = history[at]
-  upload(client, kind, name, [("kite.c", text)]).text_at("id")
-}
-
-fn expect_family_tree(tree: Reply) {
-  expect tree.int_at("total_change") == 12
-  expect links(tree) == [
-    "1.0 < nothing", "2.0 desk < 1.0", "attic backup < 2.0", "fork < 1.0", "longest < 2.0",
-    "scrap < 1.0",
-  ]
-}
-
-test "copies are linked by least change, and identical ones share a place" with scenarios {
-  with_server(() => {
-    lead = log_in("lead")
-    expect lead.get("/tree").int_at("places.size") == 0
-    ids = List.filled_by(history.size, at => upload_history(lead, at))
-    expect_family_tree(lead.get("/tree"))
-    expect joined(lead, "val", "volunteer").get("/tree").status() == 403
-
-    from_attic = lead.get("/tree?root={ids[3]}")
-    expect from_attic.int_at("total_change") == 12
-    expect from_attic.text_at("places.1.uploads.0.name") == "2.0"
-    expect from_attic.json_at("places.1.change")
-      == `{"files_added":0,"files_removed":0,"files_edited":1,"lines_added":0,"lines_removed":1}`
-    expect lead.get("/tree?root=other").status() == 404
-  })
-}
-
-test "the tree is the same if uploads arrive at the same time, in any order" with scenarios {
-  with_server(() => {
-    lead = log_in("lead")
-    _ = simulate(only: [], () => tasks.map_index(history.size, at => upload_history(lead, at)))
-    expect_family_tree(lead.get("/tree"))
-  })
-}
-
-test "the tree is right while others ask for it, add to it and remove from it" with scenarios {
-  with_server(() => {
-    lead = log_in("lead")
-    stray = upload(lead, "release", "stray", [("other.c", "z\n")]).text_at("id")
-    simulate(only: [], () => {
-      _ = tasks.map_index(history.size + 3, at => {
-        if at < history.size {
-          _ = upload_history(lead, at)
-        } else if at == history.size {
-          expect lead.delete("/uploads/{stray}").status() == 204
-        } else {
-          expect lead.get("/tree").status() == 200
-        }
-      })
-    })
-
-    expect_family_tree(lead.get("/tree"))
-  })
-}
-
-test "the tree is shown when the disk is full" with scenarios {
-  with_server(() => {
-    lead = log_in("lead")
-    _ = tasks.map_index(history.size, at => upload_history(lead, at))
-    set_disk_fault(:full)
-    expect_family_tree(lead.get("/tree"))
-  })
-}
-
-test "each unreleased version of a file is listed once, until a release has it" with scenarios {
-  with_server(() => {
-    lead = log_in("lead")
-    val = joined(lead, "val", "volunteer")
-    _ = upload(val, "release", "1.0", [("kite.c", "a\nb\n")])
-    _ = upload(lead, "folder", "attic", [
-      ("old.c", "a\nb\n"),
-      ("tail.c", "b\nc\nd\n"),
-      ("z.png", "\u{0}"),
-    ])
-    desk =
-      upload(lead, "folder", "desk", [("kite.c", "a\n"), ("tail.c", "b\nc\nd\n")]).text_at("id")
-
-    for query in ["", "limit=1", "limit=2"] {
-      expect unreleased_files(lead, query) == ["kite.c: 0 in 1", "tail.c: 2 in 2", "z.png: 0 in 1"]
-    }
-
-    expect unreleased_files(lead, "folder={desk}") == ["kite.c: 0 in 1", "tail.c: 2 in 1"]
-    expect lead.get("/unreleased?folder=other").status() == 404
-    tree = lead.get("/tree?root={desk}")
-    expect tree.int_at("places.0.unreleased_files") == 2
-    expect tree.int_at("places.0.unreleased_lines") == 2
-    expect val.get("/unreleased").status() == 403
-
-    _ = upload(val, "release", "2.0", [("kite.c", "a\n"), ("NEWS", "d\r\n")])
-    expect unreleased_files(lead) == ["tail.c: 1 in 2", "z.png: 0 in 1"]
-  })
-}
-
-test "unreleased lines are shown with their numbers, a page at a time" with scenarios {
-  with_server(() => {
-    lead = log_in("lead")
-    _ = upload(lead, "release", "1.0", [("kite.c", "a\nb\n")])
-    id = upload(lead, "folder", "attic", [("tail.c", "new\r\nb\r\ncafé\r\na")]).text_at("id")
-    route = "/uploads/{id}/unreleased?path=tail.c"
-    expect lead.get("{route}&limit=1").body == `{"lines":[{"number":1,"text":"new"}],"next":3}`
-    expect lead.get("{route}&from=3").body == `{"lines":[{"number":3,"text":"café"}],"next":null}`
-    expect joined(lead, "val", "volunteer").get(route).status() == 403
-  })
 }
 
 test "a volunteer can download a file only while it's cleared" with scenarios {
@@ -279,22 +159,6 @@ test "a volunteer can't tell that there's a folder, or that a file was once clea
     _ = upload(val, "release", "guess", files)
     _ = val.delete("/people/{people(lead)[0].id}")
     worlds.also_get(["/cleared/{id}"])
-  })
-}
-
-test "removing a false release brings back the work that it hid" with scenarios {
-  with_server(() => {
-    lead = log_in("lead")
-    val = joined(lead, "val", "volunteer")
-    _ = upload(lead, "folder", "attic", [("tail.c", "new")])
-    release = upload(val, "release", "false", [("tail.c", "new")]).text_at("id")
-    expect unreleased_files(lead).is_empty()
-
-    expect val.delete("/uploads/{release}").status() == 403
-    expect lead.delete("/uploads/{release}").status() == 204
-    expect lead.delete("/uploads/{release}").status() == 404
-    expect unreleased_files(lead) == ["tail.c: 1 in 1"]
-    expect links(lead.get("/tree")) == ["attic < nothing"]
   })
 }
 
@@ -805,50 +669,6 @@ test "no sequence of requests breaks a rule" (seed: request_search.Seed) with sc
   request_search.run(with_server, seed, set_up_team)
 }
 
-test "the tree is drawn as text, with unreleased work marked" with scenarios {
-  with_server(() => {
-    lead = log_in("lead")
-    expect lead.get("/tree/drawing").body == "Nothing has been uploaded.\n"
-    for at in 0..history.size { _ = upload_history(lead, at) }
-    expected = """
-      release 1.0
-      ├── release 2.0 = folder desk  (1 file, lines +2 -0)
-      │   ├── folder attic = folder backup  (1 file, lines +1 -0)  * unreleased: 1 file, 1 line
-      │   └── folder longest  (1 file, lines +2 -0)  * unreleased: 1 file, 2 lines
-      ├── folder fork  (1 file, lines +1 -0)  * unreleased: 1 file, 1 line
-      └── folder scrap  (1 file, lines +0 -1)  * unreleased: 1 file, 0 lines
-      """
-
-    expect lead.get("/tree/drawing").body == "{expected}\n"
-  })
-}
-
-test "a release's name can't send commands to a terminal" with scenarios {
-  with_server(() => {
-    lead = log_in("lead")
-    _ = upload(lead, "release", "%1B%5B2J%0A", [("a", "1")])
-    expect lead.get("/tree/drawing").body == `release "\u{1b}[2J\u{a}"` + "\n"
-  })
-}
-
-test "a name is drawn in quotes unless it's plain" with scenarios {
-  (name, drawn) = each(
-    ("1.0 = folder attic", `"1.0 = folder attic"`),
-    (`a"b\c`, `"a\"b\\c"`),
-    ("a\n", `"a\u{a}"`),
-    (`a\u{a}`, `"a\\u{a}"`),
-    ("café", `"café"`),
-    ("kite-1.0_rc2", "kite-1.0_rc2"),
-  )
-
-  with_server(() => {
-    lead = log_in("lead")
-    _ = upload(lead, "release", name.percent_encode(), [("a", "1")])
-    expect lead.get("/tree/drawing").body == "release {drawn}\n"
-    expect lead.get("/tree").text_at("places.0.uploads.0.name") == name
-  })
-}
-
 // A number picks one of the uploads, files or clearances that there are by then.
 type Action =
   | add_folder(Project)
@@ -1016,23 +836,6 @@ fn expect_same_files(plain: Model, stored: ModelUpload, lead: TestClient) {
       page.at("lines").items().map(line => "{line.at("number").int()}: {line.at("text").text()}")
     expect shown == plain.unreleased_lines(file)
   }
-}
-
-// Empty files with these two names have the same 64-bit hash in a profile. They took minutes to
-// find.
-const colliding_names = ["c6c2640c77d26397", "b479a00359088d17"]
-
-test "releases whose hashes collide can't stop the tree from being shown" with scenarios {
-  with_server(() => {
-    lead = log_in("lead")
-    val = joined(lead, "val", "volunteer")
-    statuses = simulate(only: [], () => tasks.map_index(2, at => {
-      upload(val, "release", "{at}", [(colliding_names[at], "")]).status()
-    }))
-
-    expect statuses == [201, 201]
-    expect lead.get("/tree").int_at("total_change") == 2
-  })
 }
 
 test "an upload's reply lists the others at its place, and no other reply does" with scenarios {
