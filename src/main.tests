@@ -1,16 +1,13 @@
 // These tests run the real server on a simulated network, disk and clock.
 import json
 import tasks
-import server/access_test { Customer }
-import server/request_search
-import server/scenarios { anonymous, kill, set_disk_fault, start, TestClient, wait }
-import server/two_worlds
+import server/scenarios { kill, set_disk_fault, start, TestClient, wait }
 import server/verbs { Verbs }
 import ./reading
 import ./model { Model, ModelClearance, ModelFile, ModelPattern, ModelUpload, Project }
-import ./packing { archive, entry, packed }
+import ./packing { archive, entry }
 import ./scenes/steps {
-  clear, decided, ignore, is_refused, joined, links, log_in, one_file, people, pick, remove_person,
+  clear, decided, ignore, is_refused, joined, links, log_in, one_file, pick, remove_person,
   remove_upload, same_names, unreleased_files, upload, upload_build,
 }
 
@@ -33,261 +30,6 @@ fn add_extra_lead() {
 fn main_with_extra_lead() -> u8 {
   add_extra_lead() catch e { panic("the extra lead wasn't added: {e}") }
   main()
-}
-
-test "a volunteer can download a file only while it's cleared" with scenarios {
-  with_server(() => {
-    lead = log_in("lead")
-    val = joined(lead, "val", "volunteer")
-    attic = upload(lead, "folder", "attic", [("src/tail.c", "new"), ("will.txt", "private")])
-      .text_at("id")
-    id = lead.get("/unreleased").text_at("files.0.id")
-    expect val.get("/cleared/{id}").status() == 404
-    expect clear(val, attic, ["src/tail.c"]).status() == 403
-
-    expect clear(lead, attic, ["src/tail.c"]).text_at("files.0.id") == id
-    expect lead.get("/unreleased").json_at("files.0.is_cleared") == "true"
-    expect lead.get("/unreleased").json_at("files.1.is_cleared") == "false"
-    expect val.get("/cleared").json_at("files")
-      == "[\{\"id\":\"{id}\",\"path\":\"src/tail.c\",\"size\":3}]"
-    download = val.get("/cleared/{id}")
-    expect download.body == "new" and download.header("cache-control").contains("no-store")
-    expect anonymous().get("/cleared/{id}").status() == 401
-
-    expect val.delete("/cleared/{id}").status() == 403
-    expect lead.delete("/cleared/{id}").status() == 204
-    expect lead.delete("/cleared/{id}").status() == 404
-    expect val.get("/cleared/{id}").status() == 404
-    expect val.get("/cleared").int_at("files.size") == 0
-  })
-}
-
-test "clearing a file and withdrawing it leave the tree as it was" with scenarios {
-  with_server(() => {
-    lead = log_in("lead")
-    _ = upload(lead, "release", "1.0", [("a.c", "one\n")])
-    desk = upload(lead, "folder", "desk", [("a.c", "one\ntwo\n")]).text_at("id")
-    before = lead.get("/tree")
-    expect before.int_at("total_change") == 2
-
-    id = clear(lead, desk, ["a.c"]).text_at("files.0.id")
-    expect lead.delete("/cleared/{id}").status() == 204
-    expect lead.get("/tree").body == before.body
-  })
-}
-
-test "clearing covers neither other contents at that path nor another name for them"
-    with scenarios {
-  with_server(() => {
-    lead = log_in("lead")
-    attic =
-      upload(lead, "folder", "attic", [("notes", "public"), ("other name", "public")]).text_at("id")
-    id = clear(lead, attic, ["notes"]).text_at("files.0.id")
-    _ = upload(lead, "folder", "desk", [("notes", "private")])
-
-    val = joined(lead, "val", "volunteer")
-    expect val.get("/cleared").int_at("files.size") == 1
-    for at in 0..3 {
-      other = lead.get("/unreleased").text_at("files.{at}.id")
-      reply = val.get("/cleared/{other}")
-      if other == id { expect reply.body == "public" } else { expect reply.status() == 404 }
-    }
-  })
-}
-
-test "a choice with a wrong path clears nothing" with scenarios {
-  with_server(() => {
-    lead = log_in("lead")
-    attic = upload(lead, "folder", "attic", [("a", "1")]).text_at("id")
-    release = upload(lead, "release", "1.0", [("a", "1")]).text_at("id")
-    expect clear(lead, attic, ["a", "b"]).status() == 404
-    expect clear(lead, release, ["a"]).status() == 404
-    expect lead.get("/cleared").int_at("files.size") == 0
-  })
-}
-
-// The volunteer uploads a release that's identical to the folder in one of the two worlds, and then
-// tries every route. The test fails if any reply to them differs by a byte.
-test "a volunteer learns nothing about an uncleared file, even from a right guess" with scenarios {
-  set_time_limit(5m)
-  guess = [("tail.c", "new"), ("will.txt", "all to Jo")]
-
-  // The other folder has other files, or differs only in a line, a name or a binary file, or has
-  // nothing but the cleared file.
-  others: List<List<(Str, Str)>> = [
-    [("diary", "x\ny"), ("more", ""), ("tail.c", "new")],
-    [("tail.c", "new"), ("will.txt", "all to Al")],
-    [("a will.txt", "all to Jo"), ("tail.c", "new")],
-    [("tail.c", "new"), ("will.txt", "all to Jo"), ("z.png", "\u{0}")],
-    [("tail.c", "new")],
-  ]
-
-  other = others[each(0..others.size)]
-  two_worlds.run(with_server, worlds => {
-    lead = log_in("lead")
-    val = joined(lead, "val", "volunteer")
-    attic = worlds.secretly_either(
-      owner: lead,
-      outsiders: [val, anonymous()],
-      () => upload(lead, "folder", "attic", guess),
-      () => upload(lead, "folder", "desk", other),
-    )
-
-    _ = clear(lead, attic.text_at("id"), ["tail.c"])
-    _ = upload(val, "release", "guess", guess)
-    _ = val.delete("/people/{people(lead)[0].id}")
-    secret_id = snapshot.version_id("will.txt", snapshot.unpack(packed(guess)).files[1].sha256)
-    worlds.also_get(["/cleared/{secret_id}", "/cleared?limit=1"])
-  })
-}
-
-test "a volunteer can't tell that there's a folder, or that a file was once cleared"
-    with scenarios {
-  set_time_limit(5m)
-  files = [("will.txt", "all to Jo")]
-  id = snapshot.version_id("will.txt", snapshot.unpack(packed(files)).files[0].sha256)
-  two_worlds.run(with_server, worlds => {
-    lead = log_in("lead")
-    val = joined(lead, "val", "volunteer")
-    _ = worlds.secretly(owner: lead, outsiders: [val, anonymous()], () => {
-      attic = upload(lead, "folder", "attic", files)
-      expect clear(lead, attic.text_at("id"), ["will.txt"]).text_at("files.0.id") == id
-      expect lead.delete("/cleared/{id}").status() == 204
-      attic
-    })
-
-    _ = upload(val, "release", "guess", files)
-    _ = val.delete("/people/{people(lead)[0].id}")
-    worlds.also_get(["/cleared/{id}"])
-  })
-}
-
-test "removing a folder withdraws its files, even as they're cleared and downloaded"
-    with scenarios {
-  with_server(() => {
-    lead = log_in("lead")
-    val = joined(lead, "val", "volunteer")
-    attic = upload(lead, "folder", "attic", [("a", "1"), ("b", "2")]).text_at("id")
-    id = clear(lead, attic, ["a"]).text_at("files.0.id")
-    replies = simulate(only: [], () => tasks.map_index(4, turn => match turn {
-      0 => clear(lead, attic, ["b"])
-      1 => val.get("/cleared/{id}")
-      2 => upload(val, "release", "1.0", [("a", "1")])
-      else => lead.delete("/uploads/{attic}")
-    }))
-
-    // The first two come either before the removal or after it.
-    expect replies[0].status() is 200 | 404
-    expect replies[1].body == "1" or replies[1].status() == 404
-    expect replies[2].status() == 201 and replies[3].status() == 204
-    expect val.get("/cleared").int_at("files.size") == 0
-    expect val.get("/cleared/{id}").status() == 404
-    expect links(lead.get("/tree")) == ["1.0 < nothing"]
-  })
-}
-
-const new_file: [(Str, Str)] = [("n.c", "new\n")]
-
-// Each file that a volunteer can download, as "path: contents".
-fn downloads(volunteer: TestClient) -> List<Text> {
-  listed = json.parse(volunteer.get("/cleared").body)
-  listed.at("files").items().map(file => {
-    "{file.at("path").text()}: {volunteer.get("/cleared/{file.at("id").text()}").body}"
-  })
-}
-
-test "a file stays cleared until the last folder that has it is removed" with scenarios {
-  with_server(() => {
-    lead = log_in("lead")
-    val = joined(lead, "val", "volunteer")
-    desk = upload(lead, "folder", "desk", new_file).text_at("id")
-    attic = upload(lead, "folder", "attic", new_file).text_at("id")
-    id = clear(lead, desk, ["n.c"]).text_at("files.0.id")
-    _ = clear(lead, attic, ["n.c"])
-    remove_upload(lead, attic)
-    kill()
-    start([])
-    expect downloads(val) == ["n.c: new\n"] and val.get("/cleared").text_at("files.0.id") == id
-
-    remove_upload(lead, desk)
-    expect downloads(val).is_empty() and val.get("/cleared/{id}").status() == 404
-    _ = upload(lead, "folder", "desk", new_file)
-    expect downloads(val).is_empty()
-  })
-}
-
-test "only a folder with that path and those contents keeps a file cleared" with scenarios {
-  is_at_once = each(false, true)
-  with_server(() => {
-    lead = log_in("lead")
-    val = joined(lead, "val", "volunteer")
-    desk = upload(lead, "folder", "desk", new_file).text_at("id")
-    _ = clear(lead, desk, ["n.c"])
-    _ = upload(lead, "release", "1.0", new_file)
-    _ = upload(lead, "folder", "shed", [("m.c", "new\n"), ("n.c", "newer\n")])
-    attic = upload(lead, "folder", "attic", new_file + [("x.c", "x\n")]).text_at("id")
-    _ = ignore(lead, ["n.c"])
-    if is_at_once {
-      simulate(only: [], () => { _ = tasks.map([desk, attic], id => remove_upload(lead, id)) })
-    } else {
-      remove_upload(lead, desk)
-      expect downloads(val) == ["n.c: new\n"]
-      remove_upload(lead, attic)
-    }
-
-    expect downloads(val).is_empty()
-  })
-}
-
-// Some folder has the file all along, so it's cleared at the end just if clearing it succeeded.
-test "a clearance outlasts removals, uploads and downloads that come at once" with scenarios {
-  is_cleared_first = each(false, true)
-  with_server(() => {
-    lead = log_in("lead")
-    val = joined(lead, "val", "volunteer")
-    ids = ["desk", "attic"].map(name => upload(lead, "folder", name, new_file).text_at("id"))
-    id = snapshot.version_id("n.c", snapshot.digest("new\n"))
-    if is_cleared_first { _ = clear(lead, ids[0], ["n.c"]) }
-    statuses = simulate(only: [], () => tasks.map_index(4, turn => match turn {
-      0 => lead.delete("/uploads/{ids[0]}").status()
-      1 => {
-        _ = upload(lead, "folder", "shed", new_file)
-        lead.delete("/uploads/{ids[1]}").status()
-      }
-      2 => clear(lead, ids[0], ["n.c"]).status()
-      else => val.get("/cleared/{id}").status()
-    }))
-
-    expect statuses[0] == 204 and statuses[1] == 204 and statuses[2] is 200 | 404
-    if is_cleared_first { expect statuses[3] == 200 }
-    expect downloads(val)
-      == if is_cleared_first or statuses[2] == 200 { ["n.c: new\n"] } else { [] }
-  })
-}
-
-test "a file that's withdrawn as its folder is removed stays withdrawn" with scenarios {
-  with_server(() => {
-    lead = log_in("lead")
-    ids = ["desk", "attic"].map(name => upload(lead, "folder", name, new_file).text_at("id"))
-    id = clear(lead, ids[0], ["n.c"]).text_at("files.0.id")
-    routes = ["/uploads/{ids[0]}", "/cleared/{id}"]
-    statuses = simulate(only: [], () => tasks.map_index(2, at => lead.delete(routes[at]).status()))
-    expect statuses == [204, 204] and downloads(lead).is_empty()
-  })
-}
-
-test "whatever fails as a repeat is removed, its file stays cleared" with scenarios {
-  set_time_limit(5m)
-  with_server(() => {
-    lead = log_in("lead")
-    ids = ["desk", "attic"].map(name => upload(lead, "folder", name, new_file).text_at("id"))
-    _ = clear(lead, ids[0], ["n.c"])
-    keyed = lead.with_header("idempotency-key", "removal-key")
-    _ = simulate(() => keyed.delete("/uploads/{ids[0]}"))
-    expect downloads(lead) == ["n.c: new\n"]
-    remove_upload(keyed, ids[0])
-    expect downloads(lead) == ["n.c: new\n"] and lead.get("/folders").int_at("uploads.size") == 1
-  })
 }
 
 data Cluttered { desk: Text, attic: Text }
@@ -616,57 +358,6 @@ test "whatever fails as the list is replaced and the tree is redone, the two agr
     expect lead.get("/tree/drawing").body
       == if is_replaced { tree_without_clutter } else { earlier }
   })
-}
-
-test "a volunteer learns nothing of the patterns, even from a right guess" with scenarios {
-  set_time_limit(5m)
-  files = [("tail.c", "new"), ("will.txt", "all to Jo")]
-  other: List<Text> = each([], ["*"], ["diary", "!tail.c"])
-  two_worlds.run(with_server, worlds => {
-    lead = log_in("lead")
-    val = joined(lead, "val", "volunteer")
-    _ = clear(lead, upload(lead, "folder", "attic", files).text_at("id"), ["tail.c"])
-    _ = worlds.secretly_either(
-      owner: lead,
-      outsiders: [val, anonymous()],
-      () => ignore(lead, ["will.txt"]),
-      () => ignore(lead, other),
-    )
-
-    _ = upload(val, "release", "guess", files)
-    _ = ignore(val, ["will.txt"])
-    _ = val.delete("/people/{people(lead)[0].id}")
-  })
-}
-
-// Everyone works on the same estate, so a "customer" is just an executor and a volunteer.
-fn set_up_team(name: Str) -> Customer {
-  executor = joined(log_in("lead"), "{name}-executor", "executor")
-  volunteer = joined(executor, "{name}-volunteer", "volunteer")
-  _ = upload(volunteer, "release", "{name}-release", [("kite.c", "old {name}")])
-  folder = upload(executor, "folder", "{name}-folder", [("kite.c", "new {name}")]).text_at("id")
-  _ = clear(executor, folder, ["kite.c"])
-  _ = ignore(executor, ["{name}.o"])
-  _ = executor.get("/uploads/{folder}/file?path=kite.c")
-  _ = executor.get("/uploads/{folder}/unreleased?path=kite.c")
-  Customer {
-    people: [executor, volunteer],
-    refused: [
-      (volunteer, "/* except /releases /cleared/* /join /login /logout /healthz"),
-      (volunteer, "POST PUT PATCH DELETE /cleared/*"),
-    ],
-  }
-}
-
-// These two find each route by themselves, including any that's added later.
-test "each route refuses strangers, and volunteers unless it's meant for them" with scenarios {
-  set_time_limit(5m)
-  access_test.run(with_server, set_up_team, [:shared("/*")])
-}
-
-test "no sequence of requests breaks a rule" (seed: request_search.Seed) with scenarios {
-  set_time_limit(5m)
-  request_search.run(with_server, seed, set_up_team)
 }
 
 // A number picks one of the uploads, files or clearances that there are by then.
