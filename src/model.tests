@@ -1,5 +1,5 @@
 // A slow, plain model of the service, written from SPEC.md and NOTES.md. It shares no code with the
-// server, and uses no hashes. main.tests compares the two.
+// server, and uses no hashes. scenes/actions.tests compares the two.
 
 import ./patterns_model
 
