@@ -4,7 +4,7 @@ import tasks
 import server/scenarios { anonymous, kill, start, TestClient }
 import ../main { with_server }
 import ../snapshot
-import ./steps { clear, ignore, joined, links, log_in, remove_upload, upload }
+import ./steps { clear, ignore, joined, links, log_in, remove_person, remove_upload, upload }
 
 test "a volunteer can download a file only while it's cleared" with scenarios {
   with_server(() => {
@@ -108,6 +108,27 @@ fn downloads(volunteer: TestClient) -> List<Text> {
   listed = json.parse(volunteer.get("/cleared").body)
   listed.at("files").items().map(file => {
     "{file.at("path").text()}: {volunteer.get("/cleared/{file.at("id").text()}").body}"
+  })
+}
+
+test "a removed executor's folder and clearance stay" with scenarios {
+  with_server(() => {
+    lead = log_in("lead")
+    (eve, val) = (joined(lead, "eve", "executor"), joined(lead, "val", "volunteer"))
+    desk = upload(eve, "folder", "desk", [("src/n.c", "new\n")]).text_at("id")
+    expect eve.get("/uploads/{desk}/files").json_at("files")
+      == `[{"path":"src/n.c","size":4,"sha256":"7aa7a5359173d05b63cfd682e3c38487f3cb4f7f1d60659fe59fab1505977d4c"}]`
+    id = clear(eve, desk, ["src/n.c"]).text_at("files.0.id")
+    expect remove_person(lead, "eve") == 204
+
+    folders = lead.get("/folders")
+    expect folders.text_at("uploads.0.name") == "desk"
+    expect folders.text_at("uploads.0.uploader") == "eve"
+    download = val.get("/cleared/{id}")
+    expect download.body == "new\n"
+      and download.header("content-type") == "application/octet-stream"
+    expect download.header("content-disposition")
+      == `attachment; filename="n.c"; filename*=UTF-8''n.c`
   })
 }
 

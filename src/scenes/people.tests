@@ -1,4 +1,4 @@
-// Inviting people, joining and removing them.
+// Inviting people, their sessions and removing them.
 import tasks
 import server/scenarios { anonymous, day, Reply, TestClient, wait }
 import ../accounts
@@ -100,6 +100,14 @@ test "an executor who joins just as their invitation is changed gets all or noth
       expect change == if new_role is none { 204 } else { 201 }
       expect joining == 403 and login.status() == 401
     }
+  })
+}
+
+test "signing out ends just that session" with scenarios {
+  with_server(() => {
+    (first, second) = (log_in("lead"), log_in("lead"))
+    expect first.post("/logout", "").status() == 204
+    expect first.get("/folders").status() == 401 and second.get("/folders").status() == 200
   })
 }
 

@@ -46,6 +46,37 @@ test "copies are linked by least change, and identical ones share a place" with 
   })
 }
 
+// Wide has more files, and long has more lines. Returns long's id.
+fn upload_wide_and_long(client: TestClient) -> Text {
+  _ = upload(client, "folder", "wide", [("a", "x\n"), ("b", ""), ("c", "")])
+  upload(client, "folder", "long", [("a", "x\ny\n")]).text_at("id")
+}
+
+test "the root has the fewest lines, and then the fewest files" with scenarios {
+  with_server(() => {
+    lead = log_in("lead")
+    _ = upload_wide_and_long(lead)
+    expect lead.get("/tree/drawing").body.lines() == [
+      "folder wide  * unreleased: 3 files, 1 line",
+      "└── folder long  (3 files, lines +1 -0)  * unreleased: 1 file, 2 lines",
+    ]
+
+    _ = upload(lead, "folder", "thin", [("a", "z\n")])
+    expect lead.get("/tree/drawing").body.lines()[0] == "folder thin  * unreleased: 1 file, 1 line"
+  })
+}
+
+test "the tree is drawn from the root that's asked for" with scenarios {
+  with_server(() => {
+    lead = log_in("lead")
+    long = upload_wide_and_long(lead)
+    expect lead.get("/tree/drawing?root={long}").body.lines() == [
+      "folder long  * unreleased: 1 file, 2 lines",
+      "└── folder wide  (3 files, lines +0 -1)  * unreleased: 3 files, 1 line",
+    ]
+  })
+}
+
 test "the tree is the same if uploads arrive at the same time, in any order" with scenarios {
   with_server(() => {
     lead = log_in("lead")

@@ -1,6 +1,8 @@
 // The lists of unreleased files and lines.
-import server/scenarios
+import json
+import server/scenarios { TestClient }
 import ../main { with_server }
+import ../packing { archive, entry }
 import ./steps { joined, links, log_in, unreleased_files, upload }
 
 test "each unreleased version of a file is listed once, until a release has it" with scenarios {
@@ -57,5 +59,51 @@ test "removing a false release brings back the work that it hid" with scenarios 
     expect lead.delete("/uploads/{release}").status() == 404
     expect unreleased_files(lead) == ["tail.c: 1 in 1"]
     expect links(lead.get("/tree")) == ["attic < nothing"]
+  })
+}
+
+// The release has "café" in UTF-8. Desk has it in Latin-1, and a binary file. Returns desk's id.
+fn upload_old_encodings(client: TestClient) -> Text {
+  _ = upload(client, "release", "1.0", [("a.c", "café\n")])
+  desk = archive([
+    entry("a.c", '0', [0x63, 0x61, 0x66, 0xe9, 0x0a]),
+    entry("k.rc", '0', [0x61, 0x00, 0x0a, 0x00]),
+  ])
+
+  client.call_with_bytes("POST", "/folders?name=desk", desk).text_at("id")
+}
+
+test "a line in another encoding is unreleased, and a binary file shows no lines" with scenarios {
+  with_server(() => {
+    lead = log_in("lead")
+    desk = upload_old_encodings(lead)
+    page = json.parse(lead.get("/unreleased").body)
+    listed = page.at("files")
+      .items()
+      .map(
+        file => (
+          file.at("path").text(),
+          file.at("size").int(),
+          file.at("is_binary").bool(),
+          file.at("unreleased_lines").int(),
+        )
+      )
+
+    expect listed == [("a.c", 5, false, 1), ("k.rc", 4, true, 0)]
+    route = "/uploads/{desk}/unreleased"
+    expect lead.get("{route}?path=a.c").body == `{"lines":[{"number":1,"text":"café"}],"next":null}`
+    expect lead.get("{route}?path=k.rc").body == `{"lines":[],"next":null}`
+  })
+}
+
+test "a page's limit is from 1 to 10,000" with scenarios {
+  with_server(() => {
+    lead = log_in("lead")
+    desk = upload_old_encodings(lead)
+    routes: List<Text> = ["/unreleased?", "/cleared?", "/uploads/{desk}/unreleased?path=a.c&"]
+    for route in routes {
+      expect [0, 1, 10_000, 10_001].map(limit => lead.get("{route}limit={limit}").status())
+        == [400, 200, 200, 400]
+    }
   })
 }

@@ -1,12 +1,12 @@
 // Taking in archives, refusing them and giving their files back.
 import tasks
-import server/scenarios { anonymous, kill, start }
+import server/scenarios { anonymous, kill, start, wait }
 import ../main { with_server }
 import ../packing { archive, entry, mac_metadata, packed }
 import ../snapshot
 import ./steps {
-  clear, decided, ignore, is_refused, joined, log_in, same_names, stored_paths, unreleased_files,
-  upload, upload_build,
+  clear, decided, ignore, is_refused, joined, log_in, one_file, remove_upload, same_names,
+  stored_paths, unreleased_files, upload, upload_build,
 }
 
 test "an executor gets an upload's files back exactly, even after a crash" with scenarios {
@@ -76,6 +76,29 @@ test "whatever fails, an accepted upload is whole and a retry doesn't save it tw
       expect lead.get("/uploads/{id}/file?path=a.o").body == "{i}"
     }
 
+    expect lead.get("/folders").int_at("uploads.size") == 2
+  })
+}
+
+test "a removed upload's repeat gets the first reply and stores nothing, for a day" with scenarios {
+  with_server(() => {
+    lead = log_in("lead")
+    keyed = lead.with_header("idempotency-key", "desk-1")
+    first = upload(keyed, "folder", "desk", one_file)
+    remove_upload(lead, first.text_at("id"))
+    for pause in [0s, 23h] {
+      wait(pause)
+      again = upload(keyed, "folder", "desk", one_file)
+      expect again.status() == 201 and again.body == first.body
+      expect lead.get("/folders").int_at("uploads.size") == 0
+    }
+
+    fresh = upload(lead.with_header("idempotency-key", "desk-2"), "folder", "desk", one_file)
+    expect fresh.text_at("id") != first.text_at("id")
+    expect lead.get("/folders").text_at("uploads.0.id") == fresh.text_at("id")
+
+    wait(3h)
+    expect same_names(upload(keyed, "folder", "desk", one_file)) == ["desk"]
     expect lead.get("/folders").int_at("uploads.size") == 2
   })
 }
