@@ -2,7 +2,15 @@
 // uploads' tables. access.stet, sifting.stet and matching.stet have the ways to read them, and
 // saving.stet the ways to change them. counting.stet and overlaps.stet each keep a table of their
 // own.
-part access, counting, matching, matching_proof, overlaps, saving, sifting, sifting_proof, validity
+part state/access
+part state/counting
+part state/matching
+part state/matching_proof
+part state/overlaps
+part state/saving
+part state/sifting
+part state/sifting_proof
+part state/validity
 
 import error
 import json { Json }
