@@ -6,6 +6,8 @@ part state/access
 part state/counting
 part state/matching
 part state/matching_proof
+part state/measuring
+part state/measuring_proof
 part state/overlaps
 part state/saving
 part state/sifting
@@ -142,18 +144,6 @@ fn State.profile(self, upload: Str) -> Profile {
   claim @profiles.row(upload) == result
 
   @profiles.get(upload) else panic("an upload has no profile")
-}
-
-// A pair whose change isn't saved yet is measured here.
-fn State.change(self, from: Str, to: Str) -> Change {
-  // The answer is the same whether it was saved or not.
-  claim if @is_sound() and @sifted(from) is not none and @sifted(to) is not none {
-    @is_change(result, from, to)
-  }
-
-  @changes.get((from, to))
-    else @changes.get((to, from))?.reversed()
-    else profile.change(@kept_profile(from), @kept_profile(to))
 }
 
 pub State is saved_state.Stored {

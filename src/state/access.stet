@@ -28,36 +28,6 @@ pub fn Executor.patterns(self, state: State) -> Patterns {
 
 pub fn Executor.profile(self, state: State, upload: Str) -> Profile { state.profile(upload) }
 
-// Returns the change from each of the uploads to each other one. A pair is only measured once.
-pub fn Executor.changes_among(self, state: State, ids: [Text]) -> List<List<Change>> {
-  spec is_sound = state.is_sound() and ids.all(id => state.sifted(id) is not none)
-  claim result.size == ids.size and result.all(row => row.size == ids.size)
-  claim every a in 0..ids.size, b in 0..ids.size { result[a][b].total() == result[b][a].total() }
-  claim every a in 0..ids.size, b in 0..ids.size {
-    if is_sound and a != b { state.is_change(result[a][b], ids[a], ids[b]) }
-  }
-
-  var to_earlier = List<List<Change>>()
-  for a, from in ids {
-    invariant to_earlier.size == a and every i in 0..a { to_earlier[i].size == i }
-    invariant every i in 0..a, j in 0..i {
-      if is_sound { state.is_change(to_earlier[i][j], ids[i], ids[j]) }
-    }
-
-    to_earlier.push(ids[..a].map(to => state.change(from, to)))
-  }
-
-  List.filled_by(ids.size, a => List.filled_by(ids.size, b => {
-    if b < a {
-      to_earlier[a][b]
-    } else if a < b {
-      to_earlier[b][a].reversed()
-    } else {
-      profile.no_change
-    }
-  }))
-}
-
 // Gathers the lines of every release, and of nothing else.
 pub fn Executor.released(self, state: State) -> Released {
   claim every id: Text, hash: lines.Hash {

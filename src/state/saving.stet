@@ -128,117 +128,6 @@ pub fn State.add_upload(
   upload.view(id)
 }
 
-// The changes from one upload to some others, measured outside the write that saves them.
-pub type Measures { patterns: Patterns, from: Text, changes: List<(Text, Change)> }
-
-// Whether they're right for the uploads that are stored, unless the patterns have changed. That
-// lasts until they're saved, since an upload doesn't change while it's stored, its id isn't used
-// again, and the same patterns always keep the same files.
-spec fn Measures.are_current(self, state: State) -> Bool {
-  not state.has_patterns(@patterns)
-    or state.sifted(@from) is none
-    or (state.kept_profile_row(@from) is some(own) and @lead_from(own, state))
-}
-
-spec fn Measures.lead_from(self, own: Profile, state: State) -> Bool {
-  every (to, change) in @changes {
-    if state.sifted(to) is not none {
-      state.kept_profile_row(to) is some(stored) and change.leads(own, stored)
-    }
-  }
-}
-
-// Sifts a new upload and measures it against the sifted ones, so that the tree won't have to.
-pub fn Executor.measure_arrival(self, state: State, arrival: Arrival) -> (Sifting, Measures) {
-  spec manifest = Private(estate, arrival.specimen.manifest)
-  spec whole = arrival.specimen.profile
-  claim result.0.id == arrival.id and state.has_patterns(result.0.patterns)
-  claim result.1.from == arrival.id and state.has_patterns(result.1.patterns)
-  claim every upload: Upload {
-    if are_of_one_copy(upload, manifest, whole) { result.0.is_of(upload, manifest, whole) }
-  }
-
-  claim if state.is_valid() and state.has_true_siftings() {
-    result.1.lead_from(result.0.part?.profile else whole, state)
-  }
-
-  (id, current) = (arrival.id, @patterns(state))
-  part = arrival.specimen.kept_part(current)
-  prove every upload: Upload {
-    if part is none and are_of_one_copy(upload, manifest, whole) {
-      is_kept_of(upload.whole(), whole, manifest, current)
-    }
-  } by {
-    whole_is_kept(upload, manifest, whole, current)
-  }
-
-  own = if part is some(kept) { kept.profile } else { arrival.specimen.profile }
-  others = state.uploads.all().keys().filter(to => state.is_sifted(to))
-  changes = others.map(to => (to, profile.change(own, state.kept_profile(to))))
-  (Sifting { id, patterns: current, part }, Measures { patterns: current, from: id, changes })
-}
-
-// Measures an upload against those of the others for which no change is saved, if there are any.
-pub fn Executor.measure(self, state: State, from: Str, others: [Text]) -> Measures? {
-  claim if state.is_valid() and state.has_true_siftings() and result is some(measures) {
-    state.has_patterns(measures.patterns) and measures.are_current(state)
-  }
-
-  unmeasured = others.filter(to => {
-    not state.changes.has((from, to)) and not state.changes.has((to, from)) and state.is_sifted(to)
-  })
-
-  if unmeasured.is_empty() or not state.is_sifted(from) { return none }
-  own = state.kept_profile(from)
-  changes = unmeasured.map(to => (to, profile.change(own, state.kept_profile(to))))
-  Measures { patterns: @patterns(state), from, changes }
-}
-
-pub fn Executor.save_measures(self, edit state: State, measures: Measures) {
-  claim state.saved_stale_measures() == not measures.are_current(old state)
-  claim if (old state).is_valid() { state.is_valid() }
-  claim if (old state).has_true_siftings() { state.has_true_siftings() }
-  claim if (old state).has_true_changes() and measures.are_current(old state) {
-    state.has_true_changes()
-  }
-
-  state.staleness.put(0, proof_only(not measures.are_current(state)))
-  if measures.patterns != @patterns(state) or not state.is_sifted(measures.from) { return }
-  for (other, change) in measures.changes {
-    if state.is_sifted(other) { state.changes.put((measures.from, other), change) }
-  }
-}
-
-pub fn Executor.save_sifting(self, edit state: State, sifting: Sifting) {
-  claim state.saved_stale_sifting() == not sifting.is_current(old state)
-  claim if (old state).is_valid() { state.is_valid() }
-  claim if (old state).has_true_changes() { state.has_true_changes() }
-  claim if (old state).has_true_siftings() and sifting.is_current(old state) {
-    state.has_true_siftings()
-  }
-
-  claim state.has_same_files(old state) and identical(state.pattern_list, (old state).pattern_list)
-  claim every id: Text {
-    if (old state).sifted(id) is not none { state.sifted(id) is not none }
-  }
-
-  claim if (old state).has_patterns(sifting.patterns) and state.upload(sifting.id) is not none {
-    state.sifted(sifting.id) is not none
-  }
-
-  state.staleness.put(1, proof_only(not sifting.is_current(state)))
-  Sifting { id, part, .. } = sifting
-  if sifting.patterns != @patterns(state) or state.is_sifted(id) { return }
-  upload = state.uploads.get(id) else return
-  if part is some(Part { kept, profile: own }) {
-    state.siftings.put(id, kept)
-    state.kept_profiles.put(id, own)
-  } else {
-    state.siftings.put(id, upload.whole())
-    state.kept_profiles.remove(id)
-  }
-}
-
 // Each kind has its own quotas, so that a refusal tells a volunteer nothing about the folders.
 fn check_quotas(same_kind: [Summary], kind: Kind, new_lines: Int) {
   if same_kind.size >= max_uploads_of_a_kind {

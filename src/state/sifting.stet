@@ -147,6 +147,36 @@ pub fn Executor.sift(self, state: State, id: Str) -> Sifting? {
   Sifting { id, patterns: current, part: Part.of(files, entries.size - kept.size) }
 }
 
+pub fn Executor.save_sifting(self, edit state: State, sifting: Sifting) {
+  claim state.saved_stale_sifting() == not sifting.is_current(old state)
+  claim if (old state).is_valid() { state.is_valid() }
+  claim if (old state).has_true_changes() { state.has_true_changes() }
+  claim if (old state).has_true_siftings() and sifting.is_current(old state) {
+    state.has_true_siftings()
+  }
+
+  claim state.has_same_files(old state) and identical(state.pattern_list, (old state).pattern_list)
+  claim every id: Text {
+    if (old state).sifted(id) is not none { state.sifted(id) is not none }
+  }
+
+  claim if (old state).has_patterns(sifting.patterns) and state.upload(sifting.id) is not none {
+    state.sifted(sifting.id) is not none
+  }
+
+  state.staleness.put(1, proof_only(not sifting.is_current(state)))
+  Sifting { id, part, .. } = sifting
+  if sifting.patterns != @patterns(state) or state.is_sifted(id) { return }
+  upload = state.uploads.get(id) else return
+  if part is some(Part { kept, profile: own }) {
+    state.siftings.put(id, kept)
+    state.kept_profiles.put(id, own)
+  } else {
+    state.siftings.put(id, upload.whole())
+    state.kept_profiles.remove(id)
+  }
+}
+
 // Returns a copy of the state in which every upload is sifted. That's for the siftings which aren't
 // saved, as when the disk is full or a release has only just come.
 pub fn Executor.all_sifted(self, state: State) -> State {

@@ -72,6 +72,8 @@ spec fn Sifting.is_current(self, state: State) -> Bool {
     and @is_of(upload, manifest, stored)
 }
 
+spec fn State.saved_stale_sifting(self) -> Bool { @staleness.row(1) is some(is_stale) and is_stale }
+
 spec fn Sifting.is_of(self, upload: Upload, manifest: Private<Manifest>, stored: Profile) -> Bool {
   match @part {
     some(part) =>

@@ -85,27 +85,6 @@ spec fn is_overlap(overlap: Overlap, own: Private<Manifest>, theirs: Private<Man
     and every at, entry in known.entries { overlap.is_shared[at] == lists(theirs, entry) }
 }
 
-// Each saved change is the one between its two uploads' kept profiles. This isn't part of
-// `is_valid`, since a change is measured before the write that saves it, and a proof can't know
-// that no random id was removed and drawn again in between. See `Measures.are_current`.
-pub spec fn State.has_true_changes(self) -> Bool {
-  every from: Text, to: Text {
-    if @changes.row((from, to)) is some(change) { @is_change(change, from, to) }
-  }
-}
-
-pub spec fn State.is_change(self, change: Change, from: Text, to: Text) -> Bool {
-  @kept_profile_row(from) is some(before)
-    and @kept_profile_row(to) is some(after)
-    and change.leads(before, after)
-}
-
-pub spec fn State.distance(self, from: Text, to: Text) -> Int {
-  before = @kept_profile_row(from) else return 0
-  after = @kept_profile_row(to) else return 0
-  profile.distance(before, after)
-}
-
 pub spec fn State.upload(self, id: Text) -> Upload? { @uploads.row(id) }
 
 // Whether the two have the same uploads, files and clearances.
@@ -146,12 +125,6 @@ pub proof fn released_line_seems_so(state: State, line: [u8]) {
   require state.is_valid()
   claim if state.is_in_a_release(line) { state.seems_released(line) }
 }
-
-spec fn State.saved_stale_measures(self) -> Bool {
-  @staleness.row(0) is some(is_stale) and is_stale
-}
-
-spec fn State.saved_stale_sifting(self) -> Bool { @staleness.row(1) is some(is_stale) and is_stale }
 
 spec fn is_id_of(id: Text, entry: Entry) -> Bool {
   if entry.id() returns own { id == own }
