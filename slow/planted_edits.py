@@ -56,12 +56,12 @@ def filled(edit, state="self", lines="[1]"):
 # Each is a name, a module, the start of the line that the edit goes before, and the edit.
 NEW_LINES = "specimen.profile.text_lines"
 READS = [
-    ("read in add_upload", "state/saving", "  @uploads.insert(", filled(COMPARE, lines=NEW_LINES)),
-    ("read by a walk", "state/saving", "  @uploads.insert(", filled(WALK, lines=NEW_LINES)),
-    ("read of contents", "state/saving", "  @uploads.insert(", filled(LOOK_UP)),
-    ("read of kept hashes", "state/saving", "  @uploads.insert(", filled(COMPARE).replace("profiles", "kept_profiles")),
+    ("read in add_upload", "state/adding", "  @uploads.insert(", filled(COMPARE, lines=NEW_LINES)),
+    ("read by a walk", "state/adding", "  @uploads.insert(", filled(WALK, lines=NEW_LINES)),
+    ("read of contents", "state/adding", "  @uploads.insert(", filled(LOOK_UP)),
+    ("read of kept hashes", "state/adding", "  @uploads.insert(", filled(COMPARE).replace("profiles", "kept_profiles")),
     ("read in releases", "state/access", "  @summaries(:release).map(", filled(COMPARE)),
-    ("read in cleared_file", "state/access", "  Clearance { folder, entry } =", filled(COMPARE, "state")),
+    ("read in cleared_file", "state/clearances", "  Clearance { folder, entry } =", filled(COMPARE, "state")),
     ("read in rules", "state", "    is_executor =", filled(COMPARE, "after")),
     ("read in comes_or_goes", "state", "  before.uploads.has(upload)", filled(COMPARE, "after")),
     ("read in save", "uploads", "  view = state.add_upload(", "state.compare()"),
@@ -70,13 +70,13 @@ READS = [
     ("read in join", "accounts", "      state.inviters.remove(member.id)", "state.compare()"),
 ]
 BLANKS = [
-    ("blank in withdraw", "state/saving", "  state.cleared.remove(id)", filled(BLANK, "state")),
-    ("blank in clear", "state/saving", "  entry_at =", filled(BLANK, "state")),
+    ("blank in withdraw", "state/clearances", "  state.cleared.remove(id)", filled(BLANK, "state")),
+    ("blank in clear", "state/clearances", "  entry_at =", filled(BLANK, "state")),
     ("blank in join", "accounts", "      state.inviters.remove(member.id)", "state.blank()"),
     ("blank beside save_measures", "uploads", "        executor.save_measures(", "state.blank()"),
 ]
-UNSIFTING = ("keep all in withdraw", "state/saving", "  state.cleared.remove(id)", KEEP_ALL)
-FORGERY = ("blank through save_measures", "state/saving", "  state.cleared.remove(id)", FORGE)
+UNSIFTING = ("keep all in withdraw", "state/clearances", "  state.cleared.remove(id)", KEEP_ALL)
+FORGERY = ("blank through save_measures", "state/clearances", "  state.cleared.remove(id)", FORGE)
 LEAK = ("tell a volunteer of matches", "uploads", "  save(edit state, tx, arrival, :release,", TELL)
 
 

@@ -1,15 +1,15 @@
 // The stored data, and the rules that every change to it follows. Only this module can reach the
-// uploads' tables. access.stet, sifting.stet and matching.stet have the ways to read them, and
-// saving.stet the ways to change them. counting.stet and overlaps.stet each keep a table of their
-// own.
+// uploads' tables. Each of its parts has both the reads and the writes for one subject.
 part state/access
+part state/adding
+part state/clearances
 part state/counting
 part state/matching
 part state/matching_proof
 part state/measuring
 part state/measuring_proof
-part state/overlaps
-part state/saving
+part state/pattern_list
+part state/removing
 part state/sifting
 part state/sifting_proof
 part state/validity
@@ -33,13 +33,8 @@ pub table Role | rank: Int {
   lead         | 2
 }
 
-// The owner of every `Private` row. access.stet says who may read for them.
+// The owner of every `Private` row. state/access.stet says who may read for them.
 pub const estate = "estate"
-
-pub const max_uploads_of_a_kind = 200
-
-// Reports hold the releases' lines in memory, and volunteers mustn't be able to make them fail.
-pub const max_release_lines = 32_000_000
 
 pub type Kind = folder | release
 pub type UploadName = Text where 1 <= it.char_count() <= 200, "must have 1 to 200 characters"
@@ -69,22 +64,6 @@ pub fn Entry.id(self) -> Digest { snapshot.version_id(@path, @sha256) }
 pub data Manifest { entries: List<Entry> }
 
 pub data Contents { bytes: List<u8> }
-
-// The executors' permission for volunteers to have one version of one file. `folder` is any one
-// that has it, and is where it's downloaded from.
-pub data Clearance { folder: Text, entry: Entry }
-
-pub data ClearanceIndexes { path: store.Index<Text>, folder: store.Index<Text> }
-
-pub ClearanceIndexes is store.Indexes<Text, Clearance> {
-  fn add_keys(edit self, _id: Text, clearance: Clearance) {
-    // This only orders the list, and a whole path may be too long for a key.
-    @path.add(clearance.entry.path.first_bytes(2_048))
-    @folder.add(clearance.folder)
-  }
-}
-
-pub type Clearances = store.Table<Text, Clearance, store.InMemory, ClearanceIndexes>
 
 pub type State {
   // Who sent each invitation that's still open, by the invited member's id.
@@ -126,25 +105,6 @@ pub type State {
 pub State is store.Tables
 
 pub const database = saved_state.Database<State>.new()
-
-// Returns the uploads of one kind with their ids, in the order of their names.
-fn State.uploads_of(self, kind: Kind) -> List<(Text, Upload)> {
-  claim every (id, upload) in result { @upload(id) == upload and upload.kind == kind }
-  claim every id: Text {
-    if @upload(id) is some(upload) and upload.kind == kind { result.has((id, upload)) }
-  }
-
-  @uploads.all()
-    .to_list()
-    .filter(((_, upload)) => upload.kind == kind)
-    .sorted_by(((_, upload)) => upload.name[..])
-}
-
-fn State.profile(self, upload: Str) -> Profile {
-  claim @profiles.row(upload) == result
-
-  @profiles.get(upload) else panic("an upload has no profile")
-}
 
 pub State is saved_state.Stored {
   keeps_members = true

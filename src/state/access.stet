@@ -1,6 +1,6 @@
-// With this module's other parts, the only ways to read what's stored about uploads. All but
-// the last two need an Executor, since even a fingerprint, a count or a distance could confirm a
-// guess at an uncleared file.
+// Who may read a stored upload, and the ways to read it. Other modules need an Executor for more
+// than a release's name, since even a fingerprint or a count could confirm a guess at an uncleared
+// file.
 part of state
 
 // The right to see every file.
@@ -13,17 +13,34 @@ pub fn as_executor(caller: http.Staff<Text>) -> Executor {
   Executor { reader: private_rows.read_as(estate) }
 }
 
+// Returns the uploads of one kind with their ids, in the order of their names.
+fn State.uploads_of(self, kind: Kind) -> List<(Text, Upload)> {
+  claim every (id, upload) in result { @upload(id) == upload and upload.kind == kind }
+  claim every id: Text {
+    if @upload(id) is some(upload) and upload.kind == kind { result.has((id, upload)) }
+  }
+
+  @uploads.all()
+    .to_list()
+    .filter(((_, upload)) => upload.kind == kind)
+    .sorted_by(((_, upload)) => upload.name[..])
+}
+
 pub fn Executor.uploads_of(self, state: State, kind: Kind) -> List<(Text, Upload)> {
   state.uploads_of(kind)
 }
 
+// This is the order that they have at a place in the tree.
+fn State.uploads_in_order(self) -> List<(Text, Upload)> {
+  @uploads_of(:release) + @uploads_of(:folder)
+}
+
 pub fn Executor.has_upload(self, state: State, id: Str) -> Bool { state.uploads.has(id) }
 
-pub fn Executor.patterns(self, state: State) -> Patterns {
-  claim state.has_patterns(result)
+fn State.profile(self, upload: Str) -> Profile {
+  claim @profiles.row(upload) == result
 
-  stored = state.pattern_list.get(0) else return Patterns()
-  stored.read(@reader) else panic("the patterns aren't the estate's")
+  @profiles.get(upload) else panic("an upload has no profile")
 }
 
 pub fn Executor.profile(self, state: State, upload: Str) -> Profile { state.profile(upload) }
@@ -84,6 +101,20 @@ pub fn Executor.contents(self, state: State, upload: Str, entry: Entry) -> List<
   read_contents(state.contents, @reader, upload, entry)
 }
 
+fn read_contents(
+  all: store.Table<(Text, Digest), Private<Contents>, store.OnDisk>,
+  reader: Reader,
+  upload: Str,
+  entry: Entry,
+) -> List<u8> {
+  claim never uses store.DiskReads except [store.OnDisk.get]
+  claim store.Table.get.calls.size <= 1
+
+  stored = all.get((upload, entry.sha256)) else panic("a listed file has no contents")
+  contents = stored.read(reader) else panic("a file isn't the estate's")
+  contents.bytes
+}
+
 // Lists the releases in the order of their names, for anyone.
 pub fn State.releases(self) -> List<UploadView> {
   @summaries(:release).map(summary => summary.view).sorted_by(view => view.name[..])
@@ -132,43 +163,4 @@ pub proof fn releases_agree(a: State, b: State) {
   claim a.summaries(:release) == b.summaries(:release)
 
   same_members_sorted(a.summaries(:release), b.summaries(:release), (x, y) => x.view.id < y.view.id)
-}
-
-pub data Download { path: Text, contents: List<u8> }
-
-// Returns a cleared file, for anyone. A file that isn't cleared can't be told from one that doesn't
-// exist.
-pub fn cleared_file(state: State, id: Str) -> Download? {
-  claim (result is not none) == (state.cleared.row(id) is not none)
-  claim if result is some(download) {
-    state.cleared.row(id) is some(clearance)
-      and download.path == clearance.entry.path
-      and state.contents.row((clearance.folder, clearance.entry.sha256)) is some(stored)
-      and stored.read(private_rows.read_as(estate))?.bytes == download.contents
-  }
-
-  // No other file is read.
-  claim before read_contents(_, _, upload, wanted) {
-    state.cleared.row(id) == Clearance { folder: upload, entry: wanted }
-  }
-
-  Clearance { folder, entry } = try state.cleared.get(id)
-  Download {
-    path: entry.path,
-    contents: read_contents(state.contents, private_rows.read_as(estate), folder, entry),
-  }
-}
-
-fn read_contents(
-  all: store.Table<(Text, Digest), Private<Contents>, store.OnDisk>,
-  reader: Reader,
-  upload: Str,
-  entry: Entry,
-) -> List<u8> {
-  claim never uses store.DiskReads except [store.OnDisk.get]
-  claim store.Table.get.calls.size <= 1
-
-  stored = all.get((upload, entry.sha256)) else panic("a listed file has no contents")
-  contents = stored.read(reader) else panic("a file isn't the estate's")
-  contents.bytes
 }

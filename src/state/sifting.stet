@@ -46,11 +46,6 @@ pub fn Executor.sifted_uploads(self, state: State) -> List<(Text, Sifted)> {
     .filter_map(((id, upload)) => { (id, Sifted { upload, kept: try state.kept(id, upload) }) })
 }
 
-// This is the order that they have at a place in the tree.
-fn State.uploads_in_order(self) -> List<(Text, Upload)> {
-  @uploads_of(:release) + @uploads_of(:folder)
-}
-
 // Returns none if the upload isn't sifted.
 fn State.kept(self, id: Str, upload: Upload) -> Kept? {
   if @pattern_list.has(0) { @siftings.get(id) } else { upload.whole() }

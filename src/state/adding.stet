@@ -1,4 +1,4 @@
-// With counting.stet and overlaps.stet, the only ways to change what's stored about uploads.
+// Adds an upload, if the quotas have room for it.
 part of state
 
 // A snapshot, with what's worked out from it.
@@ -128,6 +128,11 @@ pub fn State.add_upload(
   upload.view(id)
 }
 
+pub const max_uploads_of_a_kind = 200
+
+// Reports hold the releases' lines in memory, and volunteers mustn't be able to make them fail.
+pub const max_release_lines = 32_000_000
+
 // Each kind has its own quotas, so that a refusal tells a volunteer nothing about the folders.
 fn check_quotas(same_kind: [Summary], kind: Kind, new_lines: Int) {
   if same_kind.size >= max_uploads_of_a_kind {
@@ -144,122 +149,4 @@ fn check_quotas(same_kind: [Summary], kind: Kind, new_lines: Int) {
       code: "releases_full",
     )
   }
-}
-
-// Removes an upload and all that came from it, but for the clearances of files that another folder
-// has.
-pub fn Executor.remove_upload(self, edit state: State, id: Str) {
-  proved require state.is_ready_to_remove(id)
-  claim if (old state).is_valid() { state.is_valid() }
-  claim if (old state).has_true_siftings() { state.has_true_siftings() }
-  claim if (old state).has_true_changes() { state.has_true_changes() }
-  claim if succeeds { state.cleared.count_by(it => it.folder, id) == 0 }
-  claim succeeds == ((old state).uploads.row(id) is not none)
-  claim every other: Text {
-    state.uploads.row(other) == if other == id { none } else { (old state).uploads.row(other) }
-  }
-
-  // A file stays cleared just if some folder still has it, and no other becomes cleared.
-  claim if succeeds and (old state).is_valid() {
-    every file: Text {
-      was = (old state).cleared.row(file)?.entry
-      state.cleared.row(file)?.entry
-        == if was is some(entry) and state.is_in_a_folder(entry) { was } else { none }
-    }
-  }
-
-  // A new table won't compile until it's listed here.
-  State {
-    inviters: _,
-    uploads: _,
-    manifests: _,
-    contents: _,
-    profiles: _,
-    pattern_list: _,
-    siftings: _,
-    kept_profiles: _,
-    changes: _,
-    counts: _,
-    overlaps: _,
-    staleness: _,
-    cleared: _,
-  } = state
-
-  if not state.uploads.has(id) { fail error.not_found() }
-  heirs = @heirs(state, id)
-  state.uploads.remove(id)
-  state.manifests.remove(id)
-  _ = state.contents.remove_range(:under(id))
-  state.profiles.remove(id)
-  state.siftings.remove(id)
-  state.counts.remove(id)
-  state.kept_profiles.remove(id)
-  _ = state.changes.remove_range(:under(id))
-  for other in state.uploads.all().keys() { state.changes.remove((other, id)) }
-  forget_overlaps(edit state.overlaps, id)
-  pass_on(edit state.cleared, id, heirs)
-}
-
-pub fn Executor.set_patterns(self, edit state: State, new: Patterns) {
-  claim state.has_patterns(new)
-  claim if (old state).has_true_siftings() { state.has_true_siftings() }
-  claim if (old state).has_true_changes() { state.has_true_changes() }
-
-  // Ignoring loses nothing.
-  claim state.has_same_files(old state)
-
-  if new == @patterns(state) { return }
-
-  // The kept profiles may take gigabytes, so each stays until its upload is sifted or removed.
-  state.siftings.clear()
-  state.changes.clear()
-  state.counts.clear()
-  if new.is_empty() {
-    state.pattern_list.remove(0)
-  } else {
-    state.pattern_list.put(0, Private(estate, new))
-  }
-}
-
-// Clears all of the paths, or none of them if any isn't in the folder. Returns their entries.
-pub fn Executor.clear(self, edit state: State, folder: Str, paths: [Text]) -> List<Entry> {
-  claim if (old state).is_valid() { state.is_valid() }
-
-  // Each chosen file is cleared, and no other is.
-  claim if succeeds {
-    result.map(entry => entry.path) == paths
-      and every entry in result { state.cleared.row(entry.id()) is not none }
-  }
-
-  claim every id: Text {
-    state.cleared.row(id) == (old state).cleared.row(id)
-      or (state.cleared.row(id) is some(new) and new.folder == folder and paths.has(new.entry.path))
-  }
-
-  if state.uploads.get(folder)?.kind is not some(:folder) { fail error.not_found() }
-  entry_at = Map.of(@entries(state, folder), entry => (entry.path, entry))
-  var chosen = List<Entry>()
-  for at, path in paths {
-    invariant chosen.map(entry => entry.path) == paths[..at]
-    invariant every entry in chosen {
-      state.manifests.row(folder) is some(manifest) and lists(manifest, entry)
-    }
-
-    chosen.push(entry_at.get(path) else fail error.not_found("paths[{at}] isn't in the folder"))
-  }
-
-  for done, entry in chosen {
-    invariant every at in 0..done { state.cleared.row(chosen[at].id()) is not none }
-
-    state.cleared.put(entry.id(), Clearance { folder, entry })
-  }
-
-  chosen
-}
-
-pub fn Executor.withdraw(self, edit state: State, id: Str) {
-  claim state.cleared.row(id) is none and state.cleared.differs_only_at((old state).cleared, id)
-
-  if not state.cleared.has(id) { fail error.not_found() }
-  state.cleared.remove(id)
 }

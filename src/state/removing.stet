@@ -1,7 +1,60 @@
-// Finds the other folders that have a folder's files, so that its clearances can outlast it.
-// Comparing it with them all is too much for one change, so each pair has its own, before the
-// removal.
+// Removes an upload. A folder's clearances outlast it if other folders have those files. Comparing
+// it with them all is too much for one change, so each pair has its own, before the removal.
 part of state
+
+// Removes an upload and all that came from it, but for the clearances of files that another folder
+// has.
+pub fn Executor.remove_upload(self, edit state: State, id: Str) {
+  proved require state.is_ready_to_remove(id)
+  claim if (old state).is_valid() { state.is_valid() }
+  claim if (old state).has_true_siftings() { state.has_true_siftings() }
+  claim if (old state).has_true_changes() { state.has_true_changes() }
+  claim if succeeds { state.cleared.count_by(it => it.folder, id) == 0 }
+  claim succeeds == ((old state).uploads.row(id) is not none)
+  claim every other: Text {
+    state.uploads.row(other) == if other == id { none } else { (old state).uploads.row(other) }
+  }
+
+  // A file stays cleared just if some folder still has it, and no other becomes cleared.
+  claim if succeeds and (old state).is_valid() {
+    every file: Text {
+      was = (old state).cleared.row(file)?.entry
+      state.cleared.row(file)?.entry
+        == if was is some(entry) and state.is_in_a_folder(entry) { was } else { none }
+    }
+  }
+
+  // A new table won't compile until it's listed here.
+  State {
+    inviters: _,
+    uploads: _,
+    manifests: _,
+    contents: _,
+    profiles: _,
+    pattern_list: _,
+    siftings: _,
+    kept_profiles: _,
+    changes: _,
+    counts: _,
+    overlaps: _,
+    staleness: _,
+    cleared: _,
+  } = state
+
+  if not state.uploads.has(id) { fail error.not_found() }
+  heirs = @heirs(state, id)
+  state.uploads.remove(id)
+  state.manifests.remove(id)
+  _ = state.contents.remove_range(:under(id))
+  state.profiles.remove(id)
+  state.siftings.remove(id)
+  state.counts.remove(id)
+  state.kept_profiles.remove(id)
+  _ = state.changes.remove_range(:under(id))
+  for other in state.uploads.all().keys() { state.changes.remove((other, id)) }
+  forget_overlaps(edit state.overlaps, id)
+  pass_on(edit state.cleared, id, heirs)
+}
 
 // For each file of one folder, in order, whether another has that path with those contents.
 data Overlap { is_shared: List<Bool> }
