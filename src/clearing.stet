@@ -4,14 +4,13 @@ import json { Json }
 import server/http { Request, Response, SignedIn, Staff }
 import server/store
 import server/verbs { Verbs }
-import ./findings { PageSize }
+import ./routing { PageSize }
 import ./state { as_executor, cleared_file, database, Download, Entry, State }
-import ./uploads
 
 pub fn add_routes(edit router: http.Router<Text>) {
   router.read("GET /cleared", list)
   router.write("DELETE /cleared/:id", withdraw)
-  router.with(uploads.heavy, group => {
+  router.with(routing.heavy, group => {
     group.write("POST /cleared", clear)
     group.read("GET /cleared/:id", download)
   })
@@ -59,7 +58,7 @@ fn download(_: SignedIn<Text>, request: Request, id: Str) -> Response {
   claim never uses store.DiskReads except [state.read_contents]
 
   file = database.read(request, state => cleared_download(state, id))
-  uploads.as_download(file.path, file.contents)
+  routing.as_download(file.path, file.contents)
 }
 
 pub fn cleared_download(state: State, id: Str) -> Download { error.found(cleared_file(state, id)) }

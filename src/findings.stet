@@ -9,18 +9,16 @@ import ./lines
 import ./patterns { Patterns }
 import ./reading
 import ./released { Released }
+import ./routing { PageSize }
 import ./snapshot
 import ./state { as_executor, database, Entry, Executor, State, released_line_seems_so }
-import ./uploads
 
 pub fn add_routes(edit router: http.Router<Text>) {
-  router.with(uploads.heavy, group => {
+  router.with(routing.heavy, group => {
     group.read("GET /unreleased", list_files)
     group.read("GET /uploads/:id/unreleased", list_lines)
   })
 }
-
-pub type PageSize = Int where 1 <= it <= 10_000
 
 // `ignored` chooses the versions that the patterns ignore, in place of those that they keep.
 data WhichFiles is http.Query {

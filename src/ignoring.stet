@@ -6,14 +6,14 @@ import server/store
 import server/verbs { Verbs }
 import ./patterns { max_pattern_chars, max_patterns, Patterns }
 import ./reading { Report }
+import ./routing
 import ./state { as_executor, Count, database }
-import ./uploads
 
 // JSON may spell each character of the longest list in 12 bytes.
 const max_list_bytes = 256 << 10
 
 pub fn add_routes(edit router: http.Router<Text>) {
-  router.with(uploads.heavy, group => {
+  router.with(routing.heavy, group => {
     // This saves what it counts, which is safe to repeat or to cut short.
     group.with(http.Options { cancel_on_disconnect: true }, saving => {
       saving.write("GET HEAD /ignored", list)

@@ -3,6 +3,7 @@
 import server/scenarios
 import server/verbs { Verbs }
 import ./reading
+import ./routing
 
 const first_lead: [Str] = ["LEAD_NAME=lead", "LEAD_PASSWORD=lead password"]
 
@@ -41,7 +42,7 @@ fn slow_report(caller: http.Staff<Text>) -> List<Text> {
 
 fn add_slow_routes(edit router: http.Router<Text>) {
   add_routes(edit router)
-  router.with(uploads.heavy, group => {
+  router.with(routing.heavy, group => {
     group.read("GET /slow", slow_report)
     group.write("POST /compact", (_: http.Staff<Text>) => database.erase_removed_data())
   })

@@ -8,13 +8,13 @@ import ./family { Branch }
 import ./profile { Change }
 import ./reading
 import ./released { Tally }
+import ./routing
 import ./state { as_executor, database, Executor, State, UploadView }
-import ./uploads
 
 // Volunteers mustn't see the tree. By uploading a guess as a release, one could tell from the
 // distances whether an uncleared file has that name or line.
 pub fn add_routes(edit router: http.Router<Text>) {
-  router.with(uploads.heavy, group => {
+  router.with(routing.heavy, group => {
     // These save what they measure, which is safe to repeat.
     group.write("GET /tree", show)
     group.write("GET /tree/drawing", draw)

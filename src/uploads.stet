@@ -8,17 +8,15 @@ import server/saved_state { Tx }
 import server/store
 import server/verbs { Verbs }
 import ./reading
+import ./routing
 import ./snapshot { max_bytes, max_files, max_lines, max_path_bytes }
 import ./state { as_executor, database, Arrival, Kind, State, UploadName, UploadView }
 import ./tar
 
-// For the routes that work through whole uploads.
-pub const heavy = http.Options { time_limit: 5m, cpu: 10s, memory: 2 << 30 }
-
 pub fn add_routes(edit router: http.Router<Text>) {
   router.read("GET /folders", list_folders)
   router.read("GET /releases", list_releases)
-  router.with(heavy, group => {
+  router.with(routing.heavy, group => {
     group.read("GET /uploads/:id/files", list_files)
     group.read("GET /uploads/:id/file", download)
     group.write("DELETE /uploads/:id", remove)
@@ -239,9 +237,5 @@ data WhichFile is http.Query { path: Text }
 
 fn download(caller: Staff<Text>, request: Request, id: Str, which: WhichFile) -> Response {
   contents = database.read(request, state => as_executor(caller).file(state, id, which.path))
-  as_download(which.path, contents)
-}
-
-pub fn as_download(path: Str, take contents: List<u8>) -> Response {
-  http.user_file_download("application/octet-stream", path.cut_last('/').1 else path, contents)
+  routing.as_download(which.path, contents)
 }
