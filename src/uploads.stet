@@ -12,6 +12,7 @@ import ./routing
 import ./snapshot { max_bytes, max_files, max_lines, max_path_bytes }
 import ./state { as_executor, database, Arrival, Kind, State, UploadName, UploadView }
 import ./tar
+import ./writing
 
 pub fn add_routes(edit router: http.Router<Text>) {
   router.read("GET /folders", list_folders)
@@ -75,18 +76,17 @@ fn add_for_executor(
     :release => none  // It isn't sifted or measured until an executor asks for the tree.
   }
 
-  var comparison = database.read(request, state => executor.start_comparison(state, arrival))
-  loop {
-    while database.read(request, state => executor.advance(state, comparison)) is some(further) {
-      comparison = further
-    }
-
-    response = database.write(request, caller, (state, tx) => {
-      same_as = executor.same_as(state, comparison) else {
-        tx.rollback()
-        return http.empty(out_of_date)
+  writing.when_caught_up(
+    request,
+    caller,
+    database.read(request, state => executor.start_comparison(state, arrival)),
+    catch_up: comparison => {
+      while database.read(request, state => executor.advance(state, comparison)) is some(further) {
+        comparison = further
       }
-
+    },
+    write: (state, tx, comparison) => {
+      same_as = try executor.same_as(state, comparison)
       reply = save(edit state, tx, arrival, kind, name, same_as)
       if measured is some((sifting, measures)) {
         executor.save_sifting(edit state, sifting)
@@ -94,14 +94,9 @@ fn add_for_executor(
       }
 
       reply
-    })
-
-    if response.status != out_of_date { return response }
-  }
+    },
+  )
 }
-
-// The status of a write that was given up. It's never sent.
-const out_of_date = 412
 
 fn examine(request: Request, archive: [u8]) -> Frozen<Arrival> {
   // Ids from the store count up, and would tell volunteers how much the executors have done.
@@ -176,28 +171,26 @@ pub fn save(
 // This is also how executors undo a false release, which would hide unreleased work.
 fn remove(caller: Staff<Text>, request: Request, id: Str) -> Response {
   executor = as_executor(caller)
-  loop {
-    while database.read(request, state => executor.next_to_compare(state, id)) is some(other) {
-      database.change(caller, (state, tx) => {
-        tx.allow_when_full()
-        executor.compare_folders(edit state, id, other)
-      })
-    }
-
-    response = database.write(request, caller, (state, tx) => {
-      // A folder or a clearance may have come since then.
-      if executor.next_to_compare(state, id) is not none {
-        tx.rollback()
-        return http.empty(out_of_date)
+  writing.when_caught_up(
+    request,
+    caller,
+    (),  // The work is kept in the state.
+    catch_up: _ => {
+      while database.read(request, state => executor.next_to_compare(state, id)) is some(other) {
+        database.change(caller, (state, tx) => {
+          tx.allow_when_full()
+          executor.compare_folders(edit state, id, other)
+        })
       }
-
+    },
+    write: (state, tx, _) => {
+      // A folder or a clearance may have come since then.
+      if executor.next_to_compare(state, id) is not none { return none }
       tx.allow_when_full()
       executor.remove_upload(edit state, id)
       http.empty(204)
-    })
-
-    if response.status != out_of_date { return response }
-  }
+    },
+  )
 }
 
 pub data Uploads is Json { uploads: List<UploadView> }
