@@ -8,6 +8,7 @@ import ./patterns { max_pattern_chars, max_patterns, Patterns }
 import ./reading { Report }
 import ./routing
 import ./state { as_executor, Count, database }
+import ./writing
 
 // JSON may spell each character of the longest list in 12 bytes.
 const max_list_bytes = 256 << 10
@@ -102,12 +103,7 @@ fn count_all(
 
 fn save(caller: Staff<Text>, current: Patterns, edit unsaved: Map<Text, Count>) {
   if unsaved.is_empty() { return }
-  database.change(
-    caller,
-    (state, _) => as_executor(caller).save_counts(edit state, current, unsaved),
-  ) catch e {
-    reading.pass_over(e)
-  }
-
+  executor = as_executor(caller)
+  _ = writing.save_if_possible(caller, state => executor.save_counts(edit state, current, unsaved))
   unsaved.clear()
 }

@@ -79,8 +79,3 @@ fn Report.fetch<T: Copy + Owned>(
     }
   })
 }
-
-// A report can be shown without saving anything, as it has to be when the disk is full.
-pub fn pass_over(unsaved: error.Error) {
-  if unsaved.status < 500 { fail unsaved }
-}

@@ -10,6 +10,7 @@ import ./reading
 import ./released { Tally }
 import ./routing
 import ./state { as_executor, database, Executor, State, UploadView }
+import ./writing
 
 // Volunteers mustn't see the tree. By uploading a guess as a release, one could tell from the
 // distances whether an uncleared file has that name or line.
@@ -60,9 +61,8 @@ fn save_missing_work(caller: Staff<Text>, request: Request) {
 fn save_missing_siftings(caller: Staff<Text>, request: Request, executor: Executor) {
   for id in database.read(request, state => executor.unsifted_ids(state)) {
     sifting = reading.read(request, state => executor.sift(state, id)) else continue
-    database.change(caller, (state, _) => executor.save_sifting(edit state, sifting)) catch e {
-      return reading.pass_over(e)
-    }
+    is_saved = writing.save_if_possible(caller, state => executor.save_sifting(edit state, sifting))
+    if not is_saved { return }
   }
 }
 
@@ -72,9 +72,9 @@ fn save_missing_changes(caller: Staff<Text>, request: Request, executor: Executo
   ids = database.read(request, state => family.sample_ids(state, executor))
   for at, id in ids {
     measures = reading.read(request, state => executor.measure(state, id, ids[..at])) else continue
-    database.change(caller, (state, _) => executor.save_measures(edit state, measures)) catch e {
-      return reading.pass_over(e)
-    }
+    is_saved =
+      writing.save_if_possible(caller, state => executor.save_measures(edit state, measures))
+    if not is_saved { return }
   }
 }
 
