@@ -8,6 +8,7 @@ import server/members
 import server/password_reset
 import server/saved_state { Draft, Tx }
 import server/verbs { Verbs }
+import ./reading
 import ./state { database, Role, State }
 
 pub fn add_routes(edit router: http.Router<Text>) {
@@ -127,7 +128,7 @@ fn remove(caller: Staff<Text>, request: Request, id: Str) -> Response {
     http.empty(204)
   })
 
-  while database.read(request, state => not some_invitees(state, id).is_empty()) {
+  while reading.few_rows(request, state => not some_invitees(state, id).is_empty()) {
     database.change(caller, (state, tx) => end_some_invitations(edit state, edit tx, caller, id))
   }
 

@@ -4,6 +4,7 @@ import json { Json }
 import server/http { Request, Response, SignedIn, Staff }
 import server/store
 import server/verbs { Verbs }
+import ./reading
 import ./routing { PageSize }
 import ./state { as_executor, cleared_file, database, Download, Entry, State }
 
@@ -45,7 +46,7 @@ pub data WhichPage is http.Query { from: Text = "", limit: PageSize = 1_000 }
 fn list(_: SignedIn<Text>, request: Request, which: WhichPage) -> Files {
   claim never uses store.DiskReads
 
-  database.read(request, state => cleared_list(state, which))
+  reading.few_rows(request, state => cleared_list(state, which))
 }
 
 pub fn cleared_list(state: State, which: WhichPage) -> Files {
@@ -57,7 +58,7 @@ pub fn cleared_list(state: State, which: WhichPage) -> Files {
 fn download(_: SignedIn<Text>, request: Request, id: Str) -> Response {
   claim never uses store.DiskReads except [state.read_contents]
 
-  file = database.read(request, state => cleared_download(state, id))
+  file = reading.few_rows(request, state => cleared_download(state, id))
   routing.as_download(file.path, file.contents)
 }
 

@@ -11,7 +11,7 @@ import ./reading
 import ./released { Released }
 import ./routing { PageSize }
 import ./snapshot
-import ./state { as_executor, database, Entry, Executor, State, released_line_seems_so }
+import ./state { as_executor, Entry, Executor, State, released_line_seems_so }
 
 pub fn add_routes(edit router: http.Router<Text>) {
   router.with(routing.heavy, group => {
@@ -55,9 +55,7 @@ fn list_files(caller: Staff<Text>, request: Request, which: WhichFiles) -> Files
       folders = [error.found(folders.first_where(other => other == id))]
     }
 
-    var released = Released()
-    for (id, _) in executor.uploads_of(report.start, :release) { released.add(report.profile(id)) }
-
+    released = report.released()
     patterns = executor.patterns(report.start)
     var found = Map<Text, Version>()
     for at, folder in folders {
@@ -128,7 +126,7 @@ data LinesPage { lines: List<LineView>, next: Int? }
 LinesPage is Json { writes_null = true }
 
 fn list_lines(caller: Staff<Text>, request: Request, id: Str, which: WhichLines) -> LinesPage {
-  reading.read(request, state => unreleased_lines(state, as_executor(caller), id, which))
+  reading.many_rows(request, state => unreleased_lines(state, as_executor(caller), id, which))
 }
 
 fn unreleased_lines(state: State, executor: Executor, id: Str, which: WhichLines) -> LinesPage {

@@ -79,8 +79,7 @@ fn count_all(
 ) -> List<Count> {
   executor = as_executor(caller)
   var counts = List<Count>(), unsaved = Map<Text, Count>(), saved_at = Clock.monotonic()
-  stored = executor.uploads_of(report.start, :release) + executor.uploads_of(report.start, :folder)
-  for (id, upload) in stored {
+  for (id, upload) in executor.uploads_in_order(report.start) {
     var count = executor.count(report.start, id, current)
     if count.files < upload.file_count {
       entries = report.entries(id)

@@ -1,12 +1,22 @@
-// Reads that go on while others write. As it merges its files, the store may end a read of a state
-// that has been replaced, after as little as a second away from the disk. In `database.read`, that
-// ends the whole request.
+// The three ways for a handler to read the state. As it merges its files, the store may end a read
+// of a state that has been replaced, after as little as a second away from the disk. So choose by
+// what the work needs from the disk:
+// - `few_rows`, if that's nothing, or a row or two that it fetches before any slow work. If the
+//   store does end that read, the request ends with it.
+// - `many_rows`, if it's many rows that have to be of one State, as they do for a proof. An ended
+//   read starts again, but a flood of uploads can still make it fail.
+// - `report`, for any other work on many rows. Uploads can't make that fail.
 import error
 import tasks
 import server/http { Request }
 import server/store
 import ./profile { Profile }
+import ./released { Released }
 import ./state { database, Entry, Executor, State }
+
+pub fn few_rows<T: Copy + Owned>(request: Request, f: fn(State) -> T fails error.Error) -> T {
+  database.read(request, f)
+}
 
 // The store ends reads only now and then, so more failures than this mean a slow disk or no time
 // left.
@@ -20,8 +30,7 @@ fn retried<T: Owned>(attempt: fn() -> T fails error.Error) -> T {
   attempt()
 }
 
-// For work that needs many rows of one state. If the store ends it, it starts again on the latest.
-pub fn read<T: Copy + Owned>(request: Request, f: fn(State) -> T fails error.Error) -> T {
+pub fn many_rows<T: Copy + Owned>(request: Request, f: fn(State) -> T fails error.Error) -> T {
   retried(() => {
     tasks.isolated(() => database.read(request, f)) catch tasks.StopReport(stop) {
       fail error.new(status_for(stop.reason), "a read was stopped: {stop.reason}")
@@ -49,7 +58,14 @@ pub fn report<T: Owned>(executor: Executor, work: fn(edit Report) -> T fails err
   })
 }
 
-pub fn Report.profile(edit self, id: Str) -> Profile {
+// `Executor.released` gathers the same lines, but all in one read, since it's proved of one State.
+pub fn Report.released(edit self) -> Released {
+  var all = Released()
+  for (id, _) in @executor.uploads_of(@start, :release) { all.add(@profile(id)) }
+  all
+}
+
+fn Report.profile(edit self, id: Str) -> Profile {
   @fetch(id, (executor, state) => executor.profile(state, id))
 }
 

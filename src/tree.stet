@@ -9,7 +9,7 @@ import ./profile { Change }
 import ./reading
 import ./released { Tally }
 import ./routing
-import ./state { as_executor, database, Executor, State, UploadView }
+import ./state { as_executor, Executor, State, UploadView }
 import ./writing
 
 // Volunteers mustn't see the tree. By uploading a guess as a release, one could tell from the
@@ -43,7 +43,7 @@ PlaceView is Json { writes_null = true }
 
 fn show(caller: Staff<Text>, request: Request, rooting: Rooting) -> TreeView {
   save_missing_work(caller, request)
-  reading.read(request, state => tree_view(state, as_executor(caller), rooting))
+  reading.many_rows(request, state => tree_view(state, as_executor(caller), rooting))
 }
 
 // Sifts and measures what no earlier request did. It saves as it goes, so a request that runs out
@@ -51,16 +51,16 @@ fn show(caller: Staff<Text>, request: Request, rooting: Rooting) -> TreeView {
 fn save_missing_work(caller: Staff<Text>, request: Request) {
   executor = as_executor(caller)
   loop {
-    at_start = database.read(request, state => executor.patterns(state))
+    at_start = reading.few_rows(request, state => executor.patterns(state))
     save_missing_siftings(caller, request, executor)
     save_missing_changes(caller, request, executor)
-    if database.read(request, state => executor.patterns(state)) == at_start { return }
+    if reading.few_rows(request, state => executor.patterns(state)) == at_start { return }
   }
 }
 
 fn save_missing_siftings(caller: Staff<Text>, request: Request, executor: Executor) {
-  for id in database.read(request, state => executor.unsifted_ids(state)) {
-    sifting = reading.read(request, state => executor.sift(state, id)) else continue
+  for id in reading.few_rows(request, state => executor.unsifted_ids(state)) {
+    sifting = reading.many_rows(request, state => executor.sift(state, id)) else continue
     is_saved = writing.save_if_possible(caller, state => executor.save_sifting(edit state, sifting))
     if not is_saved { return }
   }
@@ -69,9 +69,10 @@ fn save_missing_siftings(caller: Staff<Text>, request: Request, executor: Execut
 // Each upload is compared with the smaller ones, so that the larger profile of a pair is read only
 // once.
 fn save_missing_changes(caller: Staff<Text>, request: Request, executor: Executor) {
-  ids = database.read(request, state => family.sample_ids(state, executor))
+  ids = reading.few_rows(request, state => family.sample_ids(state, executor))
   for at, id in ids {
-    measures = reading.read(request, state => executor.measure(state, id, ids[..at])) else continue
+    measures =
+      reading.many_rows(request, state => executor.measure(state, id, ids[..at])) else continue
     is_saved =
       writing.save_if_possible(caller, state => executor.save_measures(edit state, measures))
     if not is_saved { return }

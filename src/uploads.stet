@@ -72,16 +72,17 @@ fn add_for_executor(
 ) -> Response {
   executor = as_executor(caller)
   measured = match kind {
-    :folder => some(reading.read(request, state => executor.measure_arrival(state, arrival)))
+    :folder => some(reading.many_rows(request, state => executor.measure_arrival(state, arrival)))
     :release => none  // It isn't sifted or measured until an executor asks for the tree.
   }
 
   writing.when_caught_up(
     request,
     caller,
-    database.read(request, state => executor.start_comparison(state, arrival)),
+    reading.few_rows(request, state => executor.start_comparison(state, arrival)),
     catch_up: comparison => {
-      while database.read(request, state => executor.advance(state, comparison)) is some(further) {
+      while reading.few_rows(request, state => executor.advance(state, comparison))
+          is some(further) {
         comparison = further
       }
     },
@@ -176,7 +177,7 @@ fn remove(caller: Staff<Text>, request: Request, id: Str) -> Response {
     caller,
     (),  // The work is kept in the state.
     catch_up: _ => {
-      while database.read(request, state => executor.next_to_compare(state, id)) is some(other) {
+      while reading.few_rows(request, state => executor.next_to_compare(state, id)) is some(other) {
         database.change(caller, (state, tx) => {
           tx.allow_when_full()
           executor.compare_folders(edit state, id, other)
@@ -196,7 +197,7 @@ fn remove(caller: Staff<Text>, request: Request, id: Str) -> Response {
 pub data Uploads is Json { uploads: List<UploadView> }
 
 fn list_folders(caller: Staff<Text>, request: Request) -> Uploads {
-  database.read(request, state => {
+  reading.few_rows(request, state => {
     folders = as_executor(caller).uploads_of(state, :folder)
     Uploads { uploads: folders.map(((id, upload)) => upload.view(id)) }
   })
@@ -205,7 +206,7 @@ fn list_folders(caller: Staff<Text>, request: Request) -> Uploads {
 fn list_releases(_: SignedIn<Text>, request: Request) -> Uploads {
   claim never uses store.DiskReads
 
-  database.read(request, release_list)
+  reading.few_rows(request, release_list)
 }
 
 pub fn release_list(state: State) -> Uploads { Uploads { uploads: state.releases() } }
@@ -214,7 +215,7 @@ data FileView is Json { path: Text, size: Int, sha256: Text }
 data Files is Json { files: List<FileView> }
 
 fn list_files(caller: Staff<Text>, request: Request, id: Str) -> Files {
-  database.read(request, state => {
+  reading.few_rows(request, state => {
     entries = as_executor(caller).entries(state, id)
     Files {
       files: entries.map(entry => FileView {
@@ -229,6 +230,6 @@ fn list_files(caller: Staff<Text>, request: Request, id: Str) -> Files {
 data WhichFile is http.Query { path: Text }
 
 fn download(caller: Staff<Text>, request: Request, id: Str, which: WhichFile) -> Response {
-  contents = database.read(request, state => as_executor(caller).file(state, id, which.path))
+  contents = reading.few_rows(request, state => as_executor(caller).file(state, id, which.path))
   routing.as_download(which.path, contents)
 }

@@ -35,6 +35,10 @@ fn State.uploads_in_order(self) -> List<(Text, Upload)> {
   @uploads_of(:release) + @uploads_of(:folder)
 }
 
+pub fn Executor.uploads_in_order(self, state: State) -> List<(Text, Upload)> {
+  state.uploads_in_order()
+}
+
 pub fn Executor.has_upload(self, state: State, id: Str) -> Bool { state.uploads.has(id) }
 
 fn State.profile(self, upload: Str) -> Profile {

@@ -34,7 +34,7 @@ fn fingerprint_of(entries: [Entry]) -> Digest {
 }
 
 // Adds one verdict, or starts again if the patterns have changed. Returns none if it's up to date.
-// Give each step its own read, since a long one fails if the store merges its files meanwhile.
+// A step fetches just one row from the disk, so that each can have a short read of its own.
 pub fn Executor.advance(self, state: State, comparison: Comparison) -> Comparison? {
   claim if succeeds and result is some(further) {
     identical(further.arrival, comparison.arrival)

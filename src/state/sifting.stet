@@ -105,7 +105,8 @@ fn kept_positions(entries: [Entry], current: Patterns) -> List<Size> {
 // One upload's sifting, done outside the write that saves it. It has no part if all is kept.
 pub type Sifting { id: Text, patterns: Patterns, part: Part? }
 
-// Returns none if the upload has been sifted, or removed.
+// Fetches each kept file from the disk, unless all are kept. Returns none if the upload has been
+// sifted, or removed.
 pub fn Executor.sift(self, state: State, id: Str) -> Sifting? {
   claim if succeeds {
     (result is none) == (state.upload(id) is none or state.sifted(id) is not none)
