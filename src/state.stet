@@ -65,6 +65,10 @@ pub data Manifest { entries: List<Entry> }
 
 pub data Contents { bytes: List<u8> }
 
+// The keys of `State.staleness`.
+const latest_measures = 0
+const latest_sifting = 1
+
 pub type State {
   // Who sent each invitation that's still open, by the invited member's id.
   pub inviters: store.Table<Text, Text> = store.Table(),
@@ -76,7 +80,7 @@ pub type State {
   contents: store.Table<(Text, Digest), Private<Contents>, store.OnDisk> = store.Table(),
   profiles: store.Table<Text, Profile, store.OnDisk> = store.Table(),
 
-  // The executors' list, under the key 0. There's no row while it's empty.
+  // The executors' list, under `list_key`. There's no row while it's empty.
   pattern_list: store.Table<Int, Private<Patterns>> = store.Table(),
 
   // What that list keeps of each upload that has been sifted since it was put. A kept profile only
@@ -93,9 +97,8 @@ pub type State {
   // What a folder that's being removed has in common with each of the others.
   overlaps: Overlaps = store.Table(),
 
-  // Whether the latest measures, under the key 0, and the latest sifting, under 1, were out of date
-  // when they were saved. Only proofs know that, and a State can only keep such a value in a table
-  // that isn't saved.
+  // Whether the latest measures and the latest sifting were out of date when they were saved. Only
+  // proofs know that, and a State can only keep such a value in a table that isn't saved.
   staleness: store.Table<Int, ProofOnly<Bool>, store.Unsaved> = store.Table(),
 
   // By `Entry.id`, so that no other contents under the same path are cleared with it.

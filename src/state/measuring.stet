@@ -101,7 +101,7 @@ pub fn Executor.save_measures(self, edit state: State, measures: Measures) {
     state.has_true_changes()
   }
 
-  state.staleness.put(0, proof_only(not measures.are_current(state)))
+  state.staleness.put(latest_measures, proof_only(not measures.are_current(state)))
   if measures.patterns != @patterns(state) or not state.is_sifted(measures.from) { return }
   for (other, change) in measures.changes {
     if state.is_sifted(other) { state.changes.put((measures.from, other), change) }

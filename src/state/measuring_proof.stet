@@ -40,5 +40,5 @@ spec fn Measures.lead_from(self, own: Profile, state: State) -> Bool {
 }
 
 spec fn State.saved_stale_measures(self) -> Bool {
-  @staleness.row(0) is some(is_stale) and is_stale
+  @staleness.row(latest_measures) is some(is_stale) and is_stale
 }

@@ -1,10 +1,15 @@
 // The executors' one list of patterns. Replacing it drops all the work that was saved under it.
 part of state
 
+// The key of the table's only row. It's in saved data, so it can't change.
+const list_key = 0
+
+fn State.has_pattern_list(self) -> Bool { @pattern_list.has(list_key) }
+
 pub fn Executor.patterns(self, state: State) -> Patterns {
   claim state.has_patterns(result)
 
-  stored = state.pattern_list.get(0) else return Patterns()
+  stored = state.pattern_list.get(list_key) else return Patterns()
   stored.read(@reader) else panic("the patterns aren't the estate's")
 }
 
@@ -23,8 +28,8 @@ pub fn Executor.set_patterns(self, edit state: State, new: Patterns) {
   state.changes.clear()
   state.counts.clear()
   if new.is_empty() {
-    state.pattern_list.remove(0)
+    state.pattern_list.remove(list_key)
   } else {
-    state.pattern_list.put(0, Private(estate, new))
+    state.pattern_list.put(list_key, Private(estate, new))
   }
 }

@@ -20,13 +20,13 @@ fn Upload.whole(self) -> Kept {
 fn State.is_sifted(self, id: Str) -> Bool {
   claim result == (@sifted(id) is not none)
 
-  @uploads.has(id) and (not @pattern_list.has(0) or @siftings.has(id))
+  @uploads.has(id) and (not @has_pattern_list() or @siftings.has(id))
 }
 
 fn State.kept_profile(self, upload: Str) -> Profile {
   claim if @sifted(upload) is not none { @kept_profile_row(upload) == result }
 
-  is_part = @pattern_list.has(0) and @siftings.get(upload) is some(kept) and kept.ignored_files > 0
+  is_part = @has_pattern_list() and @siftings.get(upload) is some(kept) and kept.ignored_files > 0
   if not is_part { return @profile(upload) }
   @kept_profiles.get(upload) else panic("a sifted upload has no profile")
 }
@@ -48,7 +48,7 @@ pub fn Executor.sifted_uploads(self, state: State) -> List<(Text, Sifted)> {
 
 // Returns none if the upload isn't sifted.
 fn State.kept(self, id: Str, upload: Upload) -> Kept? {
-  if @pattern_list.has(0) { @siftings.get(id) } else { upload.whole() }
+  if @has_pattern_list() { @siftings.get(id) } else { upload.whole() }
 }
 
 pub fn Executor.unsifted_ids(self, state: State) -> List<Text> {
@@ -160,7 +160,7 @@ pub fn Executor.save_sifting(self, edit state: State, sifting: Sifting) {
     state.sifted(sifting.id) is not none
   }
 
-  state.staleness.put(1, proof_only(not sifting.is_current(state)))
+  state.staleness.put(latest_sifting, proof_only(not sifting.is_current(state)))
   Sifting { id, part, .. } = sifting
   if sifting.patterns != @patterns(state) or state.is_sifted(id) { return }
   upload = state.uploads.get(id) else return

@@ -2,13 +2,13 @@
 part of state
 
 pub spec fn State.has_patterns(self, wanted: Patterns) -> Bool {
-  stored = @pattern_list.row(0) else return wanted.is_empty()
+  stored = @pattern_list.row(list_key) else return wanted.is_empty()
   stored.read(private_rows.read_as(estate)) == wanted
 }
 
 pub spec fn State.sifted(self, id: Text) -> Sifted? {
   upload = try @uploads.row(id)
-  kept = if @pattern_list.row(0) is none { upload.whole() } else { try @siftings.row(id) }
+  kept = if @pattern_list.row(list_key) is none { upload.whole() } else { try @siftings.row(id) }
   Sifted { upload, kept }
 }
 
@@ -20,7 +20,7 @@ pub spec fn State.is_all_sifted(self) -> Bool {
 
 spec fn State.kept_profile_row(self, id: Text) -> Profile? {
   if @uploads.row(id) is none { return none }
-  if @pattern_list.row(0) is none { return @profiles.row(id) }
+  if @pattern_list.row(list_key) is none { return @profiles.row(id) }
   @profile_for(id, try @siftings.row(id))
 }
 
@@ -34,7 +34,7 @@ pub spec fn State.has_true_siftings(self) -> Bool {
     if @siftings.row(id) is some(kept) {
       @uploads.row(id) is not none
         and @manifests.row(id) is some(manifest)
-        and @pattern_list.row(0) is some(list)
+        and @pattern_list.row(list_key) is some(list)
         and @profile_for(id, kept) is some(own)
         and is_kept_under(kept, own, manifest, list)
     }
@@ -72,7 +72,9 @@ spec fn Sifting.is_current(self, state: State) -> Bool {
     and @is_of(upload, manifest, stored)
 }
 
-spec fn State.saved_stale_sifting(self) -> Bool { @staleness.row(1) is some(is_stale) and is_stale }
+spec fn State.saved_stale_sifting(self) -> Bool {
+  @staleness.row(latest_sifting) is some(is_stale) and is_stale
+}
 
 spec fn Sifting.is_of(self, upload: Upload, manifest: Private<Manifest>, stored: Profile) -> Bool {
   match @part {
@@ -184,5 +186,5 @@ proof fn sifted_shows_kept_files(state: State, id: Text, current: Patterns) {
   require state.is_sound(), state.sifted(id) is not none, state.has_patterns(current)
   claim state.shows_kept_files(id, current)
 
-  if state.pattern_list.row(0) is none { stored_whole_is_kept(state, id, current) }
+  if state.pattern_list.row(list_key) is none { stored_whole_is_kept(state, id, current) }
 }
