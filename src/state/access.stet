@@ -124,11 +124,11 @@ pub fn State.releases(self) -> List<UploadView> {
   @summaries(:release).map(summary => summary.view).sorted_by(view => view.name[..])
 }
 
-// All that lists and quotas know of an upload.
-data Summary { view: UploadView, line_count: Int }
+// All that lists and quotas know of an upload. A quota counts the lines in binary files too.
+data Summary { view: UploadView, quota_lines: Int }
 
 fn Upload.summary(self, id: Str) -> Summary {
-  Summary { view: @view(id), line_count: @line_count + @binary_line_count }
+  Summary { view: @view(id), quota_lines: @line_count + @binary_line_count }
 }
 
 fn State.summaries(self, kind: Kind) -> List<Summary> {

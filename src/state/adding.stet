@@ -48,7 +48,7 @@ pub fn Arrival.of(id: Str, take unpacked: Snapshot) -> Arrival {
   Arrival { id, specimen: Specimen.of(unpacked) }
 }
 
-fn Arrival.line_count(self) -> Int {
+fn Arrival.quota_lines(self) -> Int {
   @specimen.profile.text_lines.size + @specimen.profile.binary_lines.size
 }
 
@@ -64,7 +64,7 @@ pub fn State.add_upload(
   claim if succeeds and (old self).has_true_changes() { @has_true_changes() }
 
   // Only the quotas of its own kind can refuse it, and the reply has only what the caller sent.
-  spec verdict = check_quotas((old self).summaries(kind), kind, arrival.line_count())
+  spec verdict = check_quotas((old self).summaries(kind), kind, arrival.quota_lines())
   claim if verdict fails refusal { fails refusal }
   claim if verdict succeeds {
     succeeds and result == UploadView { id: arrival.id, kind, name, uploader }
@@ -74,7 +74,7 @@ pub fn State.add_upload(
   claim identical(@cleared, (old self).cleared)
   claim if succeeds {
     (old self).uploads.row(arrival.id) is none
-      and @summary(arrival.id, kind) == Summary { view: result, line_count: arrival.line_count() }
+      and @summary(arrival.id, kind) == Summary { view: result, quota_lines: arrival.quota_lines() }
       and every other: Text, sha256: Digest {
         other == arrival.id
           or (@uploads.row(other) == (old self).uploads.row(other)
@@ -103,7 +103,7 @@ pub fn State.add_upload(
     binary_line_count: specimen.profile.binary_lines.size,
   }
 
-  check_quotas(@summaries(kind), kind, arrival.line_count())
+  check_quotas(@summaries(kind), kind, arrival.quota_lines())
   @uploads.insert(id, upload)
   @profiles.insert(id, specimen.profile)
   @manifests.insert(id, Private(estate, specimen.manifest))
@@ -142,8 +142,8 @@ fn check_quotas(same_kind: [Summary], kind: Kind, new_lines: Int) {
     )
   }
 
-  line_count = same_kind.sum(summary => summary.line_count) + new_lines
-  if kind is :release and line_count > max_release_lines {
+  total_lines = same_kind.sum(summary => summary.quota_lines) + new_lines
+  if kind is :release and total_lines > max_release_lines {
     fail error.conflict(
       "the releases would have over {max_release_lines} lines",
       code: "releases_full",
