@@ -10,7 +10,10 @@ type Pattern {
   keeps: Bool,
   is_from_top: Bool,
   is_for_folders: Bool,
-  names: List<Text>,  // There's just one, unless it's matched from the top.
+
+  // Each may have wildcards, and matches one part of a path. There's just one, unless the pattern
+  // is matched from the top.
+  names: List<Text>,
 }
 
 pub Pattern is store.Row, Equal
@@ -55,11 +58,16 @@ pub fn Patterns.is_empty(self) -> Bool { @list.is_empty() }
 
 pub fn Patterns.texts(self) -> List<Text> { @list.map(pattern => pattern.text) }
 
+// A file's path, which is split at its slashes just once for all of the patterns.
+type SplitPath { whole: Str, parts: List<Str> }
+
+fn SplitPath.folders(self) -> [Str] { @parts[..@parts.size - 1] }
+
 // Returns the position of the last pattern that matches a file.
 pub fn Patterns.decider(self, path: Str) -> Size? {
   if @is_empty() { return none }
-  names = path.split('/').list()
-  @list.find_last_where(pattern => pattern.matches(path, names))
+  split = SplitPath { whole: path, parts: path.split('/').list() }
+  @list.find_last_where(pattern => pattern.matches(split))
 }
 
 pub fn Patterns.ignores(self, path: Str) -> Bool {
@@ -68,42 +76,40 @@ pub fn Patterns.ignores(self, path: Str) -> Bool {
   @decider(path) is some(at) and not @list[at].keeps
 }
 
-// With more names than this, one search of the path is quicker than a test of each name.
-const few_names = 16
+// With more parts than this, one search of the whole path is quicker than a test of each part.
+const few_parts = 16
 
-// Whether it matches a file, or a folder that the file is under. `parts` are the path's names.
-fn Pattern.matches(self, path: Str, parts: [Str]) -> Bool {
-  if parts.size > few_names and not could_be_in(path, @names[0]) { return false }
+// Whether it matches a file, or a folder that the file is under.
+fn Pattern.matches(self, path: SplitPath) -> Bool {
+  if path.parts.size > few_parts and not could_be_in(path.whole, @names[0]) { return false }
 
-  names = if @is_for_folders { parts[..parts.size - 1] } else { parts }
-  if not @is_from_top { return names.any(name => is_spelled_by(name, @names[0])) }
+  parts = if @is_for_folders { path.folders() } else { path.parts[..] }
+  if not @is_from_top { return parts.any(part => is_spelled_by(part, @names[0])) }
 
-  if @names.size > names.size { return false }
-  for at, wanted in @names {
-    if not is_spelled_by(names[at], wanted) { return false }
+  if @names.size > parts.size { return false }
+  for at, name in @names {
+    if not is_spelled_by(parts[at], name) { return false }
   }
 
   true
 }
 
-// An upload may have millions of names, and most fail at their first or last byte. A call for each
-// would take longer than those tests, so this is inline.
-inline fn is_spelled_by(name: Str, wanted: Str) -> Bool {
-  if wanted.bytes.last() is some(last) and last is not '*' | '?' and name.bytes.last() != last {
+// An upload's paths may have millions of parts, and most fail at their first or last byte. A call
+// for each would take longer than those tests, so this is inline.
+inline fn is_spelled_by(part: Str, name: Str) -> Bool {
+  if name.bytes.last() is some(last) and last is not '*' | '?' and part.bytes.last() != last {
     return false
   }
 
-  if wanted.get(0) is some(first) and first is not '*' | '?' and name.get(0) != first {
-    return false
-  }
+  if name.get(0) is some(first) and first is not '*' | '?' and part.get(0) != first { return false }
 
-  could_be_in(name, wanted) and glob.matches_wildcard(wanted, name)
+  could_be_in(part, name) and glob.matches_wildcard(name, part)
 }
 
 const wildcards = ascii_set("*?")
 
-// Whether the text has the first run of plain characters in `wanted`, as any match has to.
-fn could_be_in(text: Str, wanted: Str) -> Bool {
-  rest = wanted.bytes[wanted.bytes.skip(0, wildcards)..]
+// Whether the text has the first run of plain characters in `name`, as any match has to.
+fn could_be_in(text: Str, name: Str) -> Bool {
+  rest = name.bytes[name.bytes.skip(0, wildcards)..]
   text.bytes.contains(rest[..rest.find_in(wildcards) else rest.size])
 }

@@ -105,7 +105,7 @@ test "a list agrees with the plain model on deep paths too" (
   inner: Names,
 ) {
   texts = sketches.map(sketch => sketch.text())
-  path = "{spelled(outer)}/{"b/".repeat(few_names)}{spelled(inner)}"
+  path = "{spelled(outer)}/{"b/".repeat(few_parts)}{spelled(inner)}"
   expect parse(texts).decider(path) == patterns_model.decider(texts, path)
 }
 
