@@ -1,5 +1,4 @@
-// A slow, plain way to match patterns, written from the ticket's words. It shares no code with the
-// server.
+// A slow, plain way to match patterns, written from README.md. It shares no code with the server.
 
 // Tries every length for each star.
 fn spells(pattern: [Char], text: [Char]) -> Bool {

@@ -112,7 +112,7 @@ pub spec fn Change.leads(self, before: Profile, after: Profile) -> Bool {
 }
 
 pub fn change(before: Profile, after: Profile) -> Change {
-  // A volunteer's upload is measured against the folders, so a panic could tell them something.
+  // Volunteers choose a release's hashes, and mustn't be able to make the tree fail.
   claim never panics
   claim if before.is_well_formed() and after.is_well_formed() { result.leads(before, after) }
 

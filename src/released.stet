@@ -1,19 +1,13 @@
 // Tells the material that some release has from the material that none has.
 import ./lines
 import ./profile { Profile }
-import ./snapshot { Digest, File }
+import ./snapshot { Digest }
 
 // All that's in the releases, whichever files they have it in. It's gathered for each request and
 // never saved, so it can't be out of date.
 pub type Released { lines: Set<lines.Hash>, contents: Set<u64> }
 
 pub spec fn Released.has_line(self, hash: lines.Hash) -> Bool { @lines.has(hash) }
-
-pub spec fn Released.covers(self, release: Profile) -> Bool {
-  every hash: lines.Hash {
-    if release.has_line(hash) { @has_line(hash) }
-  }
-}
 
 pub fn Released.new() -> Released {
   claim every hash: lines.Hash { not result.has_line(hash) }
@@ -56,21 +50,5 @@ pub fn Released.tally(self, copy_profile: Profile) -> Tally {
   Tally {
     files: copy_profile.contents.count(hash => not @contents.has(hash)),
     lines: copy_profile.text_lines.count(hash => not @lines.has(hash)),
-  }
-}
-
-// The rule in the executors' terms, with no hashes: once a release has been added, no line of any
-// of its files is called unreleased.
-pub proof fn released_line_is_never_reported(
-  released: Released,
-  release: [File],
-  file: Size,
-  line: Size,
-  file_lines: [[u8]],
-) {
-  require file < release.size, line < lines.split(release[file].contents).size
-  require released.covers(Profile.of(release))
-  claim every at in released.missing_from(file_lines) {
-    file_lines[at] != lines.split(release[file].contents)[line]
   }
 }

@@ -62,7 +62,8 @@ def check_tree_however_uploads_arrived():
 
 
 def check_guesses_take_equally_long():
-    """A release has one line, as often as it may, and is compared with a folder's line by hash."""
+    """A volunteer's request doesn't compare their release with the folders. If it did, a release that
+    repeats one line would take a time that depends on how that line's hash compares with a folder's."""
     volunteer = volunteer_session()
     for _ in range(200):
         upload("folder", "desk", {"password.txt": b"hunter42\n"})
