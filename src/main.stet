@@ -1,38 +1,36 @@
 // A drop box that arranges copies of a project into a family tree, and finds unreleased work.
 //
-// What must never happen, and what stops it:
-// - Someone gets in uninvited. There's no sign-up, and `State.rules` lets only executors invite.
-// - Someone other than the lead removes, demotes or takes over an executor who has joined. The
-//   library refuses that, and `accounts.permission_over` only lets off an open invitation.
-// - A stolen lead's account can't be put out. `accounts.appoint_lead` demotes every earlier lead.
-// - A volunteer sees an uncleared file's name or content. Those are `Private`, and a claim below
-//   lists the ways to them. What's worked out from them can only be read through the parts of
-//   state.stet, and privacy.stet claims that no reply to a volunteer depends on any of it. A
-//   volunteer's request does no work on it either, which they could time. The claims on disk reads
-//   stop that.
-// - A volunteer learns of the patterns, or changes them. They're `Private` too, privacy.stet covers
-//   them, and `State.rules` lets only executors change them.
-// - Someone other than an executor clears a file. `State.rules` refuses that.
-// - A file is cleared that wasn't chosen. `Executor.clear` and validity.stet claim otherwise.
-// - A removal ends the clearance of a file that another folder has, or keeps one that no folder
-//   has. `Executor.remove_upload` claims otherwise.
-// - An upload is altered. It's saved in one change, and `State.rules` refuses any edit to it.
-// - Part of an upload is missing, or describes other files. validity.stet claims otherwise.
-// - Identical copies are apart in the tree, or another tree has less change. `family.of` claims
-//   otherwise.
-// - Ignoring loses a file. `Executor.set_patterns` claims otherwise.
-// - The tree shows an ignored file, or follows an earlier list. `Executor.all_sifted` claims
-//   otherwise.
-// - A write makes a saved change or sifting false. `State.rules` has it proved that none does.
-// - `same_as` lists an upload with other kept files, or depends on what's saved for the tree.
-//   `Executor.same_as` claims otherwise.
-// - A link is stored in place of a folder's work. `snapshot.unpack` refuses an archive of links.
-// - A Mac's metadata changes a copy's paths or place. `snapshot.unpack` leaves it out.
-// - The spelling of an accent does either. `snapshot.clean_path` composes every path.
-// - A long report fails as uploads come in, or mixes two moments. Its handler claims to read the
-//   disk only through a `reading.Report`.
-// - A name passes for part of the drawing. `tree.drawn_name` quotes it.
-// - A released line is called unreleased. `findings.unreleased_lines` claims otherwise.
+// These are the things that must never happen, and what stops each. The numbers are those of the
+// rules in NOTES.md.
+//
+// 1. Someone gets in uninvited, or anyone but the lead gets rid of an executor who has joined.
+//    There's no sign-up, and `State.rules` lets only executors invite. The library gives people a
+//    say only over lower roles, and `accounts.permission_over` lets off just an open invitation.
+//    `accounts.appoint_lead` demotes every earlier lead, so that a stolen account can be put out.
+// 2. A volunteer learns anything of an uncleared file or of the patterns. Names, contents and
+//    patterns are `Private`, and what's worked out from them needs an `Executor` to read.
+//    privacy.stet proves that no reply to a volunteer depends on any of it. The claims below keep
+//    their requests from working on it, which they could time.
+// 3. A file is cleared that no executor chose, or a removal ends the wrong clearances.
+//    `State.rules` lets only executors clear files. `Executor.clear`, `Executor.remove_upload` and
+//    `State.is_valid` claim the rest.
+// 4. An upload is altered or partly lost, or a link is stored in place of a folder's work. An
+//    upload is saved in one change, `State.rules` refuses any edit to it, and `State.is_valid`
+//    keeps it whole. `snapshot.unpack` refuses an archive that has only links.
+// 5. A Mac's metadata, or the spelling of an accent, changes a copy's paths or its place.
+//    `snapshot.unpack` leaves out the metadata, and `snapshot.clean_path` composes every path.
+// 6. The tree misleads. `family.of` claims that identical copies share a place and that no tree has
+//    less change. `Executor.all_sifted` claims that it's of the files that the current patterns
+//    keep, and `State.rules` has it proved that no write makes its saved work false.
+//    `tree.drawn_name` quotes any name that could pass for part of the drawing.
+// 7. `same_as` lists an upload with other kept files, or depends on what's saved for the tree.
+//    `Executor.same_as` claims that it does neither.
+// 8. A released line is called unreleased, or an unreleased one is passed over.
+//    `findings.unreleased_lines` claims that each page is right.
+// 9. Ignoring loses a file. `Executor.set_patterns` claims that it leaves every file alone, and
+//    `State.rules` lets only executors change the patterns.
+// 10. A long report fails as uploads come in, or mixes two moments. Its handler claims to read the
+//     disk only through a `reading.Report`.
 
 import cores
 import settings
