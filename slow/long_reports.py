@@ -7,13 +7,12 @@ checks whose names have it.
 import os
 import random
 import sys
-import tempfile
 import time
 from concurrent.futures import ThreadPoolExecutor
 
 sys.dont_write_bytecode = True
 sys.path.insert(0, "test")
-from driver import call, ignore, log_in, packed, start, upload, volunteer_session
+from driver import call, ignore, packed, serving, start, stop, upload, volunteer_session
 
 USUAL_PATTERNS = [
     ".git", ".hg/", ".svn/", "CVS/", "build/", "*.o", "*.a", "*.so", "*.pyc", "node_modules/", ".DS_Store",
@@ -25,12 +24,9 @@ NO_LINE_ENDINGS = bytes.maketrans(b"\r\n", b"xy")
 
 def amid_uploads(volunteer, checks):
     """The store only ends reads now and then, so each check is repeated until the last release is in."""
-    global server
-
     # A minute after a start it compacts itself, which ends every long read.
-    server.terminate()
-    server.wait()
-    server = start()
+    stop()
+    start()
 
     def send_releases():
         for _ in range(100):
@@ -97,14 +93,5 @@ def check_deep_files(volunteer):
 for check in (check_many_files, check_deep_files):
     if "".join(sys.argv[1:]) not in check.__name__:
         continue
-    with tempfile.TemporaryDirectory() as folder:
-        port = os.environ.setdefault("PORT", "8091")
-        os.environ.setdefault("PROGRAM", "tmp/main")
-        os.environ.update(DATA=f"{folder}/data", URL=f"http://127.0.0.1:{port}")
-        server = start()
-        try:
-            log_in()
-            check(volunteer_session())
-        finally:
-            server.kill()
-            server.wait()
+    with serving():
+        check(volunteer_session())

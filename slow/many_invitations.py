@@ -3,16 +3,14 @@
 
 Run it from the project's top, after `stet build`.
 """
-import os
 import sys
-import tempfile
 import time
 from concurrent.futures import ThreadPoolExecutor
 
 sys.dont_write_bytecode = True
 sys.path.insert(0, "test")
 import driver
-from driver import PASSWORD, call, log_in, start
+from driver import PASSWORD, call, kill, log_in, serving, start
 
 
 def invite(name):
@@ -38,29 +36,20 @@ def names():
     return [person["name"] for person in call("GET", "/people")["people"]]
 
 
-with tempfile.TemporaryDirectory() as folder:
-    port = os.environ.setdefault("PORT", "8091")
-    os.environ.update(PROGRAM="tmp/main", DATA=f"{folder}/data", URL=f"http://127.0.0.1:{port}")
-    server = start()
-    try:
-        log_in()
-        path, sent = flood("eve", 200_000)
-        call("DELETE", path, status=204)
-        assert names() == ["lead"]
-        join(sent[-1], 403)
+with serving():
+    path, sent = flood("eve", 200_000)
+    call("DELETE", path, status=204)
+    assert names() == ["lead"]
+    join(sent[-1], 403)
 
-        # A crash leaves some of the invitations listed, but their codes don't work.
-        path, sent = flood("mal", 60_000)
-        with ThreadPoolExecutor(1) as pool:
-            removal = pool.submit(call, "DELETE", path, status=204)
-            while not removal.done() and "mal" in names():
-                time.sleep(0.01)
-            server.kill()
-            server.wait()
-        server = start()
-        left = names()
-        assert "mal" not in left and sent[-1]["name"] in left, "the crash missed the removal"
-        join(sent[-1], 403)
-    finally:
-        server.kill()
-        server.wait()
+    # A crash leaves some of the invitations listed, but their codes don't work.
+    path, sent = flood("mal", 60_000)
+    with ThreadPoolExecutor(1) as pool:
+        removal = pool.submit(call, "DELETE", path, status=204)
+        while not removal.done() and "mal" in names():
+            time.sleep(0.01)
+        kill()
+    start()
+    left = names()
+    assert "mal" not in left and sent[-1]["name"] in left, "the crash missed the removal"
+    join(sent[-1], 403)

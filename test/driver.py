@@ -1,22 +1,57 @@
-"""Starts the built server and calls it as the lead, for the scripts beside this file."""
+"""Starts the built server and calls it as the lead, for the scripts here and in slow/."""
+import contextlib
 import io
 import json
 import os
 import subprocess
 import tarfile
+import tempfile
 import time
 import urllib.error
 import urllib.request
 
 PASSWORD = "a long password"
+server = None
 token = None
 
 
 def start():
+    global server
     settings = dict(os.environ, LEAD_NAME="lead", LEAD_PASSWORD=PASSWORD)
-    process = subprocess.Popen([os.environ["PROGRAM"]], env=settings, stdout=subprocess.PIPE)
-    assert process.stdout.readline(), "the server didn't start"
-    return process
+    server = subprocess.Popen([os.environ["PROGRAM"]], env=settings, stdout=subprocess.PIPE)
+    assert server.stdout.readline(), "the server didn't start"
+
+
+def kill():
+    server.kill()
+    server.wait()
+
+
+def stop():
+    server.terminate()
+    assert server.wait(30) == 0, "the server didn't stop cleanly"
+
+
+def restart():
+    kill()
+    start()
+
+
+@contextlib.contextmanager
+def serving():
+    """Runs the server on new data, with the lead signed in. The defaults are for a script that's run by
+    hand from the project's top, since `stet test` sets PROGRAM, PORT and URL."""
+    os.environ.setdefault("PROGRAM", "tmp/main")
+    port = os.environ.setdefault("PORT", "8091")
+    os.environ.setdefault("URL", f"http://127.0.0.1:{port}")
+    with tempfile.TemporaryDirectory() as folder:
+        os.environ["DATA"] = f"{folder}/data"
+        start()
+        try:
+            log_in()
+            yield
+        finally:
+            kill()
 
 
 def log_in():

@@ -4,7 +4,7 @@ import tarfile
 import time
 from urllib.parse import quote
 
-from driver import call, ignore, log_in, start, upload
+from driver import call, ignore, restart, serving, stop, upload
 
 MAX_BYTES = 64 << 20
 MAX_FILES = 20_000
@@ -43,9 +43,7 @@ def cleared_paths():
     return paths
 
 
-server = start()
-try:
-    log_in()
+with serving():
     disk_image = bytes(range(256)) * ((MAX_BYTES - 20_480) // 256)
     release = upload("release", "kite-1.0", project(1))["id"]
     metadata = {f"src/._{number:05}.c": b"\0\5\x16\7\n" for number in range(1_000)}
@@ -55,9 +53,7 @@ try:
     too_many = {str(number): b"" for number in range(MAX_FILES + 1)}
     assert "too_many_files" in str(upload("folder", "over", too_many, status=413))
 
-    server.kill()
-    server.wait()
-    server = start()
+    restart()
     assert len(call("GET", f"/uploads/{many}/files")["files"]) == MAX_FILES
     assert call("GET", f"/uploads/{many}/file?path=src/19999.c") == source_file(19_999, 2)
     assert call("GET", f"/uploads/{large}/file?path=disk.img") == disk_image
@@ -135,7 +131,4 @@ try:
     ignore(["*.c"])
     assert [place["ignored_files"] for place in call("GET", "/tree")["places"]] == [2 * MAX_UPLOADS_OF_A_KIND]
 
-    server.terminate()
-    assert server.wait(30) == 0, "the server didn't stop cleanly"
-finally:
-    server.kill()
+    stop()

@@ -1,15 +1,13 @@
 #!/usr/bin/env python3
 """Fills the built server with matching uploads, and repeats the one with the longest reply."""
-from driver import ignore, log_in, start, upload
+from driver import ignore, serving, upload
 
 MAX_UPLOADS = 400
 
 # JSON spells each of these characters in six bytes.
 LONGEST_NAME = "%01" * 200
 
-server = start()
-try:
-    log_in()
+with serving():
     ignore(["*.o"])
     for count in range(MAX_UPLOADS):
         sent = ("folder" if count % 2 else "release", LONGEST_NAME, {"kite.c": b"", "kite.o": b"%d" % count})
@@ -18,5 +16,3 @@ try:
 
     assert upload(*sent, key=f"key-{count}") == reply
     assert "too_many_uploads" in str(upload(*sent, status=409))
-finally:
-    server.kill()

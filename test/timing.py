@@ -3,7 +3,7 @@
 import time
 from concurrent.futures import ThreadPoolExecutor
 
-from driver import call, ignore, log_in, packed, start, upload, volunteer_session
+from driver import call, ignore, packed, restart, serving, upload, volunteer_session
 
 
 def least_time(request, before_each=lambda: None):
@@ -21,13 +21,6 @@ def remove_all(lists=("folders", "releases")):
     for name in lists:
         for listed in call("GET", f"/{name}")["uploads"]:
             call("DELETE", f"/uploads/{listed['id']}", status=204)
-
-
-def restart():
-    global server
-    server.kill()
-    server.wait()
-    server = start()
 
 
 def tree_time(kinds, at_once, route="/tree", patterns=()):
@@ -79,10 +72,6 @@ def check_guesses_take_equally_long():
     assert max(seconds) < 3 * min(seconds), seconds
 
 
-server = start()
-try:
-    log_in()
+with serving():
     check_tree_however_uploads_arrived()
     check_guesses_take_equally_long()
-finally:
-    server.kill()
