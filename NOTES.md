@@ -39,7 +39,7 @@ None.
 
 ### Archives
 - An archive is refused whole if it's damaged or cut short, or has no files, a sparse file, two
-  different files at one path, or a path that has `..` or is over 4,096 bytes.
+  different files at one path, or a path that has `..` or is too long.
 - Devices and pipes are left out. Every other file is stored, apart from a Mac's metadata.
 - For `only_links`, a hard link to a symbolic link counts as one, and what's left out isn't a file. Any
   other fault of the archive is reported before it, and a full quota after it.
@@ -48,7 +48,7 @@ None.
 - A name or a line that isn't UTF-8 is shown as Latin-1. Downloads are the exact bytes.
 - A path is the same in Latin-1, in UTF-8 and with its accents apart, so two spellings with the same
   contents are one file. The limit on a path counts the archive's bytes, so a stored path can be up to
-  three times as long. An upload whose stored paths come to about 64 MiB in all gets 413.
+  three times as long.
 
 ### The tree
 - Two uploads are identical if they have the same paths with the same bytes. Dates, modes, empty
@@ -68,7 +68,6 @@ None.
 - A file with a NUL byte is binary. It's compared whole, and none of its lines are reported.
 - A file is unreleased if no release has exactly its contents, under any name. It may have no unreleased
   lines, as when lines were only deleted or their endings changed.
-- Nobody checks a release, and all releases share one quota. Executors can remove a false one.
 
 ### Clearing
 - Clearing covers one path with one exact contents. Any file of a folder may be cleared, and it makes no
