@@ -45,8 +45,8 @@ table status_for(reason: tasks.StopReason) -> u16 {
 }
 
 // A report on the estate as it was at `start`, whose tables in memory can always be read. Its
-// methods each fetch one row from the disk, and leave the work on it to the caller, so that no read
-// is long.
+// methods fetch one row at a time from the disk, and the work on it is done outside that read, so
+// that no read is long.
 pub type Report { executor: Executor, pub readonly start: Frozen<State>, source: Frozen<State> }
 
 // Starts `work` again if an upload that it needs can no longer be read.
